@@ -1,0 +1,35 @@
+// Checks the offsets that a caller passes, so that the rest of the package can rely on them.
+
+// A case's number is the position of the first offset that's wrong.
+pub type BadOffsets = out_of_range(Int) | decreasing(Int) | lines_in_no_basket
+
+BadOffsets is Shown {
+  fn text(self) -> Text {
+    match self {
+      :out_of_range(basket) => "basket {basket} begins outside the lines"
+      :decreasing(basket) => "basket {basket} begins before the previous one"
+      :lines_in_no_basket => "no basket begins at 0, so the first line isn't in any"
+    }
+  }
+}
+
+// Whether the offsets put each line in exactly one basket.
+pub spec fn is_valid(offsets: [Int], line_count: Int) -> Bool {
+  (every offset in offsets { 0 <= offset <= line_count })
+    and (every basket in 1..offsets.size { offsets[basket - 1] <= offsets[basket] })
+    and (line_count == 0 or offsets.first() == 0)
+}
+
+pub fn check(offsets: [Int], line_count: Size) fails BadOffsets {
+  claim succeeds == is_valid(offsets, line_count)
+  claim never panics
+
+  var previous = 0
+  for basket, offset in offsets {
+    if not 0 <= offset <= line_count { fail :out_of_range(basket) }
+    if offset < previous { fail :decreasing(basket) }
+    previous = offset
+  }
+
+  if line_count > 0 and offsets.first() != 0 { fail :lines_in_no_basket }
+}
