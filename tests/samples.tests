@@ -1,0 +1,27 @@
+// Lines for the tests to sort.
+import random { Rng }
+import tinysorts { Line }
+
+pub fn line_of(product: u32, price: i32, quantity: i32) -> Line {
+  Line { product, price, quantity }
+}
+
+pub type Mix = shop | repeats | one_product | one_price | extremes | anything
+
+pub fn lines(edit rng: Rng, mix: Mix, size: Size) -> List<Line> {
+  List.filled_by(size, _ => any_line(edit rng, mix))
+}
+
+fn any_line(edit rng: Rng, mix: Mix) -> Line {
+  few = i32(rng.between(-2, 3))
+  match mix {
+    :shop => line_of(u32(rng.between(1000, 50_000)), i32(rng.between(-100, 2000)), few)
+    :repeats => line_of(u32(rng.below(3)), i32(rng.below(2)), few)
+    :one_product => line_of(7, i32.wrap(rng.next()), few)
+    :one_price => line_of(u32.wrap(rng.next()), 99, few)
+    :extremes => line_of(u32.wrap(extreme(edit rng)), extreme(edit rng), extreme(edit rng))
+    :anything => line_of(u32.wrap(rng.next()), i32.wrap(rng.next()), i32.wrap(rng.next()))
+  }
+}
+
+fn extreme(edit rng: Rng) -> i32 { [i32.min_value(), -1, 0, 1, i32.max_value()][rng.below(5)] }
