@@ -1,0 +1,124 @@
+// Times the package against a general sort of each basket, and checks that their answers agree.
+// Its one optional argument is how many lines each workload has.
+import random { Rng }
+import tinysorts { Line }
+
+const default_line_count = 40_000_000
+const rounds = 3
+
+data Baskets { lines: List<Line> = [], offsets: List<Int> = [] }
+
+table Workload | title: Str {
+  checkout     | "checkout, mean 8"
+  kiosk        | "0 to 3 lines"
+  trolley      | "16 to 32 lines"
+  weekly       | "33 to 200 lines"
+  wholesale    | "200 to 5,000 lines"
+  single       | "one basket"
+}
+
+fn basket_size(edit rng: Rng, workload: Workload, line_count: Size) -> Int {
+  match workload {
+    :checkout => {
+      var size = 0
+      while rng.below(9) != 0 { size += 1 }
+      size
+    }
+    :kiosk => rng.between(0, 3)
+    :trolley => rng.between(16, 32)
+    :weekly => rng.between(33, 200)
+    :wholesale => rng.between(200, 5000)
+    :single => line_count
+  }
+}
+
+// About one line in ten repeats an earlier one, and one in twenty is marked down.
+fn next_line(edit rng: Rng, basket: [Line]) -> Line {
+  if rng.chance(0.1) and rng.choice(basket) is some(earlier) { return earlier }
+  product = rng.below(200_000)
+  price = 50 + product % 2000 - if rng.chance(0.05) { 25 } else { 0 }
+  Line { product: u32(product), price: i32(price), quantity: i32(rng.between(1, 3)) }
+}
+
+fn generate(workload: Workload, line_count: Size) -> Baskets {
+  var rng = random.new(1), baskets = Baskets {}
+  while baskets.lines.size < line_count {
+    start = baskets.lines.size
+    baskets.offsets.push(start)
+    for _ in 0..min(basket_size(edit rng, workload, line_count), line_count - start) {
+      baskets.lines.push(next_line(edit rng, baskets.lines[start..]))
+    }
+  }
+
+  baskets
+}
+
+// What a caller would write without the package. No total here is zero or too large for a line.
+fn normalize_with_general_sort(edit lines: List<Line>, edit offsets: [Int]) {
+  var kept: Size = 0
+  for basket in 0..offsets.size {
+    start = offsets[basket]
+    end = offsets.get(basket + 1) else lines.size
+    lines[start..end].sort_by(key)
+    offsets[basket] = kept
+    for at in start..end {
+      if at > start and key(lines[at]) == key(lines[kept - 1]) {
+        lines[kept - 1].quantity += lines[at].quantity
+      } else {
+        lines[kept] = lines[at]
+        kept += 1
+      }
+    }
+  }
+
+  lines.truncate(kept)
+}
+
+// No price here is negative.
+fn key(line: Line) -> u64 { (u64(line.product) << 32) | u64(line.price) }
+
+// Returns the answer, and the nanoseconds for each line in the fastest round.
+fn measure<E>(input: Baskets, normalize: fn(edit List<Line>, edit [Int]) fails E) -> (Baskets, F64)
+    fails E {
+  var baskets = Baskets {}, best = F64.infinity()
+  for _ in 0..rounds {
+    baskets = input
+    start = Clock.monotonic()
+    normalize(edit baskets.lines, edit baskets.offsets)
+    best = min(best, (Clock.monotonic() - start).float_seconds())
+  }
+
+  (baskets, best * 1e9 / F64(input.lines.size))
+}
+
+fn requested_line_count() -> Size? {
+  match Env.args() {
+    [] => default_line_count
+    [word] if word.to_int() is some(count) and count > 0 => Size.of(count)
+    else => none
+  }
+}
+
+fn main() -> u8 {
+  line_count = requested_line_count() else {
+    Log.line("usage: bench [NUMBER-OF-LINES]")
+    return 2
+  }
+
+  for workload in Workload.all {
+    input = generate(workload, line_count)
+    (expected, general) = measure(input, normalize_with_general_sort)
+    (answer, ours) = measure(input, tinysorts.normalize)
+    if answer != expected {
+      Log.line("{workload.title}: the answers differ")
+      return 1
+    }
+
+    Console.print(
+      "{workload.title.pad_end(20)}{input.offsets.size.with_commas().pad_start(11)} baskets: "
+        + "{ours.to_fixed(1)} ns a line against {general.to_fixed(1)}, {(general / ours).to_fixed(1)}x"
+    )
+  }
+
+  0
+}
