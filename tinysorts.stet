@@ -4,7 +4,8 @@ pub module
 
 import ./src/combine { combine }
 import ./src/layout
-import ./src/line { sort_key }
+import ./src/line
+import ./src/sorter { Sorter }
 
 pub type Line = line.Line
 pub type BadOffsets = layout.BadOffsets
@@ -30,12 +31,12 @@ pub fn normalize(edit lines: List<Line>, edit offsets: [Int]) fails BadOffsets {
 
 // Returns how many lines are left at the front of `lines`.
 fn normalize_stretches(edit lines: [Line], edit offsets: [Int], max_size: Size) -> Size {
-  var marks = List<Int>()
+  var sorter = Sorter(), marks = List<Int>()
   var first: Size = 0, kept: Size = 0
   while first < offsets.size {
     next = first + baskets_in_stretch(offsets[first..], lines.size, max_size)
     end = if next < offsets.size { offsets[next] } else { lines.size }
-    sort_baskets(edit lines[..end], offsets[first..next])
+    sorter.sort_baskets(edit lines[..end], offsets[first..next])
     kept = combine(edit lines, edit offsets[first..next], end, kept, edit marks)
     first = next
   }
@@ -52,12 +53,4 @@ fn baskets_in_stretch(starts: [Int], end: Size, max_size: Size) -> Size {
   if starts.size <= max_size and end <= limit { return starts.size }
   ends = starts[1..].first_items(max_size)
   max(ends.partition_point(basket_end => basket_end <= limit), 1)
-}
-
-fn sort_baskets(edit lines: [Line], starts: [Int]) {
-  var end = lines.size
-  for start in reverse starts {
-    lines[start..end].sort_by(sort_key)
-    end = start
-  }
 }

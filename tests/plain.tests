@@ -34,3 +34,12 @@ fn normalized_basket(basket: [Line]) -> List<Line> {
 
   lines.sorted_by(line => (line.product, line.price))
 }
+
+// Whether `after` is the lines of `before` in order. Lines that differ only in quantity may come
+// either way round.
+pub fn is_sorted_form(after: [Line], before: [Line]) -> Bool {
+  after.map(line => (line.product, line.price)).is_sorted()
+    and after.sorted_by(fields) == before.sorted_by(fields)
+}
+
+fn fields(line: Line) -> (u32, i32, i32) { (line.product, line.price, line.quantity) }

@@ -1,0 +1,17 @@
+import random
+import ../tests/plain
+import ../tests/samples { Mix }
+
+fn expect_sorts(sizes: [Int], mix: Mix) {
+  var rng = random.new(sizes.sum()), sorter = Sorter()
+  baskets = sizes.map(size => samples.lines(edit rng, mix, size))
+  var flat = plain.flatten(baskets)
+  sorter.sort_baskets(edit flat.lines, flat.offsets)
+  for at, basket in baskets {
+    expect plain.is_sorted_form(flat.lines[flat.offsets[at]..][..basket.size], basket)
+  }
+}
+
+test "small baskets of every size are sorted, in full and partial batches" {
+  expect_sorts(List.filled(each(1, 8, 11), each(0..=network.max_size)), each(Mix.all))
+}
