@@ -1,11 +1,14 @@
 // Sorts the baskets of one stretch, each in the way that suits its size.
 import ./batch
-import ./line { Line, sort_key }
+import ./line { Line }
+import ./merge
 import ./network
 
 // Scratch space that's reused from one stretch to the next.
 pub type Sorter {
-  runs_by_size: List<List<Size>>,  // Where each run that's waiting for a network begins.
+  runs_by_size: List<List<Size>>,     // Where each run that's waiting for a network begins.
+  to_merge: List<(Size, Size)> = [],  // The start and end of each basket that was cut into runs.
+  spare: List<Line> = [],
 }
 
 pub fn Sorter.new() -> Sorter {
@@ -19,13 +22,26 @@ pub fn Sorter.sort_baskets(edit self, edit lines: [Line], starts: [Int]) {
     if end - start <= network.max_size {
       @runs_by_size[end - start].push(start)
     } else {
-      lines[start..end].sort_by(sort_key)
+      @cut_into_runs(start, end)
     }
 
     end = start
   }
 
   @sort_runs(edit lines)
+  @merge_runs(edit lines)
+}
+
+fn Sorter.cut_into_runs(edit self, start: Size, end: Size) {
+  size = end - start
+  levels = merge.levels(size)
+  for run in 0..1 << levels {
+    from = merge.run_start(size, levels, run)
+    to = merge.run_start(size, levels, run + 1)
+    @runs_by_size[to - from].push(start + from)
+  }
+
+  @to_merge.push((start, end))
 }
 
 fn Sorter.sort_runs(edit self, edit lines: [Line]) {
@@ -34,4 +50,13 @@ fn Sorter.sort_runs(edit self, edit lines: [Line]) {
     if size > 1 and not starts.is_empty() { batch.sort_runs(edit lines, starts, size) }
     starts.clear()
   }
+}
+
+fn Sorter.merge_runs(edit self, edit lines: [Line]) {
+  for (start, end) in @to_merge {
+    @spare.grow_to(end - start, Line { product: 0, price: 0, quantity: 0 })
+    merge.merge_runs(edit lines[start..end], edit @spare[..end - start])
+  }
+
+  @to_merge.clear()
 }

@@ -15,3 +15,8 @@ fn expect_sorts(sizes: [Int], mix: Mix) {
 test "small baskets of every size are sorted, in full and partial batches" {
   expect_sorts(List.filled(each(1, 8, 11), each(0..=network.max_size)), each(Mix.all))
 }
+
+test "medium baskets are sorted, and share batches with small ones" {
+  size = each(33, 34, 63, 64, 65, 127, 128, 129, 255, 256)
+  expect_sorts([17, size, 32, size, 0], each(Mix.all))
+}
