@@ -3,6 +3,10 @@ import ./batch
 import ./line { Line }
 import ./merge
 import ./network
+import ./radix
+
+// A longer basket is sorted by radix passes.
+const max_merge_size = 512
 
 // Scratch space that's reused from one stretch to the next.
 pub type Sorter {
@@ -21,8 +25,10 @@ pub fn Sorter.sort_baskets(edit self, edit lines: [Line], starts: [Int]) {
   for start in reverse starts {
     if end - start <= network.max_size {
       @runs_by_size[end - start].push(start)
-    } else {
+    } else if end - start <= max_merge_size {
       @cut_into_runs(start, end)
+    } else {
+      radix.sort(edit lines[start..end], edit room_for(edit @spare, end - start))
     }
 
     end = start
@@ -54,9 +60,13 @@ fn Sorter.sort_runs(edit self, edit lines: [Line]) {
 
 fn Sorter.merge_runs(edit self, edit lines: [Line]) {
   for (start, end) in @to_merge {
-    @spare.grow_to(end - start, Line { product: 0, price: 0, quantity: 0 })
-    merge.merge_runs(edit lines[start..end], edit @spare[..end - start])
+    merge.merge_runs(edit lines[start..end], edit room_for(edit @spare, end - start))
   }
 
   @to_merge.clear()
+}
+
+fn room_for(edit spare: List<Line>, size: Size) -> edit [Line] {
+  spare.grow_to(size, Line { product: 0, price: 0, quantity: 0 })
+  spare[..size]
 }

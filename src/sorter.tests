@@ -20,3 +20,7 @@ test "medium baskets are sorted, and share batches with small ones" {
   size = each(33, 34, 63, 64, 65, 127, 128, 129, 255, 256)
   expect_sorts([17, size, 32, size, 0], each(Mix.all))
 }
+
+test "baskets are sorted on both sides of the change from merges to radix passes" {
+  expect_sorts([3, max_merge_size + 1, max_merge_size, 40], each(Mix.all))
+}
