@@ -2,7 +2,7 @@
 
 pub module
 
-import ./src/combine { combine }
+import ./src/combine { Combiner }
 import ./src/layout
 import ./src/line
 import ./src/sorter { Sorter }
@@ -31,13 +31,13 @@ pub fn normalize(edit lines: List<Line>, edit offsets: [Int]) fails BadOffsets {
 
 // Returns how many lines are left at the front of `lines`.
 fn normalize_stretches(edit lines: [Line], edit offsets: [Int], max_size: Size) -> Size {
-  var sorter = Sorter(), marks = List<Int>()
+  var sorter = Sorter(), combiner = Combiner()
   var first: Size = 0, kept: Size = 0
   while first < offsets.size {
     next = first + baskets_in_stretch(offsets[first..], lines.size, max_size)
     end = if next < offsets.size { offsets[next] } else { lines.size }
     sorter.sort_baskets(edit lines[..end], offsets[first..next])
-    kept = combine(edit lines, edit offsets[first..next], end, kept, edit marks)
+    kept = combiner.combine(edit lines, edit offsets[first..next], end, kept)
     first = next
   }
 

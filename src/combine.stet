@@ -1,73 +1,134 @@
-// The one pass that combines repeated lines, closes the gaps and rewrites the offsets.
-import hint
-import ./line { Line, sort_key }
+// Combines a sorted stretch's repeated lines, closes the gaps and rewrites its offsets.
+//
+// A loop for each basket would mispredict its exit nearly every time. So these loops run over
+// blocks of lines instead, whatever baskets they're in, and keep a bit for each line.
+import masks { bitmask_x64, clear_first_set_bit, first_set_bit }
+import ./line { Line }
+
+const block_size = 64
+
+// Scratch space that's reused from one stretch to the next.
+pub type Combiner { blocks: List<Block> }
+
+type Block {
+  repeats: u64 = 0,    // The lines that match the previous one, and are in its basket.
+  kept: u64 = 0,       // The lines that have a quantity once the repeats are pooled.
+  moved_to: Size = 0,  // Where the first of those went.
+}
+
+pub fn Combiner.new() -> Combiner { Combiner { blocks: [] } }
 
 // Combines the sorted baskets that begin at `starts`, the last of which runs to `end`, and moves
-// them down to begin at `to`. Returns where they now end. `marks` is scratch space.
-//
-// A loop for each basket would mispredict its exit nearly every time. So one loop runs over all the
-// lines, with a mark for each. Going in, a mark is 1 if its line begins a basket. Coming out, it's
-// where that line went.
-pub fn combine(
+// them down to begin at `to`. Returns where they now end.
+pub fn Combiner.combine(
+  edit self,
   edit lines: [Line],
   edit starts: [Int],
   end: Size,
   to: Size,
-  edit marks: List<Int>,
 ) -> Size {
   require not starts.is_empty(), to <= starts[0] <= end <= lines.size
 
   from = starts[0]
-  size = end - from
-  marks.clear()
-  marks.grow_to(size + 1, 0)
-  for start in starts { marks[start - from] = 1 }
+  @find_matches(lines[from..end])
 
-  kept = combine_marked(edit lines[to..end], edit marks[..size])
-  marks[size] = kept
-  for edit start in starts { start = to + marks[start - from] }
+  // A basket's first line is no repeat, even if it matches the last line of the one before.
+  for start in starts {
+    @blocks[block_of(start - from)].repeats &= ~bit_of(start - from)
+  }
 
-  to + kept
+  @pool_repeats(edit lines[from..end])
+  new_end = @close_gaps(edit lines, from, end, to)
+  for edit start in starts { start = @new_position(start - from) }
+
+  new_end
 }
 
-// Combines the last `marks.size` lines into the front of `lines`, and returns how many that leaves.
-fn combine_marked(edit lines: [Line], edit marks: [Int]) -> Size {
-  require marks.size <= lines.size
+fn block_of(at: Size) -> Size { at / block_size }
+fn bit_of(at: Size) -> u64 { u64(1) << (at % block_size) }
 
-  gap = lines.size - marks.size
-  var kept: Size = 0
-  var key = 0, total = 0  // These belong to lines[kept], which may not be finished.
-  for at in 0..marks.size {
-    line = lines[gap + at]
-    is_new = ((sort_key(line) ^ key) | marks[at]) != 0
-    if i32.of(total) is none and is_new {
-      hint.cold_path()
-      kept += write_total(edit lines[kept..gap + at], total)
-      total = 0
+// The last block is never full, so that an empty basket at the very end has a bit too.
+simd fn Combiner.find_matches(edit self, stretch: [Line]) {
+  @blocks.clear()
+  var carry: u64 = 0
+  for first in 0..=stretch.size by block_size {
+    matches = matches_with_next(stretch[first..])
+    @blocks.push(Block { repeats: (matches <<% 1) | carry })
+    carry = matches >> (block_size - 1)
+  }
+}
+
+// A bit for each line of the first block that has the same product and price as the next line.
+inline fn matches_with_next(lines: [Line]) -> u64 {
+  if lines.size > block_size { return bitmask_x64(at => is_match(lines[at], lines[at + 1])) }
+  var mask: u64 = 0
+  for at in 0..lines.size - 1 { mask |= u64(is_match(lines[at], lines[at + 1])) << at }
+  mask
+}
+
+fn is_match(a: Line, b: Line) -> Bool { (a.product == b.product) & (a.price == b.price) }
+
+fn Combiner.pool_repeats(self, edit stretch: [Line]) {
+  var carry: u64 = 0
+  for index, block in @blocks {
+    var first_repeats = block.repeats & ~((block.repeats <<% 1) | carry)
+    carry = block.repeats >> (block_size - 1)
+    while first_repeats != 0 {
+      second = index * block_size + first_set_bit(first_repeats)
+      var end = second + 1
+      while (@blocks[block_of(end)].repeats & bit_of(end)) != 0 { end += 1 }
+      pool(edit stretch[second - 1..end])
+      first_repeats = clear_first_set_bit(first_repeats)
     }
-
-    kept += Int(is_new & (total != 0))
-    marks[at] = kept
-    key = sort_key(line)
-    total = (total & (Int(is_new) - 1)) + line.quantity
-
-    // If the final total wraps here, write_total replaces it.
-    lines[kept] = Line { ..line, quantity: i32.wrap(total) }
   }
-
-  kept + write_total(edit lines[kept..], total)
 }
 
-// Writes `total` of the first line's product and price in as few lines as can hold it, fullest
-// first, and returns how many that took. It's never more than the lines that the total came from.
-fn write_total(edit lines: [Line], total: Int) -> Size {
-  var written: Size = 0, rest = total
-  while rest != 0 {
-    quantity = i32(rest.clamp(i32.min_value(), i32.max_value()))
-    lines[written] = Line { ..lines[0], quantity }
-    rest -= quantity
-    written += 1
+// Moves the quantities of matching lines into as few as can hold them, and leaves 0 in the rest.
+fn pool(edit matching: [Line]) {
+  var rest = 0
+  for line in matching { rest += line.quantity }
+  for edit line in matching {
+    line.quantity = i32(rest.clamp(i32.min_value(), i32.max_value()))
+    rest -= line.quantity
+  }
+}
+
+// Moves the lines in from..end that have a quantity down to `to`, and returns where they end.
+simd fn Combiner.close_gaps(
+  edit self,
+  edit lines: [Line],
+  from: Size,
+  end: Size,
+  to: Size,
+) -> Size {
+  require end <= lines.size
+
+  var next = to
+  for index, edit block in @blocks {
+    first = from + index * block_size
+    block.kept = with_quantity(lines[first..end])
+    block.moved_to = next
+    var to_move = block.kept
+    while to_move != 0 {
+      lines[next] = lines[first + first_set_bit(to_move)]
+      next += 1
+      to_move = clear_first_set_bit(to_move)
+    }
   }
 
-  written
+  next
+}
+
+// A bit for each line of the first block whose quantity isn't 0.
+inline fn with_quantity(lines: [Line]) -> u64 {
+  if lines.size >= block_size { return bitmask_x64(at => lines[at].quantity != 0) }
+  var mask: u64 = 0
+  for at, line in lines { mask |= u64(line.quantity != 0) << at }
+  mask
+}
+
+// Where this line of the stretch went, or would have gone if it had been kept.
+fn Combiner.new_position(self, at: Size) -> Int {
+  block = @blocks[block_of(at)]
+  block.moved_to + (block.kept & (bit_of(at) - 1)).count_ones()
 }
