@@ -12,7 +12,7 @@ pub type BadOffsets = layout.BadOffsets
 
 // A stretch is the baskets that are sorted and then combined together. This many lines, with their
 // scratch space, stay in a core's second-level cache from the one step to the other.
-const stretch_size = 8192
+const stretch_size = 16_384
 
 // Sorts each basket by product and then price, combines the lines that match in both, closes the
 // gaps and rewrites the offsets.

@@ -12,68 +12,72 @@ type Batch {
 }
 
 // Sorts the `size` lines at each of `starts`. The runs mustn't overlap.
-pub simd fn sort_runs(edit lines: [Line], starts: [Size], size: Size) {
+// Meanwhile it fetches the lines that are `lookahead` further on into the cache.
+pub simd fn sort_runs(edit lines: [Line], starts: [Size], size: Size, lookahead: Size) {
   require size <= max_size
 
-  var batch = Batch {}
+  var batch = Batch {}, lane_starts = [Size(0); lanes]
   for chunk in starts.chunks(lanes) {
-    // A short last chunk leaves stale lines in some lanes. They're sorted too, but never stored.
-    for lane, start in chunk { batch.load(lane, lines[start..start + size]) }
-    for exchange in network.for_size[size] { batch.exchange(exchange) }
-    for lane, start in chunk { batch.store(lane, edit lines[start..start + size]) }
+    // Any spare lanes sort the last run again, and store the same answer over it.
+    for lane in 0..lanes { lane_starts[lane] = chunk[min(lane, chunk.size - 1)] }
+    batch.sort(edit lines, lane_starts, size, lookahead)
   }
 }
 
-inline fn Batch.load(edit self, lane: Int, run: [Line]) {
-  require 0 <= lane < lanes, run.size <= max_size
+inline fn Batch.sort(
+  edit self,
+  edit lines: [Line],
+  starts: [Size; lanes],
+  size: Size,
+  lookahead: Size,
+) {
+  require size <= max_size, every lane in 0..lanes { starts[lane] + size <= lines.size }
 
-  for row, line in run {
-    @products[row][lane] = line.product
-    @prices[row][lane] = line.price
-    @quantities[row][lane] = line.quantity
+  // With the loops this way round, the compiler transposes eight rows at a time in registers.
+  for row in 0..size {
+    for lane in 0..lanes {
+      line = lines[starts[lane] + row]
+      @products[row][lane] = line.product
+      @prices[row][lane] = line.price
+      @quantities[row][lane] = line.quantity
+    }
   }
-}
 
-inline fn Batch.store(self, lane: Int, edit run: [Line]) {
-  require 0 <= lane < lanes, run.size <= max_size
+  for exchange in network.for_size[size] { @compare_and_swap(exchange) }
 
-  for row in 0..run.size {
-    run[row] = Line {
-      product: @products[row][lane],
-      price: @prices[row][lane],
-      quantity: @quantities[row][lane],
+  for row in 0..size {
+    for lane in 0..lanes {
+      lines.prefetch(starts[lane] + row + lookahead)
+      lines[starts[lane] + row] = Line {
+        product: @products[row][lane],
+        price: @prices[row][lane],
+        quantity: @quantities[row][lane],
+      }
     }
   }
 }
 
-inline fn Batch.exchange(edit self, exchange: Exchange) {
+inline fn Batch.compare_and_swap(edit self, exchange: Exchange) {
   Exchange { low, high } = exchange
-  var swaps = [i32(0); lanes]
+  var low_product = @products[low], high_product = @products[high]
+  var low_price = @prices[low], high_price = @prices[high]
+  var low_quantity = @quantities[low], high_quantity = @quantities[high]
   for lane in 0..lanes {
-    is_later_product = @products[low][lane] > @products[high][lane]
-    is_same_product = @products[low][lane] == @products[high][lane]
-    is_higher_price = @prices[low][lane] > @prices[high][lane]
-    swaps[lane] = if is_later_product | (is_same_product & is_higher_price) { -1 } else { 0 }
+    (a, b) = (low_product[lane], high_product[lane])
+    should_swap = (a > b) | ((a == b) & (low_price[lane] > high_price[lane]))
+    (low_product[lane], high_product[lane]) = (min(a, b), max(a, b))
+    swap_if(should_swap, edit low_price[lane], edit high_price[lane])
+    swap_if(should_swap, edit low_quantity[lane], edit high_quantity[lane])
   }
 
-  swap_lanes(edit @products, exchange, swaps)
-  swap_lanes(edit @prices, exchange, swaps)
-  swap_lanes(edit @quantities, exchange, swaps)
+  (@products[low], @products[high]) = (low_product, high_product)
+  (@prices[low], @prices[high]) = (low_price, high_price)
+  (@quantities[low], @quantities[high]) = (low_quantity, high_quantity)
 }
 
-// Swaps two rows' values in the lanes where `swaps` is negative.
-inline fn swap_lanes<T: Plain>(
-  edit rows: [[T; lanes]; max_size],
-  exchange: Exchange,
-  swaps: [i32; lanes],
-) {
-  var low = rows[exchange.low], high = rows[exchange.high]
-  for lane in 0..lanes {
-    (a, b) = (low[lane], high[lane])
-    low[lane] = if swaps[lane] < 0 { b } else { a }
-    high[lane] = if swaps[lane] < 0 { a } else { b }
-  }
-
-  rows[exchange.low] = low
-  rows[exchange.high] = high
+// In vector code, this is faster than choosing each of the two values with an `if`.
+inline fn swap_if(should_swap: Bool, edit a: i32, edit b: i32) {
+  difference = if should_swap { a ^ b } else { 0 }
+  a ^= difference
+  b ^= difference
 }

@@ -21,6 +21,8 @@ pub fn Sorter.new() -> Sorter {
 
 // Sorts the baskets that begin at `starts`, the last of which runs to the end of `lines`.
 pub fn Sorter.sort_baskets(edit self, edit lines: [Line], starts: [Int]) {
+  require not starts.is_empty()
+
   var end = lines.size
   for start in reverse starts {
     if end - start <= network.max_size {
@@ -34,7 +36,8 @@ pub fn Sorter.sort_baskets(edit self, edit lines: [Line], starts: [Int]) {
     end = start
   }
 
-  @sort_runs(edit lines)
+  // Runs are visited out of order, which the processor can't foresee, so fetch a stretch ahead.
+  @sort_runs(edit lines, lines.size - starts[0])
   @merge_runs(edit lines)
 }
 
@@ -50,10 +53,10 @@ fn Sorter.cut_into_runs(edit self, start: Size, end: Size) {
   @to_merge.push((start, end))
 }
 
-fn Sorter.sort_runs(edit self, edit lines: [Line]) {
+fn Sorter.sort_runs(edit self, edit lines: [Line], lookahead: Size) {
   for size, edit starts in @runs_by_size {
     // Runs of 0 or 1 lines were queued only because testing for them would be mispredicted.
-    if size > 1 and not starts.is_empty() { batch.sort_runs(edit lines, starts, size) }
+    if size > 1 and not starts.is_empty() { batch.sort_runs(edit lines, starts, size, lookahead) }
     starts.clear()
   }
 }
