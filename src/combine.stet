@@ -85,12 +85,28 @@ fn Combiner.pool_repeats(self, edit stretch: [Line]) {
 
 // Moves the quantities of matching lines into as few as can hold them, and leaves 0 in the rest.
 fn pool(edit matching: [Line]) {
+  claim total_quantity(matching) == total_quantity(old matching)
+
   var rest = 0
-  for line in matching { rest += line.quantity }
-  for edit line in matching {
-    line.quantity = i32(rest.clamp(i32.min_value(), i32.max_value()))
-    rest -= line.quantity
+  for at, line in matching {
+    invariant rest == total_quantity(matching[..at]) and fits(rest, at)
+
+    rest += line.quantity
   }
+
+  for at in 0..matching.size {
+    invariant total_quantity(matching[..at]) + rest == total_quantity(old matching)
+    invariant fits(rest, matching.size - at)
+
+    matching[at].quantity = i32(rest.clamp(i32.min_value(), i32.max_value()))
+    rest -= matching[at].quantity
+  }
+}
+
+spec fn total_quantity(lines: [Line]) -> Int { lines.sum(line => line.quantity) }
+
+spec fn fits(total: Int, line_count: Int) -> Bool {
+  line_count * i32.min_value() <= total <= line_count * i32.max_value()
 }
 
 // Moves the lines in from..end that have a quantity down to `to`, and returns where they end.
