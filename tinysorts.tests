@@ -106,3 +106,34 @@ test "repeats are combined, and baskets kept apart, around the edge of a block o
   baskets = [first + List.filled(each(0, 1, 2, 3, 64, 130), tea), [], [tea, tea], []]
   expect normalized(baskets) == plain.normalized(baskets)
 }
+
+// Whether each product and price has the same total in both.
+fn has_same_contents(a: [Line], b: [Line]) -> Bool {
+  var balances = Map<(u32, i32), Int>()
+  for one in a {
+    balances.get_or_insert((one.product, one.price), 0) += one.quantity
+  }
+
+  for one in b {
+    balances.get_or_insert((one.product, one.price), 0) -= one.quantity
+  }
+
+  balances.all((_, balance) => balance == 0)
+}
+
+test "no basket gains or loses anything, over several stretches of the real size" {
+  set_time_limit(120s)
+
+  mix = each(Mix.all)
+  var rng = random.new(1)
+  small = List.filled_by(1000, _ => rng.below(40))
+  sizes = small + [stretch_size + 1, 0, 600, 300] + List.filled(stretch_size + 1, 0) + [5]
+  baskets = sizes.map(size => samples.lines(edit rng, mix, size))
+  flat = normalized(baskets)
+  expect flat == plain.normalized(baskets)
+
+  bounds = flat.offsets + [flat.lines.size]
+  for at, basket in baskets {
+    expect has_same_contents(basket, flat.lines[bounds[at]..bounds[at + 1]])
+  }
+}
