@@ -4,7 +4,7 @@ import random { Rng }
 import tinysorts { Line }
 
 const default_line_count = 40_000_000
-const rounds = 3
+const rounds = 5
 
 data Baskets { lines: List<Line> = [], offsets: List<Int> = [] }
 
@@ -77,18 +77,31 @@ fn normalize_with_general_sort(edit lines: List<Line>, edit offsets: [Int]) {
 // No price here is negative.
 fn key(line: Line) -> u64 { (u64(line.product) << 32) | u64(line.price) }
 
-// Returns the answer, and the nanoseconds for each line in the fastest round.
-fn measure<E>(input: Baskets, normalize: fn(edit List<Line>, edit [Int]) fails E) -> (Baskets, F64)
-    fails E {
-  var baskets = Baskets {}, best = F64.infinity()
+data Timing { ours: Duration, general: Duration }
+
+// The best time of each version, or none if their answers differ.
+// They take turns, so that a busy spell on the machine slows both.
+fn measure(input: Baskets) -> Timing? {
+  var best = Timing { ours: 24h, general: 24h }
   for _ in 0..rounds {
-    baskets = input
+    var answer = copy input, expected = copy input
     start = Clock.monotonic()
-    normalize(edit baskets.lines, edit baskets.offsets)
-    best = min(best, (Clock.monotonic() - start).float_seconds())
+    tinysorts.normalize(edit answer.lines, edit answer.offsets)
+    middle = Clock.monotonic()
+    normalize_with_general_sort(edit expected.lines, edit expected.offsets)
+    best.general = min(best.general, Clock.monotonic() - middle)
+    best.ours = min(best.ours, middle - start)
+    if answer != expected { return none }
   }
 
-  (baskets, best * 1e9 / F64(input.lines.size))
+  best
+}
+
+fn report(workload: Workload, input: Baskets, timing: Timing) -> Text {
+  ours = timing.ours.float_seconds() * 1e9 / F64(input.lines.size)
+  general = timing.general.float_seconds() * 1e9 / F64(input.lines.size)
+  "{workload.title.pad_end(20)}{input.offsets.size.with_commas().pad_start(11)} baskets: "
+    + "{ours.to_fixed(1)} ns a line against {general.to_fixed(1)}, {(general / ours).to_fixed(1)}x"
 }
 
 fn requested_line_count() -> Size? {
@@ -107,17 +120,12 @@ fn main() -> u8 {
 
   for workload in Workload.all {
     input = generate(workload, line_count)
-    (expected, general) = measure(input, normalize_with_general_sort)
-    (answer, ours) = measure(input, tinysorts.normalize)
-    if answer != expected {
+    timing = measure(input) else {
       Log.line("{workload.title}: the answers differ")
       return 1
     }
 
-    Console.print(
-      "{workload.title.pad_end(20)}{input.offsets.size.with_commas().pad_start(11)} baskets: "
-        + "{ours.to_fixed(1)} ns a line against {general.to_fixed(1)}, {(general / ours).to_fixed(1)}x"
-    )
+    Console.print(report(workload, input, timing))
   }
 
   0
