@@ -2,10 +2,9 @@
 
 pub module
 
-import ./src/combine { Combiner }
 import ./src/layout
 import ./src/line
-import ./src/sorter { Sorter }
+import ./src/waves
 
 pub type Line = line.Line
 pub type BadOffsets = layout.BadOffsets
@@ -26,31 +25,5 @@ pub fn normalize(edit lines: List<Line>, edit offsets: [Int]) fails BadOffsets {
   claim if fails { lines == old lines and offsets == old offsets }
 
   layout.check(offsets, lines.size)
-  lines.truncate(normalize_stretches(edit lines, edit offsets, stretch_size))
-}
-
-// Returns how many lines are left at the front of `lines`.
-fn normalize_stretches(edit lines: [Line], edit offsets: [Int], max_size: Size) -> Size {
-  var sorter = Sorter(), combiner = Combiner()
-  var first: Size = 0, kept: Size = 0
-  while first < offsets.size {
-    next = first + baskets_in_stretch(offsets[first..], lines.size, max_size)
-    end = if next < offsets.size { offsets[next] } else { lines.size }
-    sorter.sort_baskets(edit lines[..end], offsets[first..next])
-    kept = combiner.combine(edit lines, edit offsets[first..next], end, kept)
-    first = next
-  }
-
-  kept
-}
-
-// How many of these baskets make the next stretch. It has at most `max_size` baskets and as many
-// lines, unless it's a single basket that's longer.
-fn baskets_in_stretch(starts: [Int], end: Size, max_size: Size) -> Size {
-  require not starts.is_empty()
-
-  limit = starts[0] + max_size
-  if starts.size <= max_size and end <= limit { return starts.size }
-  ends = starts[1..].first_items(max_size)
-  max(ends.partition_point(basket_end => basket_end <= limit), 1)
+  lines.truncate(waves.normalize(edit lines, edit offsets, stretch_size))
 }

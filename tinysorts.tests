@@ -55,15 +55,6 @@ test "bad offsets change nothing" {
   expect flat == before
 }
 
-test baskets_in_stretch {
-  [0, 1, 2], 4, 4          => 3
-  [0, 1, 2], 5, 4          => 2
-  [10, 12, 14, 15], 20, 4  => 2
-  [0, 9, 10], 10, 4        => 1
-  [0], 9, 4                => 1
-  [0, 0, 0, 0, 0, 0], 0, 4 => 4
-}
-
 test "it agrees with the plain version on generated baskets" (baskets: List<List<Line>>) {
   expect normalized(baskets) == plain.normalized(baskets)
 }
@@ -77,7 +68,7 @@ test "it agrees with the plain version wherever the stretches end" (
   sizes = List.filled_by(30, _ => rng.below(1 << rng.below(8)))
   baskets = sizes.map(size => samples.lines(edit rng, mix, size))
   var flat = flatten(baskets)
-  kept = normalize_stretches(edit flat.lines, edit flat.offsets, Int(max_size) + 1)
+  kept = waves.normalize(edit flat.lines, edit flat.offsets, Int(max_size) + 1)
   flat.lines.truncate(kept)
   expect flat == plain.normalized(baskets)
 }
