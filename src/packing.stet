@@ -1,0 +1,125 @@
+// Packs a whole line into one 64-bit key, so that sorting it takes only a minimum and a maximum.
+//
+// The product has the high half. The price comes next, and shares the low half with the quantity.
+// So keys are in order of product and then price. A line whose values don't fit has no key.
+import cpu/simd512
+import ./line { Line }
+
+pub type QuantityBits = Int where 2 <= it <= 30
+
+pub data Packing { quantity_bits: QuantityBits = 16 }
+
+const sample_size = 64
+const group_size = 16  // The lines that are packed at once.
+const sign_bit: u32 = 1 << 31
+
+// Divides the bits to suit most of these lines. A poor choice only costs time.
+pub fn Packing.new(lines: [Line]) -> Packing {
+  // How many of a sample would fit, for each number of bits that the quantity could have.
+  var fitting = [0; 31]
+  for at in 0..lines.size by lines.size / sample_size + 1 {
+    line = lines[at]
+    for bits in signed_bits(line.quantity)..=min(32 - signed_bits(line.price), 30) {
+      fitting[bits] += 1
+    }
+  }
+
+  var fewest = 2, most = 2
+  for bits in 2..=30 {
+    if fitting[bits] > fitting[most] { fewest = bits }
+    if fitting[bits] >= fitting[most] { most = bits }
+  }
+
+  Packing { quantity_bits: (fewest + most + 1) / 2 }
+}
+
+fn signed_bits(value: i32) -> Int { (value ^ (value >> 31)).bit_width() + 1 }
+
+pub inline fn Packing.quantity_mask(self) -> Int { (1 << @quantity_bits) - 1 }
+
+pub inline fn Packing.fits(self, line: Line) -> Bool { @excess(line) == 0 }
+
+// The bits of a line that there's no room for.
+inline fn Packing.excess(self, line: Line) -> u32 {
+  price_bits = 32 - @quantity_bits
+  (biased(line.price, price_bits) >> price_bits)
+    | (biased(line.quantity, @quantity_bits) >> @quantity_bits)
+}
+
+// Maps the signed numbers of this many bits to the unsigned ones, in order.
+inline fn biased(value: i32, bits: QuantityBits) -> u32 {
+  u32.wrap(value) +% (u32(1) << (bits - 1))
+}
+
+pub inline fn Packing.key(self, line: Line) -> Int {
+  Int.wrap((u64(high_half(line)) << 32) | u64(@low_half(line)))
+}
+
+inline fn Packing.low_half(self, line: Line) -> u32 {
+  price = biased(line.price, 32 - @quantity_bits) <<% @quantity_bits
+  price | (u32.wrap(line.quantity) & u32(@quantity_mask()))
+}
+
+// Keys are signed, since AVX2 can't compare unsigned ones.
+inline fn high_half(line: Line) -> u32 { line.product ^ sign_bit }
+
+pub inline fn Packing.line(self, key: Int) -> Line {
+  price_bits = 32 - @quantity_bits
+  Line {
+    product: u32.wrap(key >> 32) ^ sign_bit,
+    price: i32.wrap(u32.wrap(key) ^ sign_bit) >> @quantity_bits,
+    quantity: (i32.wrap(key) <<% price_bits) >> price_bits,
+  }
+}
+
+// Returns whether every line fits.
+pub simd fn Packing.pack(self, lines: [Line], edit keys: [Int]) -> Bool {
+  require keys.size == lines.size
+
+  simd512.enable()
+  var excesses = [u32(0); group_size], at: Size = 0
+  while at + group_size <= lines.size {
+    @pack_group(lines[at..][..group_size], edit keys[at..][..group_size], edit excesses)
+    at += group_size
+  }
+
+  var excess: u32 = 0
+  for lane in 0..group_size { excess |= excesses[lane] }
+  for rest in at..lines.size {
+    keys[rest] = @key(lines[rest])
+    excess |= @excess(lines[rest])
+  }
+
+  excess == 0
+}
+
+// Working on halves, and joining them as bytes, takes half the instructions that `key` would.
+inline fn Packing.pack_group(
+  self,
+  lines: [Line],
+  edit keys: [Int],
+  edit excesses: [u32; group_size],
+) {
+  require lines.size == group_size, keys.size == group_size
+
+  var high = [u32(0); group_size], low = [u32(0); group_size], bytes = [u8(0); 8 * group_size]
+  for lane in 0..group_size {
+    high[lane] = high_half(lines[lane])
+    low[lane] = @low_half(lines[lane])
+    excesses[lane] |= @excess(lines[lane])
+  }
+
+  for lane in 0..group_size {
+    bytes.store_le32(8 * lane, low[lane])
+    bytes.store_le32(8 * lane + 4, high[lane])
+  }
+
+  for lane in 0..group_size { keys[lane] = Int.wrap(bytes.load_le64(8 * lane)) }
+}
+
+pub simd fn Packing.unpack(self, keys: [Int], edit lines: [Line]) {
+  require keys.size == lines.size
+
+  simd512.enable()
+  for at, key in keys { lines[at] = @line(key) }
+}
