@@ -1,9 +1,32 @@
 // A finished stretch, which waits outside the caller's lists until its place in them is known.
 import ./line { Line }
+import ./packing { Packing }
+import ./stretch { start_of }
 
-pub data Staged { lines: List<Line> = [], starts: List<Int> = [] }
+pub data Staged {
+  packing: Packing = Packing {},
+  keys: List<Int> = [],  // Only the first `line_count` of these are in use.
+  line_count: Size = 0,
+  starts: List<u16> = [],
 
-pub fn Staged.line_count(self) -> Size { @lines.size }
+  // The baskets whose keys only hold a place, and their real lines.
+  odd_baskets: List<Size> = [],
+  odd_starts: List<Int> = [],
+  odd_lines: List<Line> = [],
+}
+
+// Fills `out` with the lines from `first` on.
+fn Staged.write(self, first: Size, edit out: [Line]) {
+  @packing.unpack(@keys[first..][..out.size], edit out)
+  for at, basket in @odd_baskets {
+    lines = @odd_lines[@odd_starts[at]..start_of(@odd_starts, @odd_lines.size, at + 1)]
+    start = Int(@starts[basket]) - first
+    from = max(start, 0)
+    to = min(start + lines.size, out.size)
+    if from < to { out[from..to].copy_from(lines[from - start..to - start]) }
+  }
+}
+
 pub fn Staged.basket_count(self) -> Size { @starts.size }
 
 // Fills `out` with a wave's lines, leaving out the first `skipped`.
@@ -11,12 +34,10 @@ pub fn write_lines(wave: [Staged], skipped: Size, edit out: [Line]) {
   var start: Int = -skipped
   for staged in wave {
     from = max(start, 0)
-    to = min(start + staged.line_count(), out.size)
-    if from < to {
-      out[from..to].copy_from(staged.lines[from - start..to - start])
-    }
+    to = min(start + staged.line_count, out.size)
+    if from < to { staged.write(from - start, edit out[from..to]) }
 
-    start += staged.line_count()
+    start += staged.line_count
   }
 }
 
@@ -29,6 +50,6 @@ pub fn write_offsets(wave: [Staged], wave_start: Size, skipped: Size, edit out: 
     }
 
     first += staged.basket_count()
-    start += staged.line_count()
+    start += staged.line_count
   }
 }

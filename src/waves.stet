@@ -4,6 +4,7 @@
 // results are staged, and written back while the next wave is being sorted.
 import parallel
 import ./line { Line }
+import ./narrow { Narrow }
 import ./staged { Staged }
 import ./stretch { Stretch, start_of }
 import ./wide { Wide }
@@ -11,7 +12,7 @@ import ./wide { Wide }
 // A package can't ask how many cores there are, and this many divide evenly among 2, 4 or 8.
 const stretches_in_wave = 8
 
-type Worker { wide: Wide, result: Staged = Staged {} }
+type Worker { narrow: Narrow, result: Staged = Staged {} }
 
 type Pipeline {
   workers: List<Worker> = [],
@@ -62,13 +63,13 @@ fn Pipeline.pass_huge_basket(edit self, edit lines: [Line], edit offsets: [Int],
 // worker.
 fn Pipeline.advance(edit self, edit lines: [Line], edit offsets: [Int], wave: [Stretch]) {
   count = max(wave.size, @staged.size)
-  while @workers.size < count { @workers.push(Worker { wide: Wide() }) }
+  while @workers.size < count { @workers.push(Worker { narrow: Narrow() }) }
 
   edit workers = @workers[..count]
   previous = @staged[..]
   (written, first_staged, first) = (@lines_written, @baskets_written, @baskets_read)
   start = start_of(offsets, lines.size, first)
-  line_count = previous.sum(result => result.line_count())
+  line_count = previous.sum(result => result.line_count)
   line_share = line_count / count
   basket_share = (first - first_staged) / count
   lines.edit_split(start, (free_lines, unread) => {
@@ -82,9 +83,10 @@ fn Pipeline.advance(edit self, edit lines: [Line], edit offsets: [Int], wave: [S
         staged.write_lines(previous, number * line_share, edit own_lines)
         staged.write_offsets(previous, written, number * basket_share, edit own_offsets)
         if wave.get(number) is some(own) {
-          worker.stage(
+          worker.narrow.normalize(
             unread[own.start - start..own.end - start],
             starts[own.first - first..own.next - first],
+            edit worker.result,
           )
         }
       })
@@ -106,12 +108,4 @@ fn Pipeline.advance(edit self, edit lines: [Line], edit offsets: [Int], wave: [S
   @staged.grow_to(wave.size, Staged {})
   @staged.truncate(wave.size)
   for number in 0..wave.size { swap(edit @staged[number], edit @workers[number].result) }
-}
-
-fn Worker.stage(edit self, lines: [Line], starts: [Int]) {
-  @result.lines.clear()
-  @result.lines.extend(lines)
-  @result.starts.clear()
-  for start in starts { @result.starts.push(start - starts[0]) }
-  @result.lines.truncate(@wide.normalize(edit @result.lines, edit @result.starts, 0))
 }

@@ -1,0 +1,50 @@
+import random
+import ../tests/plain { Flat }
+import ../tests/samples { Mix, line_of }
+
+// Checks the answer against the plain version's, and returns which baskets were odd.
+fn odd_baskets(baskets: [List<Line>]) -> List<Size> {
+  flat = plain.flatten(baskets)
+  var narrow = Narrow(), result = Staged {}
+  narrow.normalize(flat.lines, flat.offsets, edit result)
+  var lines = List.filled(result.line_count, line_of(0, 0, 0))
+  var offsets = List.filled(baskets.size, 0)
+  staged.write_lines([result], 0, edit lines)
+  staged.write_offsets([result], 0, 0, edit offsets)
+  expect Flat { lines, offsets } == plain.normalized(baskets)
+  result.odd_baskets
+}
+
+test "ordinary baskets of every size are sorted as keys, whatever shares their batch" {
+  var rng = random.new(1)
+  mix = each(Mix.shop, :repeats, :one_price)
+  step = each(1, 7, 37)
+  baskets =
+    List.filled_by(columns.max_size / step + 1, at => samples.lines(edit rng, mix, at * step))
+  expect odd_baskets(baskets) == []
+}
+
+test "only the baskets that need it are sorted as whole lines" {
+  tea = line_of(4, 250, 1)
+  dear = line_of(9, i32.max_value(), 1)
+  expect odd_baskets([[tea], [dear, tea, dear], [], [tea, tea], [dear]]) == [1, 4]
+}
+
+// This price leaves 16 bits for the quantity, and its key then matches a short basket's padding.
+fn dearest(quantities: [i32]) -> List<Line> {
+  quantities.map(quantity => line_of(u32.max_value(), 32_767, quantity))
+}
+
+test "a total that outgrows a key stays exact" {
+  others = List.filled_by(each(0, 7, 10, 15, 100), at => line_of(u32(at), 32_767, 32_767))
+  baskets = [
+    dearest([32_766, 1]) + others,
+    dearest([32_767, 1]) + others,
+    dearest([-32_767, -1]) + others,
+    dearest([-32_768, -1]) + others,
+    dearest([-32_768, -32_768]) + others,
+    dearest([32_767]),
+  ]
+
+  expect odd_baskets(baskets) == [1, 3, 4]
+}
