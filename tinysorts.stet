@@ -4,14 +4,11 @@ pub module
 
 import ./src/layout
 import ./src/line
+import ./src/stretch
 import ./src/waves
 
 pub type Line = line.Line
 pub type BadOffsets = layout.BadOffsets
-
-// A stretch is the baskets that are sorted and then combined together. This many lines, with their
-// scratch space, stay in a core's second-level cache from the one step to the other.
-const stretch_size = 16_384
 
 // Sorts each basket by product and then price, combines the lines that match in both, closes the
 // gaps and rewrites the offsets.
@@ -25,5 +22,5 @@ pub fn normalize(edit lines: List<Line>, edit offsets: [Int]) fails BadOffsets {
   claim if fails { lines == old lines and offsets == old offsets }
 
   layout.check(offsets, lines.size)
-  lines.truncate(waves.normalize(edit lines, edit offsets, stretch_size))
+  lines.truncate(waves.normalize(edit lines, edit offsets, stretch.max_lines))
 }

@@ -118,7 +118,7 @@ test "no basket gains or loses anything, over several stretches of the real size
   mix = each(Mix.all)
   var rng = random.new(1)
   small = List.filled_by(1000, _ => rng.below(40))
-  sizes = small + [stretch_size + 1, 0, 600, 300] + List.filled(stretch_size + 1, 0) + [5]
+  sizes = small + [stretch.max_lines + 1, 0, 600, 300] + List.filled(stretch.max_lines + 1, 0) + [5]
   baskets = sizes.map(size => samples.lines(edit rng, mix, size))
   flat = normalized(baskets)
   expect flat == plain.normalized(baskets)

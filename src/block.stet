@@ -15,70 +15,45 @@ pub inline fn transposed(block: Block) -> Block {
   result
 }
 
-// Batcher's networks, as pairs of rows. They're written out so that the compiler unrolls them.
-const sort_8: [(u8, u8); 19] = [
-  (0, 1),
-  (2, 3),
-  (4, 5),
-  (6, 7),
-  (0, 2),
-  (1, 3),
-  (4, 6),
-  (5, 7),
-  (1, 2),
-  (5, 6),
-  (0, 4),
-  (3, 7),
-  (1, 5),
-  (2, 6),
-  (2, 4),
-  (3, 5),
-  (1, 2),
-  (3, 4),
-  (5, 6),
+// Batcher's networks, with the two rows of each step as the digits of a byte. They're written out
+// so that the compiler unrolls them.
+const sort_8: [u8; 19] = [
+  0x01, 0x23, 0x45, 0x67, 0x02, 0x13, 0x46, 0x57, 0x12, 0x56,
+  0x04, 0x37, 0x15, 0x26, 0x24, 0x35, 0x12, 0x34, 0x56,
 ]
 
-const merge_16: [(u8, u8); 25] = [
-  (0, 8),
-  (1, 9),
-  (2, 10),
-  (3, 11),
-  (4, 12),
-  (5, 13),
-  (6, 14),
-  (7, 15),
-  (4, 8),
-  (5, 9),
-  (6, 10),
-  (7, 11),
-  (2, 4),
-  (3, 5),
-  (6, 8),
-  (7, 9),
-  (10, 12),
-  (11, 13),
-  (1, 2),
-  (3, 4),
-  (5, 6),
-  (7, 8),
-  (9, 10),
-  (11, 12),
-  (13, 14),
+const merge_16: [u8; 25] = [
+  0x08, 0x19, 0x2a, 0x3b, 0x4c, 0x5d, 0x6e, 0x7f, 0x48, 0x59, 0x6a, 0x7b,
+  0x24, 0x35, 0x68, 0x79, 0xac, 0xbd, 0x12, 0x34, 0x56, 0x78, 0x9a, 0xbc, 0xde,
 ]
 
 pub inline fn sort_columns(edit block: Block) {
-  for step in 0..sort_8.size { compare_and_swap(edit block, sort_8[step].0, sort_8[step].1) }
+  for step in 0..sort_8.size {
+    compare_and_swap(edit block, sort_8[step] / 16, sort_8[step] % 16)
+  }
 }
 
-// Merges each sorted column of `low` with that of `high`, which gets the larger half.
-pub inline fn merge_columns(edit low: Block, edit high: Block) {
+// A tile is several blocks, one above another, and a level is a block's place in it.
+pub inline fn put<n>(edit tile: [Row; n], level: Size, block: Block) {
+  for row in 0..lanes { tile[level * lanes + row] = block[row] }
+}
+
+// Merges the sorted columns of two levels, of which `high` gets the larger halves.
+pub inline fn merge_columns<n>(edit tile: [Row; n], low: Size, high: Size) {
   var rows = [[0; lanes]; 2 * lanes]
-  for row in 0..lanes { (rows[row], rows[lanes + row]) = (low[row], high[row]) }
-  for step in 0..merge_16.size {
-    compare_and_swap(edit rows, merge_16[step].0, merge_16[step].1)
+  for row in 0..lanes {
+    rows[row] = tile[low * lanes + row]
+    rows[lanes + row] = tile[high * lanes + row]
   }
 
-  for row in 0..lanes { (low[row], high[row]) = (rows[row], rows[lanes + row]) }
+  for step in 0..merge_16.size {
+    compare_and_swap(edit rows, merge_16[step] / 16, merge_16[step] % 16)
+  }
+
+  for row in 0..lanes {
+    tile[low * lanes + row] = rows[row]
+    tile[high * lanes + row] = rows[lanes + row]
+  }
 }
 
 // Intel's chips have only one unit for a minimum or a maximum of this width, so the larger key is

@@ -19,11 +19,13 @@ test "every column of zeros and ones is sorted" {
 
 test "every two sorted columns of zeros and ones are merged" {
   (low_zeros, more) = (each(0..=lanes), each(0, 1))
-  var low = block_of((row, _) => Int(row >= low_zeros))
-  var high = block_of((row, lane) => Int(row >= lane + more))
-  merge_columns(edit low, edit high)
-  expect low == block_of((row, lane) => Int(row >= low_zeros + lane + more))
-  expect high == block_of((row, lane) => Int(lanes + row >= low_zeros + lane + more))
+  var tile = [[0; lanes]; 2 * lanes]
+  put(edit tile, 0, block_of((row, _) => Int(row >= low_zeros)))
+  put(edit tile, 1, block_of((row, lane) => Int(row >= lane + more)))
+  merge_columns(edit tile, 0, 1)
+  for row, keys in tile {
+    for lane, key in keys { expect key == Int(row >= low_zeros + lane + more) }
+  }
 }
 
 test "transposing turns rows into columns" {

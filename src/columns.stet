@@ -3,105 +3,197 @@ import cpu/simd512
 import ./block { Block, Row, lanes }
 import ./network
 import ./packing { Packing }
+import ./plan { Basket, Plan, max_height, max_rows }
+import ./stretch { max_lines }
 
-pub const max_blocks = network.max_size
-pub const max_size = max_blocks * lanes
+// Lists of these sizes need no guards, whatever the plan says.
+pub const key_room = max_lines + max_height * lanes
+pub const row_room = max_rows + max_height
 
-// Where a basket's keys are, and the first of the rows that its result goes in.
-pub data Slot { start: u16, size: u16, first_row: u16, basket: u16 }
+type Batch = [Basket; lanes]
 
-pub inline fn rows_for(size: Size) -> Size { (size + lanes - 1) / lanes }
+// Which of a batch's blocks, counting from the top.
+type Level = Int where 0 <= it < max_height
 
-// From `max_size - size` on, this has all bits set for the keys that are past a basket's end.
-const past_end: List<Int> = List.filled_by(2 * max_size, at => if at < max_size { 0 } else { -1 })
-
-// Puts each basket's keys in its rows, in order. The first of a group of matching keys gets their
-// total quantity, and the others get 0, as does the rest of the last row. A basket with a total
-// that doesn't fit a key is added to `overflowed`.
-//
-// The slots come in full batches, whose first has the most rows. None may be empty, and `keys` has
-// to go on for `max_size` past each one's start.
-pub simd fn sort(
+// Puts the keys of each basket that isn't long in its rows, in order. The first of a group of
+// matching keys gets their total quantity, and the others get none, nor does the padding after
+// them. A basket with a total that doesn't fit a key is added to `overflowed`.
+pub fn sort(
   packing: Packing,
   keys: [Int],
-  slots: [Slot],
+  plan: Plan,
   edit rows: [Row],
-  edit overflowed: List<Size>,
+  edit overflowed: List<Basket>,
 ) {
-  simd512.enable()
-  var tile = [[[0; lanes]; lanes]; max_blocks]
-  mask = packing.quantity_mask()
-  for number in 0..slots.size / lanes {
-    batch = slots[number * lanes..][..lanes]
-    count = rows_for(batch[0].size)
-    var carry = [0; lanes], overflows = [0; lanes]
-    if count == 1 {
-      var only = sorted_block(keys, batch, 0, mask)
-      combine(edit only, unlike(only[0]), mask, edit carry, edit overflows)
-      store(only, batch, 0, edit rows)
-    } else if count == 2 {
-      var low = sorted_block(keys, batch, 0, mask), high = sorted_block(keys, batch, 1, mask)
-      block.merge_columns(edit low, edit high)
-      combine(edit high, low[lanes - 1], mask, edit carry, edit overflows)
-      store(high, batch, 1, edit rows)
-      combine(edit low, unlike(low[0]), mask, edit carry, edit overflows)
-      store(low, batch, 0, edit rows)
-    } else {
-      for level in 0..count {
-        sorted = sorted_block(keys, batch, level, mask)
-        for row in 0..lanes { tile[level][row] = sorted[row] }
-      }
+  sort_short<1>(packing, keys, plan, edit rows, edit overflowed)
+  sort_short<2>(packing, keys, plan, edit rows, edit overflowed)
+  sort_short<3>(packing, keys, plan, edit rows, edit overflowed)
+  sort_tall(packing, keys, plan, edit rows, edit overflowed)
+}
 
-      for exchange in network.for_size[count] {
-        var low = [[0; lanes]; lanes], high = [[0; lanes]; lanes]
-        for row in 0..lanes {
-          (low[row], high[row]) = (tile[exchange.low][row], tile[exchange.high][row])
-        }
+// Any spare lanes sort the last basket again, and store the same answer over it.
+inline fn batch_at(queue: [Basket], first: Size, edit batch: Batch) {
+  require first < queue.size
 
-        block.merge_columns(edit low, edit high)
-        for row in 0..lanes {
-          (tile[exchange.low][row], tile[exchange.high][row]) = (low[row], high[row])
-        }
-      }
-
-      for level in reverse 0..count {
-        var sorted = [[0; lanes]; lanes]
-        for row in 0..lanes { sorted[row] = tile[level][row] }
-        above = if level > 0 { tile[level - 1][lanes - 1] } else { unlike(sorted[0]) }
-        combine(edit sorted, above, mask, edit carry, edit overflows)
-        store(sorted, batch, level, edit rows)
-      }
-    }
-
-    var flagged: u8 = 0
-    for lane in 0..lanes {
-      flagged |= if (overflows[lane] & (mask ^ (mask >> 1))) != 0 { u8(1) << lane } else { 0 }
-    }
-
-    while flagged != 0 {
-      overflowed.push(batch[flagged.trailing_zeros()].basket)
-      flagged &= flagged - 1
-    }
+  if first + lanes <= queue.size {
+    for lane in 0..lanes { batch[lane] = queue[first + lane] }
+  } else {
+    for lane in 0..lanes { batch[lane] = queue[min(first + lane, queue.size - 1)] }
   }
 }
 
-// Eight keys of each basket, as sorted columns. A basket that has run out is padded with the
-// largest product and price, and no quantity.
-inline fn sorted_block(keys: [Int], batch: [Slot], level: Size, mask: Int) -> Block {
-  padding = Int.max_value() & ~mask
+// The baskets of one height, which is so low that a batch stays in registers.
+simd fn sort_short<height>(
+  packing: Packing,
+  keys: [Int],
+  plan: Plan,
+  edit rows: [Row],
+  edit overflowed: List<Basket>,
+) {
+  require keys.size == key_room, rows.size == row_room
+
+  simd512.enable()
+  queue = plan.queue(height)
+  var batch: Batch = [0; lanes]
+  for first in 0..queue.size by lanes {
+    batch_at(queue, first, edit batch)
+    var tile = [[0; lanes]; height * lanes]
+    for level in 0..height {
+      sorted = sorted_block(packing, keys, plan, batch, level, basket => if level < height - 1 {
+        u8.max_value()
+      } else {
+        plan.last_lanes[basket]
+      })
+
+      block.put(edit tile, level, sorted)
+    }
+
+    if height >= 2 { block.merge_columns(edit tile, 0, 1) }
+    if height >= 3 {
+      block.merge_columns(edit tile, 1, 2)
+      block.merge_columns(edit tile, 0, 1)
+    }
+
+    var carry = [0; lanes], changes = [0; lanes]
+    for level in reverse 0..height {
+      results = combined(packing, tile, level, edit carry, edit changes)
+      for lane in 0..lanes { rows[level + plan.first_rows[batch[lane]]] = results[lane] }
+    }
+
+    note_overflows(packing, changes, batch, edit overflowed)
+  }
+}
+
+// The rest, whose blocks are merged in pairs by a network. There are few of each height, so a batch
+// mixes those that are nearest.
+simd fn sort_tall(
+  packing: Packing,
+  keys: [Int],
+  plan: Plan,
+  edit rows: [Row],
+  edit overflowed: List<Basket>,
+) {
+  require keys.size == key_room, rows.size == row_room
+
+  simd512.enable()
+  var queue = List<Basket>(), batch: Batch = [0; lanes], tile = [[0; lanes]; max_height * lanes]
+  for height in reverse 4..=max_height { queue.extend(plan.queue(height)) }
+  for first in 0..queue.size by lanes {
+    batch_at(queue, first, edit batch)
+    last: Level = plan.heights[batch[0]] - 1
+    full: Level = plan.heights[batch[lanes - 1]] - 1
+    for level in 0..full {
+      block.put(
+        edit tile,
+        level,
+        sorted_block(packing, keys, plan, batch, level, _ => u8.max_value()),
+      )
+    }
+
+    for level in full..=last {
+      block.put(
+        edit tile,
+        level,
+        sorted_block(packing, keys, plan, batch, level, basket => lanes_at(plan, basket, level)),
+      )
+    }
+
+    for exchange in network.for_size[last + 1] {
+      block.merge_columns(edit tile, exchange.low, exchange.high)
+    }
+
+    var carry = [0; lanes], changes = [0; lanes]
+    for level in reverse 0..=last {
+      results = combined(packing, tile, level, edit carry, edit changes)
+
+      // A shorter basket has no row at this level, so its first is overwritten until its turn.
+      for lane in 0..lanes {
+        own_level = level * Int(level < plan.heights[batch[lane]])
+        rows[own_level + plan.first_rows[batch[lane]]] = results[lane]
+      }
+    }
+
+    note_overflows(packing, changes, batch, edit overflowed)
+  }
+}
+
+// A bit for each key that a basket has at this level.
+inline fn lanes_at(plan: Plan, basket: Basket, level: Level) -> u8 {
+  left = Int(plan.starts[basket + 1]) - plan.starts[basket] - level * lanes
+  u8((1 << left.clamp(0, lanes)) - 1)
+}
+
+// Eight keys of each basket, as sorted columns. Those that `own_lanes` leaves out become padding.
+inline fn sorted_block(
+  packing: Packing,
+  keys: [Int],
+  plan: Plan,
+  batch: Batch,
+  level: Level,
+  own_lanes: fn(Basket) -> u8,
+) -> Block {
+  require keys.size == key_room
+
   var rows = [[0; lanes]; lanes]
   for row in 0..lanes {
-    slot = batch[row]
-    own = keys[level * lanes + slot.start..][..lanes]
-    unused = past_end[level * lanes + max_size - slot.size..][..lanes]
+    start = level * lanes + plan.starts[batch[row]]
+    own = own_lanes(batch[row])
+    for lane in 0..lanes { rows[row][lane] = keys[start + lane] }
     for lane in 0..lanes {
-      rows[row][lane] = (own[lane] & ~unused[lane]) | (padding & unused[lane])
+      rows[row][lane] = if ((own >> lane) & 1) != 0 { rows[row][lane] } else { packing.padding() }
     }
   }
 
   var columns = block.transposed(rows)
   block.sort_columns(edit columns)
   columns
+}
+
+// Moves each quantity in a block up to the previous key if they match, and returns the block with a
+// row for each basket. `carry` brings in what the block below passed up, and takes out what this
+// one does. `changes` collects the bits that a sum has changed.
+inline fn combined<n>(
+  packing: Packing,
+  tile: [Row; n],
+  level: Level,
+  edit carry: Row,
+  edit changes: Row,
+) -> Block {
+  var results = [[0; lanes]; lanes]
+  for row in reverse 0..lanes {
+    at = level * lanes + row
+    own = tile[at]
+    previous = if at > 0 { tile[at - 1] } else { unlike(own) }
+    for lane in 0..lanes {
+      sum = own[lane] +% carry[lane]
+      changes[lane] |= sum ^ own[lane]
+      bare = packing.without_quantity(own[lane])
+      results[row][lane] = if bare == packing.without_quantity(previous[lane]) { bare } else { sum }
+      carry[lane] = sum -% results[row][lane]
+    }
+  }
+
+  block.transposed(results)
 }
 
 // A row that matches this one in no lane.
@@ -111,28 +203,20 @@ inline fn unlike(row: Row) -> Row {
   flipped
 }
 
-// Moves each quantity up to the previous key if they match. `above` is the row before the block.
-// `carry` brings in what the next block passed up, and takes out what this one does.
-// A sum that doesn't fit sets the quantity's sign bit in `overflows`.
-inline fn combine(edit rows: Block, above: Row, mask: Int, edit carry: Row, edit overflows: Row) {
-  for row in reverse 0..lanes {
-    previous = if row > 0 { rows[row - 1] } else { above }
-    for lane in 0..lanes {
-      key = rows[row][lane]
-      sum = key +% carry[lane]  // Only the quantity's bits of this mean anything.
-      overflows[lane] |= (sum ^ key) & (sum ^ carry[lane])
-      carry[lane] = if ((key ^ previous[lane]) & ~mask) == 0 { sum } else { 0 }
-      rows[row][lane] = (key & ~mask) | ((sum ^ carry[lane]) & mask)
-    }
+// A sum that doesn't fit carries into the price.
+inline fn note_overflows(
+  packing: Packing,
+  changes: Row,
+  batch: Batch,
+  edit overflowed: List<Basket>,
+) {
+  var flagged: u8 = 0
+  for lane in 0..lanes {
+    flagged |= if (changes[lane] & ~packing.quantity_mask()) != 0 { u8(1) << lane } else { 0 }
   }
-}
 
-// A shorter basket has no row at this level, so its last is overwritten until its turn comes.
-inline fn store(columns: Block, batch: [Slot], level: Size, edit rows: [Row]) {
-  results = block.transposed(columns)
-  for row in 0..lanes {
-    slot = batch[row]
-    own_level = if level == 0 { 0 } else { min(level, rows_for(slot.size) - 1) }
-    rows[slot.first_row + own_level] = results[row]
+  while flagged != 0 {
+    overflowed.push(batch[flagged.trailing_zeros()])
+    flagged &= flagged - 1
   }
 }

@@ -3,7 +3,7 @@ import ../tests/plain { Flat }
 import ../tests/samples { Mix, line_of }
 
 // Checks the answer against the plain version's, and returns which baskets were odd.
-fn odd_baskets(baskets: [List<Line>]) -> List<Size> {
+fn odd_baskets(baskets: [List<Line>]) -> List<Int> {
   flat = plain.flatten(baskets)
   var narrow = Narrow(), result = Staged {}
   narrow.normalize(flat.lines, flat.offsets, edit result)
@@ -12,16 +12,18 @@ fn odd_baskets(baskets: [List<Line>]) -> List<Size> {
   staged.write_lines([result], 0, edit lines)
   staged.write_offsets([result], 0, 0, edit offsets)
   expect Flat { lines, offsets } == plain.normalized(baskets)
-  result.odd_baskets
+  result.odd_baskets.map(basket => Int(basket))
 }
 
 test "ordinary baskets of every size are sorted as keys, whatever shares their batch" {
   var rng = random.new(1)
   mix = each(Mix.shop, :repeats, :one_price)
   step = each(1, 7, 37)
-  baskets =
-    List.filled_by(columns.max_size / step + 1, at => samples.lines(edit rng, mix, at * step))
-  expect odd_baskets(baskets) == []
+  baskets = List.filled_by(
+    plan.max_height * lanes / step + 1,
+    at => samples.lines(edit rng, mix, at * step),
+  )
+  for part in baskets.chunks(64) { expect odd_baskets(part) == [] }  // A stretch holds this many.
 }
 
 test "only the baskets that need it are sorted as whole lines" {

@@ -37,6 +37,20 @@ fn signed_bits(value: i32) -> Int { (value ^ (value >> 31)).bit_width() + 1 }
 
 pub inline fn Packing.quantity_mask(self) -> Int { (1 << @quantity_bits) - 1 }
 
+// What a key has under that mask if its quantity is 0.
+pub inline fn Packing.no_quantity(self) -> Int { 1 << (@quantity_bits - 1) }
+
+pub inline fn Packing.has_quantity(self, key: Int) -> Bool {
+  (key & @quantity_mask()) != @no_quantity()
+}
+
+pub inline fn Packing.without_quantity(self, key: Int) -> Int {
+  (key & ~@quantity_mask()) | @no_quantity()
+}
+
+// What fills out a basket's rows. It has no quantity, and the last product and price of all.
+pub inline fn Packing.padding(self) -> Int { @without_quantity(Int.max_value()) }
+
 pub inline fn Packing.fits(self, line: Line) -> Bool { @excess(line) == 0 }
 
 // The bits of a line that there's no room for.
@@ -57,18 +71,17 @@ pub inline fn Packing.key(self, line: Line) -> Int {
 
 inline fn Packing.low_half(self, line: Line) -> u32 {
   price = biased(line.price, 32 - @quantity_bits) <<% @quantity_bits
-  price | (u32.wrap(line.quantity) & u32(@quantity_mask()))
+  price | biased(line.quantity, @quantity_bits)
 }
 
 // Keys are signed, since AVX2 can't compare unsigned ones.
 inline fn high_half(line: Line) -> u32 { line.product ^ sign_bit }
 
 pub inline fn Packing.line(self, key: Int) -> Line {
-  price_bits = 32 - @quantity_bits
   Line {
     product: u32.wrap(key >> 32) ^ sign_bit,
     price: i32.wrap(u32.wrap(key) ^ sign_bit) >> @quantity_bits,
-    quantity: (i32.wrap(key) <<% price_bits) >> price_bits,
+    quantity: (i32.wrap(key) & i32(@quantity_mask())) - i32(@no_quantity()),
   }
 }
 

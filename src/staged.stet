@@ -1,6 +1,7 @@
 // A finished stretch, which waits outside the caller's lists until its place in them is known.
 import ./line { Line }
 import ./packing { Packing }
+import ./plan { Basket }
 import ./stretch { start_of }
 
 pub data Staged {
@@ -10,16 +11,20 @@ pub data Staged {
   starts: List<u16> = [],
 
   // The baskets whose keys only hold a place, and their real lines.
-  odd_baskets: List<Size> = [],
+  odd_baskets: List<Basket> = [],
   odd_starts: List<Int> = [],
   odd_lines: List<Line> = [],
+}
+
+pub fn Staged.odd_basket(self, at: Size) -> [Line] {
+  @odd_lines[@odd_starts[at]..start_of(@odd_starts, @odd_lines.size, at + 1)]
 }
 
 // Fills `out` with the lines from `first` on.
 fn Staged.write(self, first: Size, edit out: [Line]) {
   @packing.unpack(@keys[first..][..out.size], edit out)
   for at, basket in @odd_baskets {
-    lines = @odd_lines[@odd_starts[at]..start_of(@odd_starts, @odd_lines.size, at + 1)]
+    lines = @odd_basket(at)
     start = Int(@starts[basket]) - first
     from = max(start, 0)
     to = min(start + lines.size, out.size)

@@ -1,5 +1,8 @@
 // Cuts the baskets into stretches, each of which is small enough to stay in one core's cache.
 
+pub const max_lines = 16_384
+pub const max_baskets = max_lines / 8
+
 // The baskets from `first` up to `next`, whose lines run from `start` up to `end`.
 pub data Stretch { first: Size, next: Size, start: Size, end: Size }
 
@@ -16,13 +19,14 @@ pub fn start_of(offsets: [Int], line_count: Size, basket: Size) -> Size {
   if basket < offsets.size { offsets[basket] } else { line_count }
 }
 
-// How many of these baskets make the next stretch. It has at most `max_size` baskets and as many
-// lines, unless it's a single basket that's longer.
+// How many of these baskets make the next stretch. It has at most `max_size` lines and no more
+// baskets than that or `max_baskets`, unless it's a single basket that's longer.
 fn baskets_in_stretch(starts: [Int], end: Size, max_size: Size) -> Size {
   require not starts.is_empty()
 
   limit = starts[0] + max_size
-  if starts.size <= max_size and end <= limit { return starts.size }
-  ends = starts[1..].first_items(max_size)
+  most = min(max_size, max_baskets)
+  if starts.size <= most and end <= limit { return starts.size }
+  ends = starts[1..].first_items(most)
   max(ends.partition_point(basket_end => basket_end <= limit), 1)
 }
