@@ -13,6 +13,7 @@ import ./wide { Wide }
 
 // Scratch space that's reused from one stretch to the next.
 pub type Narrow {
+  packing: Packing? = none,  // This is kept for as long as it suits the stretches.
   plan: Box<Plan> = Box.of(Plan()),
   rows: List<Row> = List.filled(columns.row_room, [0; lanes]),
   moved_to: List<u16> = List.filled(max_rows + 1, 0),  // Where each row went as the gaps closed.
@@ -23,7 +24,7 @@ pub fn Narrow.new() -> Narrow { Narrow {} }
 
 // Normalizes the baskets that begin at `offsets`, where `lines` begins with the first of them.
 pub fn Narrow.normalize(edit self, lines: [Line], offsets: [Int], edit result: Staged) {
-  packing = Packing(lines)
+  packing = @packing else Packing(lines)
   result.packing = packing
   result.keys.grow_to(columns.key_room, 0)
   all_fit = packing.pack(lines, edit result.keys[..lines.size])
@@ -41,6 +42,8 @@ pub fn Narrow.normalize(edit self, lines: [Line], offsets: [Int], edit result: S
 
   columns.sort(packing, result.keys, @plan, edit @rows, edit result.odd_baskets)
   @normalize_odd(lines, edit result)
+  misfits = result.odd_baskets.size - @plan.queue(long).size
+  @packing = if misfits <= offsets.size / 128 { packing } else { none }
 
   row_count = @plan.first_rows[offsets.size]
   result.line_count = close_gaps(@rows[..row_count], packing, edit result.keys, edit @moved_to)

@@ -9,28 +9,34 @@ pub type QuantityBits = Int where 2 <= it <= 30
 
 pub data Packing { quantity_bits: QuantityBits = 16 }
 
-const sample_size = 64
+const sample_size = 512
 const group_size = 16  // The lines that are packed at once.
 const sign_bit: u32 = 1 << 31
 
 // Divides the bits to suit most of these lines. A poor choice only costs time.
 pub fn Packing.new(lines: [Line]) -> Packing {
-  // How many of a sample would fit, for each number of bits that the quantity could have.
-  var fitting = [0; 31]
+  // How many of a sample need each number of bits.
+  var prices = [0; 33], quantities = [0; 33]
   for at in 0..lines.size by lines.size / sample_size + 1 {
-    line = lines[at]
-    for bits in signed_bits(line.quantity)..=min(32 - signed_bits(line.price), 30) {
-      fitting[bits] += 1
-    }
+    prices[signed_bits(lines[at].price)] += 1
+    quantities[signed_bits(lines[at].quantity)] += 1
   }
 
-  var fewest = 2, most = 2
-  for bits in 2..=30 {
-    if fitting[bits] > fitting[most] { fewest = bits }
-    if fitting[bits] >= fitting[most] { most = bits }
+  // A quantity that only just fits counts against a choice too, since a total may not.
+  costs = List.filled_by(29, at => {
+    bits = at + 2
+    misfits = prices[32 - bits + 1..].sum() + quantities[bits + 1..].sum()
+    8 * misfits + 2 * quantities[bits] + quantities[bits - 1]
+  })
+
+  var first = 0, last = 0
+  for at, cost in costs {
+    if cost < costs[first] { first = at }
+    if cost <= costs[last] { last = at }
   }
 
-  Packing { quantity_bits: (fewest + most + 1) / 2 }
+  middle = (first + last) / 2
+  Packing { quantity_bits: 2 + if costs[middle] == costs[first] { middle } else { first } }
 }
 
 fn signed_bits(value: i32) -> Int { (value ^ (value >> 31)).bit_width() + 1 }
