@@ -27,11 +27,12 @@ const merge_16: [u8; 25] = [
   0x24, 0x35, 0x68, 0x79, 0xac, 0xbd, 0x12, 0x34, 0x56, 0x78, 0x9a, 0xbc, 0xde,
 ]
 
-pub inline fn sort_columns(edit block: Block) {
-  for step in 0..sort_8.size {
-    compare_and_swap(edit block, sort_8[step] / 16, sort_8[step] % 16)
-  }
-}
+const bitonic_8: [u8; 12] = [0x04, 0x15, 0x26, 0x37, 0x02, 0x13, 0x46, 0x57, 0x01, 0x23, 0x45, 0x67]
+
+pub inline fn sort_columns(edit block: Block) { apply(edit block, sort_8) }
+
+// Sorts columns that rise and then fall, or are a rotation of one that does.
+pub inline fn sort_bitonic_columns(edit block: Block) { apply(edit block, bitonic_8) }
 
 // A tile is several blocks, one above another, and a level is a block's place in it.
 pub inline fn put<n>(edit tile: [Row; n], level: Size, block: Block) {
@@ -46,13 +47,16 @@ pub inline fn merge_columns<n>(edit tile: [Row; n], low: Size, high: Size) {
     rows[lanes + row] = tile[high * lanes + row]
   }
 
-  for step in 0..merge_16.size {
-    compare_and_swap(edit rows, merge_16[step] / 16, merge_16[step] % 16)
-  }
-
+  apply(edit rows, merge_16)
   for row in 0..lanes {
     tile[low * lanes + row] = rows[row]
     tile[high * lanes + row] = rows[lanes + row]
+  }
+}
+
+inline fn apply<n, m>(edit rows: [Row; n], network: [u8; m]) {
+  for step in 0..m {
+    compare_and_swap(edit rows, network[step] / 16, network[step] % 16)
   }
 }
 

@@ -2,9 +2,10 @@
 // are normalized as whole lines.
 import hint
 import cpu/simd512
+import ./bitonic
 import ./block { Row, lanes }
 import ./columns
-import ./plan { Plan, Position, RowNumber, long, max_rows }
+import ./plan { Basket, Plan, Position, RowNumber, long, max_rows }
 import ./line { Line }
 import ./packing { Packing }
 import ./staged { Staged }
@@ -17,6 +18,7 @@ pub type Narrow {
   plan: Box<Plan> = Box.of(Plan()),
   rows: List<Row> = List.filled(columns.row_room, [0; lanes]),
   moved_to: List<u16> = List.filled(max_rows + 1, 0),  // Where each row went as the gaps closed.
+  misfits: List<Basket> = [],  // The baskets with a line or a total that doesn't fit a key.
   wide: Wide = Wide(),
 }
 
@@ -30,20 +32,13 @@ pub fn Narrow.normalize(edit self, lines: [Line], offsets: [Int], edit result: S
   all_fit = packing.pack(lines, edit result.keys[..lines.size])
   @plan.fill(offsets, u16(lines.size))
 
-  result.odd_baskets.clear()
-  result.odd_baskets.extend(@plan.queue(long))
-  if not all_fit {
-    for basket in 0..offsets.size {
-      if not lines[@plan.starts[basket]..@plan.starts[basket + 1]].all(line => packing.fits(line)) {
-        result.odd_baskets.push(u16(basket))
-      }
-    }
-  }
-
-  columns.sort(packing, result.keys, @plan, edit @rows, edit result.odd_baskets)
-  @normalize_odd(lines, edit result)
-  misfits = result.odd_baskets.size - @plan.queue(long).size
-  @packing = if misfits <= offsets.size / 128 { packing } else { none }
+  @misfits.clear()
+  if not all_fit { @find_misfits(packing, lines, offsets.size) }
+  @normalize_long(edit result)
+  columns.sort(packing, result.keys, @plan, edit @rows, edit @misfits)
+  @normalize_misfits(lines, edit result)
+  @hold_places(result)
+  @packing = if @misfits.size <= offsets.size / 128 { packing } else { none }
 
   row_count = @plan.first_rows[offsets.size]
   result.line_count = close_gaps(@rows[..row_count], packing, edit result.keys, edit @moved_to)
@@ -59,18 +54,45 @@ simd fn look_up(first_rows: [RowNumber], moved_to: [u16], edit starts: [u16]) {
   for basket, row in first_rows { starts[basket] = moved_to[row] }
 }
 
-// An odd basket's rows get a key with a quantity for each of its lines, to hold their places.
-fn Narrow.normalize_odd(edit self, lines: [Line], edit result: Staged) {
-  result.odd_baskets.sort()
-  result.odd_baskets.dedup()
-  result.odd_lines.clear()
+fn Narrow.find_misfits(edit self, packing: Packing, lines: [Line], basket_count: Size) {
+  starts = @plan.starts[..=basket_count]
+  var basket: Size = 0
+  while packing.first_misfit(lines, starts[basket]) is some(at) {
+    while starts[basket] <= at { basket += 1 }
+    @misfits.push(u16(basket - 1))
+  }
+}
+
+// This comes before the other baskets are sorted, since it borrows their rows.
+fn Narrow.normalize_long(edit self, edit result: Staged) {
+  result.odd_baskets.clear()
   result.odd_starts.clear()
-  for basket in result.odd_baskets {
+  result.odd_lines.clear()
+  for basket in @plan.queue(long) {
+    if @misfits.has(basket) { continue }
+    result.odd_baskets.push(basket)
+    result.odd_starts.push(result.odd_lines.size)
+    edit keys = result.keys[@plan.starts[basket]..@plan.starts[basket + 1]]
+    bitonic.normalize(result.packing, edit keys, edit @rows, edit result.odd_lines)
+  }
+}
+
+fn Narrow.normalize_misfits(edit self, lines: [Line], edit result: Staged) {
+  @misfits.sort()
+  @misfits.dedup()
+  (first, start) = (result.odd_baskets.size, result.odd_lines.size)
+  for basket in @misfits {
+    result.odd_baskets.push(basket)
     result.odd_starts.push(result.odd_lines.size)
     result.odd_lines.extend(lines[@plan.starts[basket]..@plan.starts[basket + 1]])
   }
 
-  result.odd_lines.truncate(@wide.normalize(edit result.odd_lines, edit result.odd_starts, 0))
+  end = @wide.normalize(edit result.odd_lines, edit result.odd_starts[first..], start)
+  result.odd_lines.truncate(end)
+}
+
+// An odd basket's rows get a key with a quantity for each of its lines.
+fn Narrow.hold_places(edit self, result: Staged) {
   for at, basket in result.odd_baskets {
     size = result.odd_basket(at).size
     edit rows = @rows[@plan.first_rows[basket]..@plan.first_rows[basket + 1]]

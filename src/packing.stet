@@ -2,6 +2,7 @@
 //
 // The product has the high half. The price comes next, and shares the low half with the quantity.
 // So keys are in order of product and then price. A line whose values don't fit has no key.
+import masks
 import cpu/simd512
 import ./line { Line }
 
@@ -134,6 +135,18 @@ inline fn Packing.pack_group(
   }
 
   for lane in 0..group_size { keys[lane] = Int.wrap(bytes.load_le64(8 * lane)) }
+}
+
+// The position of the first line from `start` on that doesn't fit.
+pub simd fn Packing.first_misfit(self, lines: [Line], start: Size) -> Int? {
+  var at = start
+  while at + group_size <= lines.size {
+    misfits = masks.bitmask_x16(lane => not @fits(lines[at + lane]))
+    if misfits != 0 { return at + misfits.trailing_zeros() }
+    at += group_size
+  }
+
+  at + try lines[at..].find_where(line => not @fits(line))
 }
 
 pub simd fn Packing.unpack(self, keys: [Int], edit lines: [Line]) {

@@ -41,6 +41,8 @@ test "a price or a quantity that doesn't fit is noticed wherever it is" {
     var lines = List.filled(40, line_of(1, 1, 1)), keys = List.filled(40, 0)
     lines[at] = misfit
     expect not packing.pack(lines, edit keys)
+    expect packing.first_misfit(lines, at / 2) == at
+    expect packing.first_misfit(lines, at + 1) is none
   }
 }
 
