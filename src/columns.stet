@@ -1,6 +1,7 @@
 // Sorts and combines packed baskets eight at a time, with each one in a column of some blocks.
 import cpu/simd512
 import ./block { Block, Row, lanes }
+import ./fetcher { Fetcher }
 import ./network
 import ./packing { Packing }
 import ./plan { Basket, Plan, max_height, max_rows }
@@ -24,11 +25,12 @@ pub fn sort(
   plan: Plan,
   edit rows: [Row],
   edit overflowed: List<Basket>,
+  edit fetcher: Fetcher,
 ) {
-  sort_short<1>(packing, keys, plan, edit rows, edit overflowed)
-  sort_short<2>(packing, keys, plan, edit rows, edit overflowed)
-  sort_short<3>(packing, keys, plan, edit rows, edit overflowed)
-  sort_tall(packing, keys, plan, edit rows, edit overflowed)
+  sort_short<1>(packing, keys, plan, edit rows, edit overflowed, edit fetcher)
+  sort_short<2>(packing, keys, plan, edit rows, edit overflowed, edit fetcher)
+  sort_short<3>(packing, keys, plan, edit rows, edit overflowed, edit fetcher)
+  sort_tall(packing, keys, plan, edit rows, edit overflowed, edit fetcher)
 }
 
 // Any spare lanes sort the last basket again, and store the same answer over it.
@@ -49,6 +51,7 @@ simd fn sort_short<height>(
   plan: Plan,
   edit rows: [Row],
   edit overflowed: List<Basket>,
+  edit fetcher: Fetcher,
 ) {
   require keys.size == key_room, rows.size == row_room
 
@@ -59,6 +62,7 @@ simd fn sort_short<height>(
     batch_at(queue, first, edit batch)
     var tile = [[0; lanes]; height * lanes]
     for level in 0..height {
+      fetcher.step()
       sorted = sorted_block(packing, keys, plan, batch, level, basket => if level < height - 1 {
         u8.max_value()
       } else {
@@ -76,6 +80,7 @@ simd fn sort_short<height>(
 
     var carry = [0; lanes], changes = [0; lanes]
     for level in reverse 0..height {
+      fetcher.step()
       results = combined(packing, tile, level, edit carry, edit changes)
       for lane in 0..lanes { rows[level + plan.first_rows[batch[lane]]] = results[lane] }
     }
@@ -92,6 +97,7 @@ simd fn sort_tall(
   plan: Plan,
   edit rows: [Row],
   edit overflowed: List<Basket>,
+  edit fetcher: Fetcher,
 ) {
   require keys.size == key_room, rows.size == row_room
 
@@ -103,6 +109,7 @@ simd fn sort_tall(
     last: Level = plan.heights[batch[0]] - 1
     full: Level = plan.heights[batch[lanes - 1]] - 1
     for level in 0..full {
+      fetcher.step()
       block.put(
         edit tile,
         level,
@@ -111,6 +118,7 @@ simd fn sort_tall(
     }
 
     for level in full..=last {
+      fetcher.step()
       block.put(
         edit tile,
         level,
@@ -119,11 +127,13 @@ simd fn sort_tall(
     }
 
     for exchange in network.for_size[last + 1] {
+      fetcher.step()
       block.merge_columns(edit tile, exchange.low, exchange.high)
     }
 
     var carry = [0; lanes], changes = [0; lanes]
     for level in reverse 0..=last {
+      fetcher.step()
       results = combined(packing, tile, level, edit carry, edit changes)
 
       // A shorter basket has no row at this level, so its first is overwritten until its turn.

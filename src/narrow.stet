@@ -6,6 +6,7 @@ import ./bitonic
 import ./block { Row, lanes }
 import ./columns
 import ./plan { Basket, Plan, Position, RowNumber, long, max_rows }
+import ./fetcher { Fetcher }
 import ./line { Line }
 import ./packing { Packing }
 import ./staged { Staged }
@@ -25,7 +26,13 @@ pub type Narrow {
 pub fn Narrow.new() -> Narrow { Narrow {} }
 
 // Normalizes the baskets that begin at `offsets`, where `lines` begins with the first of them.
-pub fn Narrow.normalize(edit self, lines: [Line], offsets: [Int], edit result: Staged) {
+pub fn Narrow.normalize(
+  edit self,
+  lines: [Line],
+  offsets: [Int],
+  edit result: Staged,
+  edit fetcher: Fetcher,
+) {
   packing = @packing else Packing(lines)
   result.packing = packing
   result.keys.grow_to(columns.key_room, 0)
@@ -35,7 +42,7 @@ pub fn Narrow.normalize(edit self, lines: [Line], offsets: [Int], edit result: S
   @misfits.clear()
   if not all_fit { @find_misfits(packing, lines, offsets.size) }
   @normalize_long(edit result)
-  columns.sort(packing, result.keys, @plan, edit @rows, edit @misfits)
+  columns.sort(packing, result.keys, @plan, edit @rows, edit @misfits, edit fetcher)
   @normalize_misfits(lines, edit result)
   @hold_places(result)
   @packing = if @misfits.size <= offsets.size / 128 { packing } else { none }

@@ -1,4 +1,5 @@
 // Cuts the baskets into stretches, each of which is small enough to stay in one core's cache.
+import parallel
 
 pub const max_lines = 16_384
 pub const max_baskets = max_lines / 8
@@ -6,10 +7,28 @@ pub const max_baskets = max_lines / 8
 // The baskets from `first` up to `next`, whose lines run from `start` up to `end`.
 pub data Stretch { first: Size, next: Size, start: Size, end: Size }
 
-// The stretch that begins with basket `first`.
-pub fn Stretch.new(offsets: [Int], line_count: Size, first: Size, max_size: Size) -> Stretch {
-  next = first + baskets_in_stretch(offsets[first..], line_count, max_size)
-  Stretch { first, next, start: offsets[first], end: start_of(offsets, line_count, next) }
+// Each cut waits for memory several times, so groups of this many baskets are cut side by side.
+const group_size = 128 * max_baskets
+
+pub fn cut(offsets: [Int], line_count: Size, max_size: Size) -> List<Stretch> {
+  groups = parallel.filled_by(offsets.size.ceil_div(group_size), group => {
+    next = min((group + 1) * group_size, offsets.size)
+    cut_from(group * group_size, offsets[..next], start_of(offsets, line_count, next), max_size)
+  })
+
+  groups.flatten()
+}
+
+fn cut_from(basket: Size, offsets: [Int], line_count: Size, max_size: Size) -> List<Stretch> {
+  var stretches = List<Stretch>(), first = basket
+  while first < offsets.size {
+    next = first + baskets_in_stretch(offsets[first..], line_count, max_size)
+    end = start_of(offsets, line_count, next)
+    stretches.push(Stretch { first, next, start: offsets[first], end })
+    first = next
+  }
+
+  stretches
 }
 
 pub fn Stretch.line_count(self) -> Size { @end - @start }
