@@ -2,6 +2,7 @@
 import cpu/simd512
 import ./block { Block, Row, lanes }
 import ./fetcher { Fetcher }
+import ./lane_sets { lanes_where }
 import ./network
 import ./packing { Packing }
 import ./plan { Basket, Plan, max_height, max_rows }
@@ -33,15 +34,10 @@ pub fn sort(
   sort_tall(packing, keys, plan, edit rows, edit overflowed, edit fetcher)
 }
 
-// Any spare lanes sort the last basket again, and store the same answer over it.
-inline fn batch_at(queue: [Basket], first: Size, edit batch: Batch) {
-  require first < queue.size
-
-  if first + lanes <= queue.size {
-    for lane in 0..lanes { batch[lane] = queue[first + lane] }
-  } else {
-    for lane in 0..lanes { batch[lane] = queue[min(first + lane, queue.size - 1)] }
-  }
+inline fn batch_at(queue: [Basket], number: Size) -> Batch {
+  var batch: Batch = [0; lanes]
+  for lane in 0..lanes { batch[lane] = queue[number * lanes + lane] }
+  batch
 }
 
 // The baskets of one height, which is so low that a batch stays in registers.
@@ -56,10 +52,9 @@ simd fn sort_short<height>(
   require keys.size == key_room, rows.size == row_room
 
   simd512.enable()
-  queue = plan.queue(height)
-  var batch: Batch = [0; lanes]
-  for first in 0..queue.size by lanes {
-    batch_at(queue, first, edit batch)
+  queue = plan.short(height)
+  for number in 0..queue.size / lanes {
+    batch = batch_at(queue, number)
     var tile = [[0; lanes]; height * lanes]
     for level in 0..height {
       fetcher.step()
@@ -102,10 +97,10 @@ simd fn sort_tall(
   require keys.size == key_room, rows.size == row_room
 
   simd512.enable()
-  var queue = List<Basket>(), batch: Batch = [0; lanes], tile = [[0; lanes]; max_height * lanes]
-  for height in reverse 4..=max_height { queue.extend(plan.queue(height)) }
-  for first in 0..queue.size by lanes {
-    batch_at(queue, first, edit batch)
+  var tile = [[0; lanes]; max_height * lanes]
+  queue = plan.tall[..]
+  for number in 0..queue.size / lanes {
+    batch = batch_at(queue, number)
     last: Level = plan.heights[batch[0]] - 1
     full: Level = plan.heights[batch[lanes - 1]] - 1
     for level in 0..full {
@@ -220,11 +215,7 @@ inline fn note_overflows(
   batch: Batch,
   edit overflowed: List<Basket>,
 ) {
-  var flagged: u8 = 0
-  for lane in 0..lanes {
-    flagged |= if (changes[lane] & ~packing.quantity_mask()) != 0 { u8(1) << lane } else { 0 }
-  }
-
+  var flagged = lanes_where(lane => (changes[lane] & ~packing.quantity_mask()) != 0)
   while flagged != 0 {
     overflowed.push(batch[flagged.trailing_zeros()])
     flagged &= flagged - 1

@@ -5,8 +5,9 @@ import cpu/simd512
 import ./bitonic
 import ./block { Row, lanes }
 import ./columns
-import ./plan { Basket, Plan, Position, RowNumber, long, max_rows }
+import ./plan { Basket, Plan, RowNumber, max_rows }
 import ./fetcher { Fetcher }
+import ./lane_sets { lanes_where, members }
 import ./line { Line }
 import ./packing { Packing }
 import ./staged { Staged }
@@ -37,7 +38,7 @@ pub fn Narrow.normalize(
   result.packing = packing
   result.keys.grow_to(columns.key_room, 0)
   all_fit = packing.pack(lines, edit result.keys[..lines.size])
-  @plan.fill(offsets, u16(lines.size))
+  @plan.fill(offsets, u16(lines.size), fetcher)
 
   @misfits.clear()
   if not all_fit { @find_misfits(packing, lines, offsets.size) }
@@ -75,7 +76,7 @@ fn Narrow.normalize_long(edit self, edit result: Staged) {
   result.odd_baskets.clear()
   result.odd_starts.clear()
   result.odd_lines.clear()
-  for basket in @plan.queue(long) {
+  for basket in @plan.long {
     if @misfits.has(basket) { continue }
     result.odd_baskets.push(basket)
     result.odd_starts.push(result.odd_lines.size)
@@ -111,21 +112,6 @@ fn Narrow.hold_places(edit self, result: Staged) {
   }
 }
 
-type Lane = u8 where it < lanes
-
-// For each set of lanes, their numbers in order.
-const chosen_lanes: List<[Lane; lanes]> = List.filled_by(256, set => numbers_of(set))
-
-fn numbers_of(set: Int) -> [Lane; lanes] {
-  var numbers = [Lane(0); lanes], count = 0
-  for lane in 0..lanes {
-    numbers[count] = u8(lane)
-    count += (set >> lane) & 1
-  }
-
-  numbers
-}
-
 type Count = Int where 0 <= it <= max_lines
 
 // Copies the keys that have a quantity to the front of `keys`, and returns how many there are.
@@ -135,13 +121,10 @@ simd fn close_gaps(rows: [Row], packing: Packing, edit keys: [Int], edit moved_t
   simd512.enable()
   var count: Count = 0
   for at in 0..rows.size {
-    var row = [0; lanes], kept: u8 = 0, packed = [0; lanes]
+    var row = [0; lanes], packed = [0; lanes]
     for lane in 0..lanes { row[lane] = rows[at][lane] }
-    for lane in 0..lanes {
-      kept |= if packing.has_quantity(row[lane]) { u8(1) << lane } else { 0 }
-    }
-
-    for lane in 0..lanes { packed[lane] = row[chosen_lanes[kept][lane]] }
+    kept = lanes_where(lane => packing.has_quantity(row[lane]))
+    for lane in 0..lanes { packed[lane] = row[members[kept][lane]] }
     edit to = keys[count..][..lanes]
     for lane in 0..lanes { to[lane] = packed[lane] }
     moved_to[at] = u16(count)

@@ -5,7 +5,7 @@ import ../tests/samples { Mix, line_of }
 // Checks the answer against the plain version's, and returns which baskets were odd.
 fn odd_baskets(baskets: [List<Line>]) -> List<Int> {
   flat = plain.flatten(baskets)
-  var narrow = Narrow(), result = Staged {}, fetcher = Fetcher([], 0)
+  var narrow = Narrow(), result = Staged {}, fetcher = Fetcher([], [], [], 0)
   narrow.normalize(flat.lines, flat.offsets, edit result, edit fetcher)
   var lines = List.filled(result.line_count, line_of(0, 0, 0))
   var offsets = List.filled(baskets.size, 0)

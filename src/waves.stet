@@ -91,7 +91,12 @@ fn Pipeline.advance(
         edit own_offsets = new_offsets.chunk(number, basket_share)
         if edit slot is some(worker) and wave.get(number / passes_per_stretch) is some(own) {
           following = later.get(number / passes_per_stretch) else own
-          var fetcher = Fetcher(unread_lines[following.start - end..], following.line_count())
+          var fetcher = Fetcher(
+            unread_offsets[following.first - next..],
+            unread_lines[following.start - end..following.end - end],
+            own_lines,
+            line_share * passes_per_stretch,
+          )
           worker.narrow.normalize(
             unread_lines[own.start - end..own.end - end],
             unread_offsets[own.first - next..own.next - next],
