@@ -1,4 +1,5 @@
 // Checks the offsets that a caller passes, so that the rest of the package can rely on them.
+import parallel
 
 // A case's number is the position of the first offset that's wrong.
 pub type BadOffsets = out_of_range(Int) | decreasing(Int) | lines_in_no_basket
@@ -20,7 +21,19 @@ pub spec fn is_valid(offsets: [Int], line_count: Int) -> Bool {
     and (line_count == 0 or offsets.first() == 0)
 }
 
+// The offsets that one core looks over at a time.
+const part_size = 65_536
+
 pub fn check(offsets: [Int], line_count: Size) fails BadOffsets {
+  tested claim succeeds == is_valid(offsets, line_count)
+  tested claim never panics
+
+  if offsets.size <= part_size or not is_valid_in_parts(offsets, line_count, part_size) {
+    check_in_order(offsets, line_count)
+  }
+}
+
+fn check_in_order(offsets: [Int], line_count: Size) fails BadOffsets {
   claim succeeds == is_valid(offsets, line_count)
   claim never panics
 
@@ -32,4 +45,26 @@ pub fn check(offsets: [Int], line_count: Size) fails BadOffsets {
   }
 
   if line_count > 0 and offsets.first() != 0 { fail :lines_in_no_basket }
+}
+
+// This is much faster on a long list, but can't say what's wrong.
+fn is_valid_in_parts(offsets: [Int], line_count: Size, size: Size) -> Bool {
+  require not offsets.is_empty(), size > 0
+  tested claim result == is_valid(offsets, line_count)
+
+  // Each part includes the first offset of the next.
+  verdicts = parallel.filled_by(offsets.size.ceil_div(size), part => {
+    rises_within(offsets[part * size..].first_items(size + 1), line_count)
+  })
+
+  offsets[0] == 0 and not verdicts.has(false)
+}
+
+simd fn rises_within(offsets: [Int], line_count: Size) -> Bool {
+  var faults = 0
+  for at in 1..offsets.size {
+    faults += Int((offsets[at] < offsets[at - 1]) | (offsets[at] > line_count))
+  }
+
+  faults == 0
 }

@@ -22,3 +22,19 @@ test "a refusal is worded for people" {
   expect "{BadOffsets.lines_in_no_basket}"
     == "no basket begins at 0, so the first line isn't in any"
 }
+
+test "checking in parts finds every fault, wherever the parts end" {
+  offsets = [each(-1..=1), each(0..=2), each(0..=2), each(0..=3), each(1..=3)]
+  is_right = offsets[0] == 0 and offsets.is_sorted() and offsets[4] <= 2
+  for size in 1..=5 { expect is_valid_in_parts(offsets, 2, size) == is_right }
+}
+
+test "in a long list too, a refusal names the first offset that's wrong" {
+  var offsets = List.filled_by(2 * part_size + 1, at => at)
+  expect check(offsets, offsets.size) succeeds
+
+  offsets[2 * part_size] += 2
+  expect check(offsets, offsets.size) fails :out_of_range(131_072)
+  offsets[part_size] -= 2
+  expect check(offsets, offsets.size) fails :decreasing(65_536)
+}

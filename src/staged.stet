@@ -50,11 +50,19 @@ pub fn write_lines(wave: [Staged], skipped: Size, edit out: [Line]) {
 pub fn write_offsets(wave: [Staged], wave_start: Size, skipped: Size, edit out: [Int]) {
   var first: Int = -skipped, start = wave_start
   for staged in wave {
-    for at in max(first, 0)..min(first + staged.basket_count(), out.size) {
-      out[at] = start + staged.starts[at - first]
+    from = max(first, 0)
+    to = min(first + staged.basket_count(), out.size)
+    if from < to {
+      add_start(staged.starts[from - first..to - first], start, edit out[from..to])
     }
 
     first += staged.basket_count()
     start += staged.line_count
   }
+}
+
+simd fn add_start(starts: [u16], start: Size, edit offsets: [Int]) {
+  require offsets.size == starts.size
+
+  for at in 0..starts.size { offsets[at] = start + starts[at] }
 }
