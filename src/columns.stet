@@ -127,7 +127,7 @@ simd fn sort_tall(
     }
 
     var carry = [0; lanes], changes = [0; lanes]
-    for level in reverse 0..=last {
+    for level in reverse full + 1..=last {
       fetcher.step()
       results = combined(packing, tile, level, edit carry, edit changes)
 
@@ -136,6 +136,12 @@ simd fn sort_tall(
         own_level = level * Int(level < plan.heights[batch[lane]])
         rows[own_level + plan.first_rows[batch[lane]]] = results[lane]
       }
+    }
+
+    for level in reverse 0..=full {
+      fetcher.step()
+      results = combined(packing, tile, level, edit carry, edit changes)
+      for lane in 0..lanes { rows[level + plan.first_rows[batch[lane]]] = results[lane] }
     }
 
     note_overflows(packing, changes, batch, edit overflowed)

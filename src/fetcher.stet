@@ -17,6 +17,7 @@ pub type Fetcher {
   to_write: [Line],
   read_spacing: Size,
   write_spacing: Size,
+  end: Size,
   at: u32 = 0,
 }
 
@@ -28,10 +29,13 @@ pub fn Fetcher.new(
   write_count: Size,
 ) -> Fetcher {
   read_spacing = to_read.size / places_to_read
-  Fetcher { offsets, to_read, to_write, read_spacing, write_spacing: write_count / places_to_write }
+  write_spacing = write_count / places_to_write
+  end = max(read_spacing, write_spacing)
+  Fetcher { offsets, to_read, to_write, read_spacing, write_spacing, end }
 }
 
 pub inline fn Fetcher.step(edit self) {
+  if @at > @end { return }
   for place in 0..places_to_read { @to_read.prefetch(place * @read_spacing + @at) }
   for place in 0..places_to_write { @to_write.prefetch(place * @write_spacing + @at) }
   @at += stride

@@ -23,7 +23,8 @@ test "ordinary baskets of every size are sorted as keys, whatever shares their b
     plan.max_height * lanes / step + 1,
     at => samples.lines(edit rng, mix, at * step),
   )
-  for part in baskets.chunks(64) { expect odd_baskets(part) == [] }  // A stretch holds this many.
+  in_a_stretch = max_lines / (plan.max_height * lanes)
+  for part in baskets.chunks(in_a_stretch) { expect odd_baskets(part) == [] }
 }
 
 test "only the baskets that need it are sorted as whole lines" {

@@ -12,6 +12,7 @@ pub data Packing { quantity_bits: QuantityBits = 16 }
 
 const sample_size = 512
 const group_size = 16  // The lines that are packed at once.
+const lookahead = 96   // How far ahead of those they're fetched into the first-level cache.
 const sign_bit: u32 = 1 << 31
 
 // Divides the bits to suit most of these lines. A poor choice only costs time.
@@ -100,6 +101,7 @@ pub simd fn Packing.pack(self, lines: [Line], edit keys: [Int]) -> Bool {
   var excesses = [u32(0); group_size], at: Size = 0
   while at + group_size <= lines.size {
     @pack_group(lines[at..][..group_size], edit keys[at..][..group_size], edit excesses)
+    for part in 0..3 { lines.prefetch(at + lookahead + (part * group_size + 2) / 3) }
     at += group_size
   }
 

@@ -1,7 +1,8 @@
 // Cuts the baskets into stretches, each of which is small enough to stay in one core's cache.
 import parallel
 
-pub const max_lines = 16_384
+// With its scratch space and the next one's lines, a stretch takes about 600 KB of that cache.
+pub const max_lines = 12_288
 pub const max_baskets = max_lines / 8
 
 // The baskets from `first` up to `next`, whose lines run from `start` up to `end`.

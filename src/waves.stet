@@ -10,7 +10,8 @@ import ./staged { Staged, write_lines, write_offsets }
 import ./stretch { Stretch }
 import ./wide { Wide }
 
-// A package can't ask how many cores there are, and this many divide evenly among 2, 4 or 8.
+// A package can't ask how many cores there are. On four, eight stretches are a tenth slower, since
+// two workers then share each core's cache.
 const stretches_in_wave = 4
 
 // Every pass of the parallel loop writes back a share of the previous wave, and one in this many
