@@ -5,9 +5,21 @@ import ./tests/samples { Mix, line_of }
 const most = i32.max_value()
 const least = i32.min_value()
 
+// A small input takes a shortcut, so this checks that the waves would give the same answer.
 fn normalized(baskets: [List<Line>]) -> Flat {
   var flat = flatten(baskets)
+  is_small = flat.lines.size + flat.offsets.size < min_for_waves
   normalize(edit flat.lines, edit flat.offsets)
+  if is_small {
+    expect flat == normalized_in_waves(baskets, stretch.max_lines)
+  }
+
+  flat
+}
+
+fn normalized_in_waves(baskets: [List<Line>], max_size: Size) -> Flat {
+  var flat = flatten(baskets)
+  flat.lines.truncate(waves.normalize(edit flat.lines, edit flat.offsets, max_size))
   flat
 }
 
@@ -67,10 +79,38 @@ test "it agrees with the plain version wherever the stretches end" (
   var rng = random.new(seed)
   sizes = List.filled_by(30, _ => rng.below(1 << rng.below(8)))
   baskets = sizes.map(size => samples.lines(edit rng, mix, size))
-  var flat = flatten(baskets)
-  kept = waves.normalize(edit flat.lines, edit flat.offsets, Int(max_size) + 1)
-  flat.lines.truncate(kept)
-  expect flat == plain.normalized(baskets)
+  expect normalized_in_waves(baskets, Int(max_size) + 1) == plain.normalized(baskets)
+}
+
+test "it agrees with the plain version when some baskets fit keys and some don't" (seed: u32) {
+  var rng = random.new(seed)
+  baskets = List.filled_by(60, _ => {
+    mix = if rng.chance(0.8) { Mix.shop } else { Mix.all[rng.below(Mix.all.size)] }
+    samples.lines(edit rng, mix, rng.below(1 << rng.below(10)))
+  })
+
+  expect normalized_in_waves(baskets, rng.between(300, 3000)) == plain.normalized(baskets)
+}
+
+test "keys are given up and taken up again as the values change" {
+  var rng = random.new(1)
+  mixes = [Mix.shop, :extremes, :repeats, :anything]
+  baskets = List.filled_by(2400, at => samples.lines(edit rng, mixes[at / 600], rng.below(10)))
+  expect normalized_in_waves(baskets, 16) == plain.normalized(baskets)
+}
+
+test "a stretch holds its most rows, and a basket of its full size" {
+  set_time_limit(120s)
+
+  var rng = random.new(1)
+  nines = (stretch.max_lines - stretch.max_baskets) / 8
+  sizes = List.filled(nines, 9)
+    + List.filled(stretch.max_baskets - nines, 1)
+    + [stretch.max_lines]
+    + List.filled(stretch.max_baskets, 1)
+    + [stretch.max_lines - 25 - 256, 256, 25]
+  baskets = sizes.map(size => List.filled_by(size, _ => line_of(u32.wrap(rng.next()), 99, 1)))
+  expect normalized(baskets) == plain.normalized(baskets)
 }
 
 test "the same contents end up alike, however they were scanned" (seed: u32, mix: Mix, size: u8) {

@@ -2,23 +2,26 @@
 // Its one optional argument is how many lines each workload has.
 import random { Rng }
 import tinysorts { Line }
+import ./chain { Baskets, Catalog }
 
 const default_line_count = 40_000_000
 const rounds = 5
 
-data Baskets { lines: List<Line> = [], offsets: List<Int> = [] }
-
 table Workload | title: Str {
+  chain        | "a chain's day"
   checkout     | "checkout, mean 8"
   kiosk        | "0 to 3 lines"
   trolley      | "16 to 32 lines"
   weekly       | "33 to 200 lines"
   wholesale    | "200 to 5,000 lines"
   single       | "one basket"
+  outliers     | "a few huge prices"
+  unpackable   | "all values huge"
 }
 
 fn basket_size(edit rng: Rng, workload: Workload, line_count: Size) -> Int {
   match workload {
+    :chain | :outliers | :unpackable => chain.basket_size(edit rng)
     :checkout => {
       var size = 0
       while rng.below(9) != 0 { size += 1 }
@@ -33,27 +36,43 @@ fn basket_size(edit rng: Rng, workload: Workload, line_count: Size) -> Int {
 }
 
 // About one line in ten repeats an earlier one, and one in twenty is marked down.
-fn next_line(edit rng: Rng, basket: [Line]) -> Line {
+fn simple_line(edit rng: Rng, basket: [Line]) -> Line {
   if rng.chance(0.1) and rng.choice(basket) is some(earlier) { return earlier }
   product = rng.below(200_000)
   price = 50 + product % 2000 - if rng.chance(0.05) { 25 } else { 0 }
   Line { product: u32(product), price: i32(price), quantity: i32(rng.between(1, 3)) }
 }
 
+fn next_line(edit rng: Rng, workload: Workload, catalog: Catalog, basket: [Line]) -> Line {
+  match workload {
+    :chain => catalog.next_line(edit rng, basket)
+    :outliers if rng.chance(0.001) => huge_line(edit rng)
+    :outliers => catalog.next_line(edit rng, basket)
+    :unpackable => huge_line(edit rng)
+    else => simple_line(edit rng, basket)
+  }
+}
+
+fn huge_line(edit rng: Rng) -> Line {
+  quantity = i32(rng.between(-100_000, 100_000))
+  Line { product: u32.wrap(rng.next()), price: i32.wrap(rng.next()), quantity }
+}
+
 fn generate(workload: Workload, line_count: Size) -> Baskets {
   var rng = random.new(1), baskets = Baskets {}
+  catalog = Catalog(edit rng)
   while baskets.lines.size < line_count {
     start = baskets.lines.size
     baskets.offsets.push(start)
     for _ in 0..min(basket_size(edit rng, workload, line_count), line_count - start) {
-      baskets.lines.push(next_line(edit rng, baskets.lines[start..]))
+      baskets.lines.push(next_line(edit rng, workload, catalog, baskets.lines[start..]))
     }
   }
 
   baskets
 }
 
-// What a caller would write without the package. No total here is zero or too large for a line.
+// What a caller would write without the package. No total here is too large for a line.
 fn normalize_with_general_sort(edit lines: List<Line>, edit offsets: [Int]) {
   var kept: Size = 0
   for basket in 0..offsets.size {
@@ -62,20 +81,21 @@ fn normalize_with_general_sort(edit lines: List<Line>, edit offsets: [Int]) {
     lines[start..end].sort_by(key)
     offsets[basket] = kept
     for at in start..end {
-      if at > start and key(lines[at]) == key(lines[kept - 1]) {
+      if kept > offsets[basket] and key(lines[at]) == key(lines[kept - 1]) {
         lines[kept - 1].quantity += lines[at].quantity
       } else {
         lines[kept] = lines[at]
         kept += 1
       }
+
+      if lines[kept - 1].quantity == 0 { kept -= 1 }
     }
   }
 
   lines.truncate(kept)
 }
 
-// No price here is negative.
-fn key(line: Line) -> u64 { (u64(line.product) << 32) | u64(line.price) }
+fn key(line: Line) -> u64 { (u64(line.product) << 32) | u64(Int(line.price) + (1 << 31)) }
 
 data Timing { ours: Duration, general: Duration }
 

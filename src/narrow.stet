@@ -1,6 +1,5 @@
 // Normalizes a stretch as packed keys. The few baskets that can't be packed are called odd, and
 // are normalized as whole lines.
-import hint
 import cpu/simd512
 import ./bitonic
 import ./block { Row, lanes }
@@ -14,9 +13,13 @@ import ./staged { Staged }
 import ./stretch { max_lines }
 import ./wide { Wide }
 
+// After a stretch that's mostly misfits, this many are sorted as whole lines without trying keys.
+const stretches_to_give_up = 31
+
 // Scratch space that's reused from one stretch to the next.
 pub type Narrow {
   packing: Packing? = none,  // This is kept for as long as it suits the stretches.
+  wide_turns: Size = 0,
   plan: Box<Plan> = Box.of(Plan()),
   rows: List<Row> = List.filled(columns.row_room, [0; lanes]),
   moved_to: List<u16> = List.filled(max_rows + 1, 0),  // Where each row went as the gaps closed.
@@ -28,6 +31,32 @@ pub fn Narrow.new() -> Narrow { Narrow {} }
 
 // Normalizes the baskets that begin at `offsets`, where `lines` begins with the first of them.
 pub fn Narrow.normalize(
+  edit self,
+  lines: [Line],
+  offsets: [Int],
+  edit result: Staged,
+  edit fetcher: Fetcher,
+) {
+  result.clear()
+  if @wide_turns > 0 {
+    @wide_turns -= 1
+    @normalize_as_lines(lines, offsets, edit result)
+  } else {
+    @normalize_as_keys(lines, offsets, edit result, edit fetcher)
+  }
+}
+
+// The whole stretch is staged as if its first basket were odd and had all the lines.
+fn Narrow.normalize_as_lines(edit self, lines: [Line], offsets: [Int], edit result: Staged) {
+  var starts = offsets.map(offset => offset - offsets[0])
+  result.begin_odd_basket(0)
+  result.odd_lines.extend(lines)
+  result.line_count = @wide.normalize(edit result.odd_lines, edit starts, 0)
+  result.odd_lines.truncate(result.line_count)
+  for start in starts { result.starts.push(u16(start)) }
+}
+
+fn Narrow.normalize_as_keys(
   edit self,
   lines: [Line],
   offsets: [Int],
@@ -51,14 +80,12 @@ pub fn Narrow.normalize(
   row_count = @plan.first_rows[offsets.size]
   result.line_count = close_gaps(@rows[..row_count], packing, edit result.keys, edit @moved_to)
   result.starts.grow_to(offsets.size, 0)
-  result.starts.truncate(offsets.size)
   look_up(@plan.first_rows[..offsets.size], @moved_to, edit result.starts)
 }
 
-simd fn look_up(first_rows: [RowNumber], moved_to: [u16], edit starts: [u16]) {
+fn look_up(first_rows: [RowNumber], moved_to: [u16], edit starts: [u16]) {
   require starts.size == first_rows.size, moved_to.size > max_rows
 
-  hint.no_inline()
   for basket, row in first_rows { starts[basket] = moved_to[row] }
 }
 
@@ -73,13 +100,9 @@ fn Narrow.find_misfits(edit self, packing: Packing, lines: [Line], basket_count:
 
 // This comes before the other baskets are sorted, since it borrows their rows.
 fn Narrow.normalize_long(edit self, edit result: Staged) {
-  result.odd_baskets.clear()
-  result.odd_starts.clear()
-  result.odd_lines.clear()
   for basket in @plan.long {
     if @misfits.has(basket) { continue }
-    result.odd_baskets.push(basket)
-    result.odd_starts.push(result.odd_lines.size)
+    result.begin_odd_basket(basket)
     edit keys = result.keys[@plan.starts[basket]..@plan.starts[basket + 1]]
     bitonic.normalize(result.packing, edit keys, edit @rows, edit result.odd_lines)
   }
@@ -90,11 +113,11 @@ fn Narrow.normalize_misfits(edit self, lines: [Line], edit result: Staged) {
   @misfits.dedup()
   (first, start) = (result.odd_baskets.size, result.odd_lines.size)
   for basket in @misfits {
-    result.odd_baskets.push(basket)
-    result.odd_starts.push(result.odd_lines.size)
+    result.begin_odd_basket(basket)
     result.odd_lines.extend(lines[@plan.starts[basket]..@plan.starts[basket + 1]])
   }
 
+  if result.odd_lines.size - start > lines.size / 2 { @wide_turns = stretches_to_give_up }
   end = @wide.normalize(edit result.odd_lines, edit result.odd_starts[first..], start)
   result.odd_lines.truncate(end)
 }

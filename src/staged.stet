@@ -16,13 +16,27 @@ pub data Staged {
   odd_lines: List<Line> = [],
 }
 
+pub fn Staged.clear(edit self) {
+  @line_count = 0
+  @starts.clear()
+  @odd_baskets.clear()
+  @odd_starts.clear()
+  @odd_lines.clear()
+}
+
+// Its lines are those that are added to `odd_lines` next.
+pub fn Staged.begin_odd_basket(edit self, basket: Basket) {
+  @odd_baskets.push(basket)
+  @odd_starts.push(@odd_lines.size)
+}
+
 pub fn Staged.odd_basket(self, at: Size) -> [Line] {
   @odd_lines[@odd_starts[at]..start_of(@odd_starts, @odd_lines.size, at + 1)]
 }
 
 // Fills `out` with the lines from `first` on.
 fn Staged.write(self, first: Size, edit out: [Line]) {
-  @packing.unpack(@keys[first..][..out.size], edit out)
+  if @odd_lines.size < @line_count { @packing.unpack(@keys[first..][..out.size], edit out) }
   for at, basket in @odd_baskets {
     lines = @odd_basket(at)
     start = Int(@starts[basket]) - first
