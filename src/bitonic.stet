@@ -2,7 +2,6 @@
 //
 // It's a bitonic merge sort whose order runs down each column in turn, so that nearly every step
 // compares whole rows.
-import hint
 import cpu/simd512
 import ./block { Row, lanes }
 import ./line { Line }
@@ -11,7 +10,7 @@ import ./packing { Packing }
 // No key is larger, so after the sort a basket's own keys come first.
 const padding = Int.max_value()
 
-// Adds the basket's finished lines to `out`. It uses both `keys` and `scratch` as scratch space.
+// Adds the basket's finished lines to `out`. It overwrites `keys` as well as `scratch`.
 pub fn normalize(packing: Packing, edit keys: [Int], edit scratch: [Row], edit out: List<Line>) {
   require keys.size > lanes * lanes
 
@@ -119,7 +118,6 @@ simd fn halve_thrice(edit rows: [Row], stride: Size) {
 // A long basket's totals often outgrow a key, so they're added up at full width. The first pass
 // puts the distinct products and prices in `keys`, and notes the running total after each.
 fn combine(packing: Packing, rows: [Row], edit keys: [Int], edit out: List<Line>) {
-  hint.no_inline()
   var count: Size = 0, total = 0, previous = packing.without_quantity(rows[0][0])
   var totals = List.filled(keys.size, 0)
   for lane in 0..keys.size.ceil_div(rows.size) {

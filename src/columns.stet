@@ -2,7 +2,7 @@
 import cpu/simd512
 import ./block { Block, Row, lanes }
 import ./fetcher { Fetcher }
-import ./lane_sets { lanes_where }
+import ./lane_sets { all_lanes, lanes_where }
 import ./network
 import ./packing { Packing }
 import ./plan { Basket, Plan, max_height, max_rows }
@@ -58,10 +58,8 @@ simd fn sort_short<height>(
     var tile = [[0; lanes]; height * lanes]
     for level in 0..height {
       fetcher.step()
-      sorted = sorted_block(packing, keys, plan, batch, level, basket => if level < height - 1 {
-        u8.max_value()
-      } else {
-        plan.last_lanes[basket]
+      sorted = sorted_block(packing, keys, plan, batch, level, basket => {
+        if level < height - 1 { all_lanes } else { plan.last_lanes[basket] }
       })
 
       block.put(edit tile, level, sorted)
@@ -101,24 +99,19 @@ simd fn sort_tall(
   queue = plan.tall[..]
   for number in 0..queue.size / lanes {
     batch = batch_at(queue, number)
+
+    // The last levels of the tallest basket and of the shortest.
     last: Level = plan.heights[batch[0]] - 1
-    full: Level = plan.heights[batch[lanes - 1]] - 1
-    for level in 0..full {
+    last_shared: Level = plan.heights[batch[lanes - 1]] - 1
+    for level in 0..last_shared {
       fetcher.step()
-      block.put(
-        edit tile,
-        level,
-        sorted_block(packing, keys, plan, batch, level, _ => u8.max_value()),
-      )
+      block.put(edit tile, level, sorted_block(packing, keys, plan, batch, level, _ => all_lanes))
     }
 
-    for level in full..=last {
+    for level in last_shared..=last {
       fetcher.step()
-      block.put(
-        edit tile,
-        level,
-        sorted_block(packing, keys, plan, batch, level, basket => lanes_at(plan, basket, level)),
-      )
+      sorted = sorted_block(packing, keys, plan, batch, level, one => lanes_at(plan, one, level))
+      block.put(edit tile, level, sorted)
     }
 
     for exchange in network.for_size[last + 1] {
@@ -127,7 +120,7 @@ simd fn sort_tall(
     }
 
     var carry = [0; lanes], changes = [0; lanes]
-    for level in reverse full + 1..=last {
+    for level in reverse last_shared + 1..=last {
       fetcher.step()
       results = combined(packing, tile, level, edit carry, edit changes)
 
@@ -138,7 +131,7 @@ simd fn sort_tall(
       }
     }
 
-    for level in reverse 0..=full {
+    for level in reverse 0..=last_shared {
       fetcher.step()
       results = combined(packing, tile, level, edit carry, edit changes)
       for lane in 0..lanes { rows[level + plan.first_rows[batch[lane]]] = results[lane] }

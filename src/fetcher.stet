@@ -34,6 +34,7 @@ pub fn Fetcher.new(
   Fetcher { offsets, to_read, to_write, read_spacing, write_spacing, end }
 }
 
+// Asks for one more of the cache's lines in each place.
 pub inline fn Fetcher.step(edit self) {
   if @at > @end { return }
   for place in 0..places_to_read { @to_read.prefetch(place * @read_spacing + @at) }

@@ -3,6 +3,8 @@ import ./block { lanes }
 
 pub type Lane = u8 where it < lanes
 
+pub const all_lanes = u8.max_value()
+
 pub inline fn lanes_where(is_chosen: fn(Lane) -> Bool) -> u8 {
   var set: u8 = 0
   for lane in 0..lanes {

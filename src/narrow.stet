@@ -1,14 +1,14 @@
-// Normalizes a stretch as packed keys. The few baskets that can't be packed are called odd, and
-// are normalized as whole lines.
+// Normalizes a stretch as packed keys. A basket is called odd if its result is staged as whole
+// lines instead, because it's long or its values don't fit.
 import cpu/simd512
 import ./bitonic
 import ./block { Row, lanes }
 import ./columns
-import ./plan { Basket, Plan, RowNumber, max_rows }
 import ./fetcher { Fetcher }
 import ./lane_sets { lanes_where, members }
 import ./line { Line }
 import ./packing { Packing }
+import ./plan { Basket, Plan, RowNumber, max_rows }
 import ./staged { Staged }
 import ./stretch { max_lines }
 import ./wide { Wide }
@@ -19,7 +19,7 @@ const stretches_to_give_up = 31
 // Scratch space that's reused from one stretch to the next.
 pub type Narrow {
   packing: Packing? = none,  // This is kept for as long as it suits the stretches.
-  wide_turns: Size = 0,
+  wide_turns: Size = 0,      // How many more stretches won't try keys.
   plan: Box<Plan> = Box.of(Plan()),
   rows: List<Row> = List.filled(columns.row_room, [0; lanes]),
   moved_to: List<u16> = List.filled(max_rows + 1, 0),  // Where each row went as the gaps closed.

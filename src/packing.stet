@@ -1,7 +1,8 @@
 // Packs a whole line into one 64-bit key, so that sorting it takes only a minimum and a maximum.
 //
 // The product has the high half. The price comes next, and shares the low half with the quantity.
-// So keys are in order of product and then price. A line whose values don't fit has no key.
+// Both are offset so that they aren't negative. So keys are in order of product and then price. A
+// line whose values don't fit has no key.
 import masks
 import cpu/simd512
 import ./line { Line }
@@ -12,7 +13,7 @@ pub data Packing { quantity_bits: QuantityBits = 16 }
 
 const sample_size = 512
 const group_size = 16  // The lines that are packed at once.
-const lookahead = 96   // How far ahead of those they're fetched into the first-level cache.
+const lookahead = 96   // How many lines ahead they're fetched into the first-level cache.
 const sign_bit: u32 = 1 << 31
 
 // Divides the bits to suit most of these lines. A poor choice only costs time.

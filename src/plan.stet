@@ -68,11 +68,7 @@ simd fn subtract_first(offsets: [Int], edit starts: [Position]) {
 
   simd512.enable()
   first: Size = offsets[0]
-  for at in 0..=offsets.size - 32 by 32 {
-    for lane in 0..32 { starts[at + lane] = u16(offsets[at + lane] - first) }
-  }
-
-  for at in offsets.size.round_down(32)..offsets.size { starts[at] = u16(offsets[at] - first) }
+  for at, offset in offsets { starts[at] = u16(offset - first) }
 }
 
 // Measures and queues the baskets in groups of eight.

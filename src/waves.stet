@@ -23,8 +23,8 @@ const passes_per_stretch = 8
 type Worker { narrow: Narrow = Narrow(), result: Staged = Staged {} }
 
 type Pipeline {
-  workers: List<Worker?> = [],
-  staged: List<Staged> = [],  // The previous wave's results.
+  workers: List<Worker?> = [],  // One entry for each pass.
+  staged: List<Staged> = [],    // The previous wave's results.
   lines_written: Size = 0,
   baskets_written: Size = 0,
 }
