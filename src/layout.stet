@@ -25,8 +25,8 @@ pub spec fn is_valid(offsets: [Int], line_count: Int) -> Bool {
 const part_size = 65_536
 
 pub fn check(offsets: [Int], line_count: Size) fails BadOffsets {
-  tested claim succeeds == is_valid(offsets, line_count)
-  tested claim never panics
+  claim succeeds == is_valid(offsets, line_count)
+  claim never panics
 
   if offsets.size <= part_size or not is_valid_in_parts(offsets, line_count, part_size) {
     check_in_order(offsets, line_count)
@@ -50,20 +50,36 @@ fn check_in_order(offsets: [Int], line_count: Size) fails BadOffsets {
 // This is much faster on a long list, but can't say what's wrong.
 fn is_valid_in_parts(offsets: [Int], line_count: Size, size: Size) -> Bool {
   require not offsets.is_empty(), size > 0
-  tested claim result == is_valid(offsets, line_count)
+  claim result == is_valid(offsets, line_count)
 
-  // Each part includes the first offset of the next.
   verdicts = parallel.filled_by(offsets.size.ceil_div(size), part => {
-    rises_within(offsets[part * size..].first_items(size + 1), line_count)
+    are_in_order(offsets, part * size, min(part * size + size, offsets.size - 1), line_count)
   })
+
+  prove every at in 0..offsets.size - 1 {
+    not verdicts[at / size] or is_in_order(offsets, at, line_count)
+  }
 
   offsets[0] == 0 and not verdicts.has(false)
 }
 
-simd fn rises_within(offsets: [Int], line_count: Size) -> Bool {
+// Whether this basket's start and the next one's are right.
+inline fn is_in_order(offsets: [Int], at: Size, line_count: Size) -> Bool {
+  require at + 1 < offsets.size
+
+  (0 <= offsets[at]) & (offsets[at] <= offsets[at + 1]) & (offsets[at + 1] <= line_count)
+}
+
+simd fn are_in_order(offsets: [Int], from: Size, to: Size, line_count: Size) -> Bool {
+  require from <= to < offsets.size
+  claim result == every at in from..to { is_in_order(offsets, at, line_count) }
+
   var faults = 0
-  for at in 1..offsets.size {
-    faults += Int((offsets[at] < offsets[at - 1]) | (offsets[at] > line_count))
+  for at in from..to {
+    invariant 0 <= faults <= at
+    invariant (faults == 0) == every seen in from..at { is_in_order(offsets, seen, line_count) }
+
+    faults += Int(not is_in_order(offsets, at, line_count))
   }
 
   faults == 0
