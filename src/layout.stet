@@ -75,12 +75,7 @@ simd fn are_in_order(offsets: [Int], from: Size, to: Size, line_count: Size) -> 
   claim result == every at in from..to { is_in_order(offsets, at, line_count) }
 
   var faults = 0
-  for at in from..to {
-    invariant 0 <= faults <= at
-    invariant (faults == 0) == every seen in from..at { is_in_order(offsets, seen, line_count) }
-
-    faults += Int(not is_in_order(offsets, at, line_count))
-  }
+  for at in from..to { faults += Int(not is_in_order(offsets, at, line_count)) }
 
   faults == 0
 }
