@@ -29,39 +29,47 @@ demo/main.stet is a longer example, which reads the baskets back.
 - Offsets that decrease, point outside the lines or leave a line in no basket fail with `BadOffsets`.
 - A product is a u32. A price and a quantity are i32s, and may be negative.
 - A total of zero leaves no line. A total that an i32 can't hold stays exact, as several lines.
-- A call uses one core. Its scratch space is a copy of the longest basket, plus lists whose size doesn't grow with the number of baskets. Pass many baskets in a call, since the speed comes from batching them.
+- A call uses up to four cores, and gives the same answer on any number. `STET_CORES` limits them. Pass many baskets in a call, since the speed comes from batching them.
+- Its scratch space is about 2 MB, plus a few bytes for each thousand lines or baskets. A basket of over 12,288 lines also takes a copy of itself, and is sorted on one core.
+- It's fastest when a line's price and quantity fit in 32 bits together, as two numbers within ±32,767 do. The split is chosen from your data. A basket that doesn't fit gets the same answer, more slowly.
 
 ## How it works
-It takes about 16,000 lines at a time, and finishes with them while they're in the cache.
+Each core takes a stretch of about 12,000 lines, and finishes with it while it's in the cache. It packs each line into one 64-bit key, sorts and combines the keys, and closes the gaps. Those results are written back while the next stretches are being sorted, since only then are their places known. src/waves.stet shares out the stretches, and src/narrow.stet handles one.
 
 | A basket of | Is sorted by | In src/ |
 |-|-|-|
-| up to 32 lines | a fixed sequence of compare-and-swaps, on eight baskets of one size at once | network, batch |
-| 33 to 512 | the same on its pieces, and then branch-free merges | merge |
+| up to 24 lines | a fixed sequence of compare-and-swaps, on eight baskets at once | plan, columns, block |
+| 25 to 256 | the same on its pieces, and then branch-free merges | the same, and network |
+| up to 12,288 | bitonic merges, across all eight vector lanes | bitonic |
 | more | radix passes, over only the bits that its ranges need | radix |
 
-src/sorter.stet groups the baskets, and src/combine.stet then adds up repeats and closes the gaps.
+src/wide.stet sorts whole lines instead of keys, by networks, merges or radix passes. It takes those longest baskets, any whose values or totals don't fit a key, and all of a small call.
 
 ## Speed
-`stet build bench/main.stet -o tmp/bench && tmp/bench` times it against calling `sort_by` on each basket and combining in a plain loop. These are typical for 40 million lines, on one core of a shared 2.7 GHz Xeon. A busy run took up to half as long again.
+`stet build bench/week.stet -o tmp/week && tmp/week` times a week of a chain's checkouts, with 5 million baskets and 57 million lines in each day's call. On a shared 2.7 GHz Xeon with four cores, a day takes about 65 ms. It takes 200 ms on one core, or 150 ms on four without AVX-512.
+
+bench/main.stet times other shapes against calling `sort_by` on each basket and combining in a plain loop, on one core. These are typical for 40 million lines. A busy run took up to half as long again.
 
 | Lines in a basket | Baskets | ns a line | With `sort_by` |
 |-|-:|-:|-:|
-| 8 on average | 5,002,345 | 6.4 | 15.9 |
-| 0 to 3 | 26,661,646 | 7.9 | 13.2 |
-| 16 to 32 | 1,666,435 | 5.9 | 16.1 |
-| 33 to 200 | 342,820 | 12.1 | 18.1 |
-| 200 to 5,000 | 15,329 | 12.4 | 25.6 |
-| all of them | 1 | 28.6 | 58.8 |
+| the chain's mix | 3,509,667 | 1.1 | 18.6 |
+| 8 on average | 5,002,531 | 1.1 | 17.3 |
+| 0 to 3 | 26,662,003 | 2.5 | 13.6 |
+| 16 to 32 | 1,666,438 | 0.9 | 16.1 |
+| 33 to 200 | 342,851 | 0.9 | 20.0 |
+| 200 to 5,000 | 15,333 | 3.9 | 27.3 |
+| all of them | 1 | 30.5 | 65.2 |
+| the mix, with 1 line in 1,000 too large for a key | 3,513,348 | 2.3 | 17.9 |
+| the mix, with every line too large | 3,514,025 | 3.6 | 15.6 |
 
 ## What's proved, and what's tested
 Proved:
 - A call that finishes is refused exactly when its offsets are bad, and a refusal changes nothing. Checking the offsets can't panic.
-- Adding up a group of matching lines keeps its total quantity. Finding the groups is only tested.
-- The key that the merges compare orders lines by product and then price.
+- Where whole lines are sorted, the number that the merges compare orders them by product and then price, and adding up a group of matching lines keeps its total quantity. Finding the groups is only tested. Most baskets are sorted as packed keys instead, and nothing about those is proved.
 
 Only tested, against the plain version in tests/plain.tests and on millions of baskets in a built program:
 - Each basket comes out sorted and combined, with its own contents and nobody else's, and empty baskets keep their places.
+- Quantities stay exact, even when a total outgrows a key or a line.
 - Baskets with the same contents end up alike.
 
 Indexes and sums that the compiler can't prove safe are checked at run time.
