@@ -7,6 +7,8 @@ import masks
 import cpu/simd512
 import ./line { Line }
 
+part proofs/packing
+
 pub type QuantityBits = Int where 2 <= it <= 30
 
 pub data Packing { quantity_bits: QuantityBits = 16 }
@@ -18,12 +20,19 @@ const sign_bit: u32 = 1 << 31
 
 // Divides the bits to suit most of these lines. A poor choice only costs time.
 pub fn Packing.new(lines: [Line]) -> Packing {
+  claim never panics
+
   // How many of a sample need each number of bits.
   var prices = [0; 33], quantities = [0; 33]
   for at in 0..lines.size by lines.size / sample_size + 1 {
+    invariant every bits in 0..33 { 0 <= prices[bits] <= at and 0 <= quantities[bits] <= at }
+
     prices[signed_bits(lines[at].price)] += 1
     quantities[signed_bits(lines[at].quantity)] += 1
   }
+
+  prove every from in 0..=33 { 0 <= prices[from..].sum() <= (33 - from) * (1 << 50) }
+  prove every from in 0..=33 { 0 <= quantities[from..].sum() <= (33 - from) * (1 << 50) }
 
   // A quantity that only just fits counts against a choice too, since a total may not.
   costs = List.filled_by(29, at => {
@@ -60,7 +69,17 @@ pub inline fn Packing.without_quantity(self, key: Int) -> Int {
 // What fills out a basket's rows. It has no quantity, and the last product and price of all.
 pub inline fn Packing.padding(self) -> Int { @without_quantity(Int.max_value()) }
 
-pub inline fn Packing.fits(self, line: Line) -> Bool { @excess(line) == 0 }
+// Whether the price and the quantity are each within their share of the bits.
+pub spec fn Packing.has_room_for(self, line: Line) -> Bool {
+  -(1 << (31 - @quantity_bits)) <= line.price < 1 << (31 - @quantity_bits)
+    and -(1 << (@quantity_bits - 1)) <= line.quantity < 1 << (@quantity_bits - 1)
+}
+
+pub inline fn Packing.fits(self, line: Line) -> Bool {
+  claim result == @has_room_for(line) by { cases @quantity_bits }
+
+  @excess(line) == 0
+}
 
 // The bits of a line that there's no room for.
 inline fn Packing.excess(self, line: Line) -> u32 {
@@ -97,18 +116,30 @@ pub inline fn Packing.line(self, key: Int) -> Line {
 // Returns whether every line fits.
 pub simd fn Packing.pack(self, lines: [Line], edit keys: [Int]) -> Bool {
   require keys.size == lines.size
+  claim result == every line in lines { @fits(line) }
+  claim every at in 0..lines.size { keys[at] == @key(lines[at]) }
 
   simd512.enable()
   var excesses = [u32(0); group_size], at: Size = 0
   while at + group_size <= lines.size {
+    invariant (every lane in 0..group_size { excesses[lane] == 0 })
+      == every done in 0..at { @fits(lines[done]) }
+
     @pack_group(lines[at..][..group_size], edit keys[at..][..group_size], edit excesses)
     for part in 0..3 { lines.prefetch(at + lookahead + (part * group_size + 2) / 3) }
     at += group_size
   }
 
   var excess: u32 = 0
-  for lane in 0..group_size { excess |= excesses[lane] }
+  for lane in 0..group_size {
+    invariant (excess == 0) == every done in 0..lane { excesses[done] == 0 }
+
+    excess |= excesses[lane]
+  }
+
   for rest in at..lines.size {
+    invariant (excess == 0) == every done in 0..rest { @fits(lines[done]) }
+
     keys[rest] = @key(lines[rest])
     excess |= @excess(lines[rest])
   }
@@ -124,6 +155,10 @@ inline fn Packing.pack_group(
   edit excesses: [u32; group_size],
 ) {
   require lines.size == group_size, keys.size == group_size
+  claim every lane in 0..group_size { keys[lane] == @key(lines[lane]) }
+  claim every lane in 0..group_size {
+    (excesses[lane] == 0) == ((old excesses)[lane] == 0 and @fits(lines[lane]))
+  }
 
   var high = [u32(0); group_size], low = [u32(0); group_size], bytes = [u8(0); 8 * group_size]
   for lane in 0..group_size {
@@ -142,6 +177,10 @@ inline fn Packing.pack_group(
 
 // The position of the first line from `start` on that doesn't fit.
 pub simd fn Packing.first_misfit(self, lines: [Line], start: Size) -> Int? {
+  require start <= lines.size
+  claim if result is some(found) { start <= found < lines.size and not @fits(lines[found]) }
+  claim every at in start..(result else lines.size) { @fits(lines[at]) }
+
   var at = start
   while at + group_size <= lines.size {
     misfits = masks.bitmask_x16(lane => not @fits(lines[at + lane]))
@@ -154,6 +193,7 @@ pub simd fn Packing.first_misfit(self, lines: [Line], start: Size) -> Int? {
 
 pub simd fn Packing.unpack(self, keys: [Int], edit lines: [Line]) {
   require keys.size == lines.size
+  claim every at in 0..keys.size { lines[at] == @line(keys[at]) }
 
   simd512.enable()
   for at, key in keys { lines[at] = @line(key) }
