@@ -1,5 +1,8 @@
 // Sorting networks: fixed sequences of compare-and-swaps, one for each small size.
 // These are Batcher's odd-even merge sorts, and are worked out when the package is built.
+import ./order { ascends, is_ascending }
+
+part proofs/network
 
 pub const max_size = 32
 
@@ -9,6 +12,27 @@ pub type Position = u8 where it < max_size
 pub data Exchange { low: Position, high: Position }
 
 pub const for_size: List<List<Exchange>> = List.filled_by(max_size + 1, size => sorter(size))
+
+pub spec fn exchanged(keys: [Int], exchange: Exchange) -> List<Int> {
+  claim result.size == keys.size
+  claim is_permutation(result, keys)
+
+  Exchange { low, high } = exchange
+  if not (low < high < keys.size and keys[low] > keys[high]) { return keys }
+  keys.with_item_at(low, keys[high]).with_item_at(high, keys[low])
+}
+
+// What a network does to some keys.
+pub spec fn run(exchanges: [Exchange], keys: [Int]) -> List<Int> {
+  opaque
+
+  claim result.size == keys.size
+  claim is_permutation(result, keys)
+  claim if exchanges.is_empty() { result == keys }
+
+  first = exchanges.first() else return keys
+  run(exchanges[1..], exchanged(keys, first))
+}
 
 fn sorter(size: Int) -> List<Exchange> {
   var exchanges = List<Exchange>(), width = 1

@@ -32,3 +32,11 @@ test "each stage of every network merges every pair of sorted blocks" {
     }
   }
 }
+
+test "the build's check notices a network that lacks any one exchange" {
+  exchanges = for_size[16]
+  expect check_sorts(exchanges, 16, 0, 16)
+  for at in 0..exchanges.size {
+    expect not check_sorts(exchanges[..at] + exchanges[at + 1..], 16, 0, 16)
+  }
+}
