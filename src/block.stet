@@ -1,18 +1,37 @@
 // Sorts and merges the columns of an 8 by 8 block of keys, which stays in vector registers.
 // Copy a block to or from memory a row at a time, or it goes through the stack.
+import ./proofs/levels { level_of }
+import ./network { Exchange, exchanged, run }
+import ./proofs/order { ascends, is_ascending }
+
+part proofs/block
 
 pub const lanes = 8
 
 pub type Row = [Int; lanes]
 pub type Block = [Row; lanes]
 
+pub spec fn column(rows: [Row], lane: Int) -> List<Int> {
+  opaque
+
+  require 0 <= lane < lanes
+  claim result.size == rows.size
+  claim every row in 0..rows.size { result[row] == rows[row][lane] }
+
+  rows.map(row => row[lane])
+}
+
 pub inline fn transposed(block: Block) -> Block {
-  var result = [[0; lanes]; lanes]
-  for row in 0..lanes {
-    for lane in 0..lanes { result[row][lane] = block[lane][row] }
+  claim every row in 0..lanes {
+    every lane in 0..lanes { result[row][lane] == block[lane][row] }
   }
 
-  result
+  var turned = [[0; lanes]; lanes]
+  for row in 0..lanes {
+    for lane in 0..lanes { turned[row][lane] = block[lane][row] }
+  }
+
+  turned
 }
 
 // Batcher's networks, with the two rows of each step as the digits of a byte. They're written out
@@ -29,40 +48,119 @@ const merge_16: [u8; 25] = [
 
 const bitonic_8: [u8; 12] = [0x04, 0x15, 0x26, 0x37, 0x02, 0x13, 0x46, 0x57, 0x01, 0x23, 0x45, 0x67]
 
-pub inline fn sort_columns(edit block: Block) { apply(edit block, sort_8) }
+pub inline fn sort_columns(edit block: Block) {
+  claim every lane in 0..lanes {
+    is_ascending(column(block, lane))
+      and is_permutation(column(block, lane), column(old block, lane))
+  } by {
+    sort_8_sorts(column(old block, lane))
+  }
+
+  apply(edit block, sort_8)
+}
 
 // Sorts columns that rise and then fall, or are a rotation of one that does.
 pub inline fn sort_bitonic_columns(edit block: Block) { apply(edit block, bitonic_8) }
 
 // A tile is several blocks, one above another, and a level is a block's place in it.
 pub inline fn put<n>(edit tile: [Row; n], level: Size, block: Block) {
+  proved require level * lanes + lanes <= n
+  claim every row in 0..n {
+    tile[row] == if row / lanes == level { block[row - level * lanes] } else { (old tile)[row] }
+  }
+
   for row in 0..lanes { tile[level * lanes + row] = block[row] }
 }
 
 // Merges the sorted columns of two levels, of which `high` gets the larger halves.
 pub inline fn merge_columns<n>(edit tile: [Row; n], low: Size, high: Size) {
+  proved require low < high
+  proved require every lane in 0..lanes { levels.are_sorted(column(tile, lane), high + 1) }
+  proved require high * lanes + lanes <= n
+  claim every lane in 0..lanes {
+    levels.is_merge(column(tile, lane), column(old tile, lane), low, high)
+  }
+
+  var rows = two_levels(tile, low, high)
+  spec before = rows
+  apply(edit rows, merge_16)
+  put_two_levels(edit tile, low, high, rows)
+  prove every lane in 0..lanes {
+    levels.is_merge(column(tile, lane), column(old tile, lane), low, high)
+  } by {
+    order.neighbors_decide_the_order(level_of(column(old tile, lane), low))
+    order.neighbors_decide_the_order(level_of(column(old tile, lane), high))
+    merge_16_merges(column(before, lane))
+    unfold levels.is_merge(column(tile, lane), column(old tile, lane), low, high)
+  }
+}
+
+spec fn has_two_levels(rows: [Row], tile: [Row], low: Int, high: Int) -> Bool {
+  every lane in 0..lanes {
+    column(rows, lane) == level_of(column(tile, lane), low) + level_of(column(tile, lane), high)
+  }
+}
+
+inline fn two_levels<n>(tile: [Row; n], low: Size, high: Size) -> [Row; 2 * lanes] {
+  proved require low < high, high * lanes + lanes <= n
+  claim has_two_levels(result, tile, low, high)
+
   var rows = [[0; lanes]; 2 * lanes]
   for row in 0..lanes {
     rows[row] = tile[low * lanes + row]
     rows[lanes + row] = tile[high * lanes + row]
   }
 
-  apply(edit rows, merge_16)
+  rows
+}
+
+inline fn put_two_levels<n>(edit tile: [Row; n], low: Size, high: Size, rows: [Row; 2 * lanes]) {
+  proved require low < high, high * lanes + lanes <= n
+  claim has_two_levels(rows, tile, low, high)
+  claim every row in 0..n {
+    row / lanes == low or row / lanes == high or tile[row] == (old tile)[row]
+  }
+
   for row in 0..lanes {
     tile[low * lanes + row] = rows[row]
     tile[high * lanes + row] = rows[lanes + row]
   }
 }
 
-inline fn apply<n, m>(edit rows: [Row; n], network: [u8; m]) {
+inline fn apply<n, m>(edit rows: [Row; n], steps: [u8; m]) {
+  proved require every step in 0..m { steps[step] / 16 < steps[step] % 16 < n }
+  claim every lane in 0..lanes {
+    column(rows, lane) == run(decoded(steps), column(old rows, lane))
+  }
+
   for step in 0..m {
-    compare_and_swap(edit rows, network[step] / 16, network[step] % 16)
+    invariant every lane in 0..lanes {
+      run(decoded(steps)[step..], column(rows, lane)) == run(decoded(steps), column(old rows, lane))
+    }
+
+    spec before = rows
+    compare_and_swap(edit rows, steps[step] / 16, steps[step] % 16)
+    prove every lane in 0..lanes {
+      run(decoded(steps)[step + 1..], column(rows, lane))
+        == run(decoded(steps)[step..], column(before, lane))
+    } by {
+      prove column(rows, lane) == exchanged(column(before, lane), decoded(steps)[step])
+      network.running_one(decoded(steps), step, column(before, lane))
+    }
   }
 }
 
 // Intel's chips have only one unit for a minimum or a maximum of this width, so the larger key is
 // found by exclusive or.
 inline fn compare_and_swap<n>(edit rows: [Row; n], low: Size, high: Size) {
+  proved require low < high < n
+  claim every lane in 0..lanes {
+    rows[low][lane] == min((old rows)[low][lane], (old rows)[high][lane])
+      and rows[high][lane] == max((old rows)[low][lane], (old rows)[high][lane])
+  }
+
+  claim every row in 0..n { row == low or row == high or rows[row] == (old rows)[row] }
+
   var smaller = [0; lanes], larger = [0; lanes]
   for lane in 0..lanes {
     smaller[lane] = min(rows[low][lane], rows[high][lane])

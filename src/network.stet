@@ -1,6 +1,6 @@
 // Sorting networks: fixed sequences of compare-and-swaps, one for each small size.
 // These are Batcher's odd-even merge sorts, and are worked out when the package is built.
-import ./order { ascends, is_ascending }
+import ./proofs/order { ascends, is_ascending }
 
 part proofs/network
 
