@@ -1,0 +1,55 @@
+part of plan
+
+// The digits of the counting sort, which would put the long baskets after all the tall ones.
+spec fn digits_of(baskets: [Basket], heights: Heights) -> List<Int> {
+  opaque
+
+  claim result.size == baskets.size
+  claim every at in 0..baskets.size { result[at] == digit_of(heights[baskets[at]]) }
+
+  baskets.map(basket => digit_of(heights[basket]))
+}
+
+spec fn digit_of(height: Int) -> Int {
+  if height > max_height { 1 } else { -height }
+}
+
+spec fn are_placed(tall: [Basket], taller: [Basket], digits: [Int], done: Int) -> Bool {
+  done <= digits.size
+    and digits.size == taller.size
+    and tall.size == counting.below(digits, 1)
+    and every at in 0..done {
+      digits[at] >= 1
+        or (counting.place(digits, at) < tall.size
+          and tall[counting.place(digits, at)] == taller[at])
+    }
+}
+
+proof fn placing_orders_the_tall(tall: [Basket], taller: [Basket], heights: Heights, count: Int) {
+  require lists(taller, heights, count, max_short_height + 1, max_rows)
+  require are_placed(tall, taller, digits_of(taller, heights), taller.size)
+  claim lists(tall, heights, count, max_short_height + 1, max_height)
+  claim is_tallest_first(tall, heights)
+
+  digits = digits_of(taller, heights)
+  prove every to in 0..tall.size {
+    digits[counting.source(digits, to)] < 1 and tall[to] == taller[counting.source(digits, to)]
+  } by {
+    counting.buckets_are_in_order(digits, 1, digits[counting.source(digits, to)])
+  }
+
+  prove every j in 0..tall.size {
+    every i in 0..j { heights[tall[i]] >= heights[tall[j]] }
+  } by {
+    counting.places_are_in_order(digits, counting.source(digits, i), counting.source(digits, j))
+  }
+}
+
+proof fn rows_are_in_order(first_rows: [RowNumber], count: Int) {
+  require 0 <= count < first_rows.size
+  require every at in 0..count { first_rows[at] <= first_rows[at + 1] }
+  decreases count
+  claim never_falls(first_rows, count)
+
+  if count > 0 { rows_are_in_order(first_rows, count - 1) }
+}
