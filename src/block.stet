@@ -21,6 +21,16 @@ pub spec fn column(rows: [Row], lane: Int) -> List<Int> {
   rows.map(row => row[lane])
 }
 
+// The rows' keys, one row after another.
+pub spec fn keys_of(rows: [Row]) -> List<Int> {
+  opaque
+
+  claim result.size == lanes * rows.size
+  claim every at in 0..lanes * rows.size { result[at] == rows[at / lanes][at % lanes] }
+
+  range_list(0, lanes * rows.size).map(at => rows[at / lanes][at % lanes])
+}
+
 pub inline fn transposed(block: Block) -> Block {
   claim every row in 0..lanes {
     every lane in 0..lanes { result[row][lane] == block[lane][row] }

@@ -2,6 +2,7 @@
 // are busy with other work. A core can wait for only a dozen or so fetches at once, so asking for
 // everything together would stall it.
 import ./line { Line }
+import ./stretch { max_lines }
 
 // The processor runs ahead in each place that's being fetched, so several are faster than one.
 const places_to_read = 3
@@ -10,6 +11,9 @@ const places_to_write = 2
 // This many lines nearly fill one of the cache's.
 const stride = 5
 
+// More than a stretch wouldn't stay in the cache.
+type Reach = Int where 0 <= it <= max_lines
+
 // A fetch is only a hint, so it may go past the end of any of these.
 pub type Fetcher {
   offsets: [Int],
@@ -17,7 +21,7 @@ pub type Fetcher {
   to_write: [Line],
   read_spacing: Size,
   write_spacing: Size,
-  end: Size,
+  end: Reach,
   at: u32 = 0,
 }
 
@@ -30,7 +34,7 @@ pub fn Fetcher.new(
 ) -> Fetcher {
   read_spacing = to_read.size / places_to_read
   write_spacing = write_count / places_to_write
-  end = max(read_spacing, write_spacing)
+  end = min(max(read_spacing, write_spacing), max_lines)
   Fetcher { offsets, to_read, to_write, read_spacing, write_spacing, end }
 }
 

@@ -5,7 +5,9 @@
 // line whose values don't fit has no key.
 import masks
 import cpu/simd512
-import ./line { Line }
+import ./line { Line, sort_key }
+import ./model
+import ./proofs/order
 
 part proofs/packing
 
@@ -111,6 +113,22 @@ pub inline fn Packing.line(self, key: Int) -> Line {
     price: i32.wrap(u32.wrap(key) ^ sign_bit) >> @quantity_bits,
     quantity: (i32.wrap(key) & i32(@quantity_mask())) - i32(@no_quantity()),
   }
+}
+
+// The same for claims, whose numbers have no limits.
+pub spec fn Packing.line_of(self, key: Int) -> Line {
+  opaque
+
+  @line(max(min(key, Int.max_value()), Int.min_value()))
+}
+
+pub spec fn Packing.lines_of(self, keys: [Int]) -> List<Line> {
+  opaque
+
+  claim result.size == keys.size
+  claim every at in 0..keys.size { result[at] == @line_of(keys[at]) }
+
+  keys.map(key => @line_of(key))
 }
 
 // Returns whether every line fits.

@@ -1,7 +1,7 @@
 // Groups a stretch's baskets by height, which is how many rows of eight keys they fill, and gives
 // each basket its own rows.
 import cpu/simd512
-import ./block { lanes }
+import ./block { Row, lanes }
 import ./fetcher { Fetcher }
 import ./lane_sets { has_lane, lanes_where, members }
 import ./network
@@ -44,11 +44,29 @@ pub type Plan {
 }
   claim @first_rows[0] == 0
 
-// Whether each basket has just enough rows, which are its own, and is in the queue for its height.
+// Whether each basket has just enough rows, and shares none of them.
+pub spec fn Plan.has_own_rows(self) -> Bool {
+  @is_measured(@count) and never_falls(@starts, @count) and never_falls(@first_rows, @count)
+}
+
+// A basket's share of the stretch's lines or keys.
+pub spec fn Plan.part_of<T: Exact>(self, items: [T], basket: Int) -> List<T> {
+  require 0 <= basket < max_baskets
+
+  (start, end) = (Int(@starts[basket]), Int(@starts[basket + 1]))
+  if start <= end <= items.size { items[start..end] } else { [] }
+}
+
+pub spec fn Plan.rows_of(self, rows: [Row], basket: Int) -> List<Row> {
+  require 0 <= basket < max_baskets
+
+  (start, end) = (Int(@first_rows[basket]), Int(@first_rows[basket + 1]))
+  if start <= end <= rows.size { rows[start..end] } else { [] }
+}
+
+// Whether each basket is also in the queue for its height.
 pub spec fn Plan.is_ready(self) -> Bool {
-  @is_measured(@count)
-    and never_falls(@starts, @count)
-    and never_falls(@first_rows, @count)
+  @has_own_rows()
     and (every height in 1..=max_short_height {
       lists(@short(height), @heights, @count, height, height)
     })

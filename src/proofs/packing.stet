@@ -40,3 +40,55 @@ pub proof fn a_total_that_outgrows_its_key_is_noticed(packing: Packing, key: Int
   claim is_noticed
     or (after.product == before.product and after.price == before.price and after.quantity == total)
 }
+
+pub proof fn padding_is_last(packing: Packing) {
+  claim packing.line_of(packing.padding()).quantity == 0
+  claim every key: Int {
+    sort_key(packing.line(key)) <= sort_key(packing.line_of(packing.padding()))
+  }
+
+  unfold packing.line_of(packing.padding())
+}
+
+proof fn order_is_kept(packing: Packing, a: Int, b: Int) {
+  require a <= b
+  claim sort_key(packing.line_of(a)) <= sort_key(packing.line_of(b))
+  claim sort_key(packing.line_of(b)) <= sort_key(packing.line_of(packing.padding()))
+
+  unfold packing.line_of(a)
+  unfold packing.line_of(b)
+  (least, most) = (Int.min_value(), Int.max_value())
+  padding_is_last(packing)
+  keys_order_and_match_by_product_and_price(
+    packing,
+    max(min(a, most), least),
+    max(min(b, most), least),
+  )
+}
+
+pub proof fn sorted_keys_are_sorted_lines(packing: Packing, sorted: [Int], keys: [Int]) {
+  require order.is_ascending(sorted), is_permutation(sorted, keys)
+
+  spec lines = packing.lines_of(sorted)
+
+  claim model.is_in_order(lines) and model.has_same_totals(lines, packing.lines_of(keys))
+  claim every at in 0..lines.size {
+    sort_key(lines[at]) <= sort_key(packing.line_of(packing.padding()))
+  } by {
+    order_is_kept(packing, sorted[at], sorted[at])
+  }
+
+  prove every j in 0..lines.size {
+    every i in 0..j { sort_key(lines[i]) <= sort_key(lines[j]) }
+  } by {
+    order_is_kept(packing, sorted[i], sorted[j])
+  }
+
+  prove is_permutation(lines, packing.lines_of(keys)) by {
+    unfold packing.lines_of(sorted)
+    unfold packing.lines_of(keys)
+    permutation_map(sorted, keys, key => packing.line_of(key))
+  }
+
+  model.shuffling_keeps_totals(lines, packing.lines_of(keys))
+}

@@ -1,0 +1,464 @@
+part of columns
+
+// A basket's keys, and then padding.
+spec fn padded(packing: Packing, keys: [Int], plan: Plan, basket: Basket, at: Int) -> Int {
+  if at < plan.size_of(basket) {
+    keys.get(plan.starts[basket] + at) else 0
+  } else {
+    packing.padding()
+  }
+}
+
+spec fn padded_run(
+  packing: Packing,
+  keys: [Int],
+  plan: Plan,
+  basket: Basket,
+  from: Int,
+  to: Int,
+) -> List<Int> {
+  opaque
+
+  require from <= to
+  claim result.size == to - from
+  claim every at in 0..to - from { result[at] == padded(packing, keys, plan, basket, from + at) }
+
+  range_list(from, to).map(at => padded(packing, keys, plan, basket, at))
+}
+
+// Whether a column's first `count` levels are each sorted, and have a basket's keys between them.
+spec fn holds(
+  own: [Int],
+  count: Int,
+  packing: Packing,
+  keys: [Int],
+  plan: Plan,
+  basket: Basket,
+) -> Bool {
+  levels.are_sorted(own, count)
+    and is_permutation(own[..8 * count], padded_run(packing, keys, plan, basket, 0, 8 * count))
+}
+
+spec fn is_loaded(
+  tile: [Row],
+  count: Int,
+  packing: Packing,
+  keys: [Int],
+  plan: Plan,
+  batch: Batch,
+) -> Bool {
+  opaque
+
+  claim count != 0 or result
+  claim if result {
+    every lane in 0..lanes { levels.are_sorted(column(tile, lane), count) }
+  }
+
+  every lane in 0..lanes {
+    holds(column(tile, lane), count, packing, keys, plan, batch[lane])
+  }
+}
+
+proof fn loading(
+  after: [Int],
+  before: [Int],
+  level: Int,
+  packing: Packing,
+  keys: [Int],
+  plan: Plan,
+  basket: Basket,
+) {
+  spec new = levels.level_of(after, level)
+
+  require holds(before, level, packing, keys, plan, basket)
+  require 8 * level + 8 <= after.size, after[..8 * level] == before[..8 * level]
+  require is_ascending(new)
+  require is_permutation(new, padded_run(packing, keys, plan, basket, 8 * level, 8 * level + 8))
+
+  claim holds(after, level + 1, packing, keys, plan, basket)
+
+  (from, to) = (8 * level, 8 * level + 8)
+  prove after[..to] == before[..from] + new
+  prove padded_run(packing, keys, plan, basket, 0, to)
+    == padded_run(packing, keys, plan, basket, 0, from)
+      + padded_run(packing, keys, plan, basket, from, to)
+  prove every at in from + 1..to { after[at - 1] <= after[at] } by {
+    prove new[at - from - 1] <= new[at - from]
+  }
+
+  prove levels.are_sorted(after, level + 1)
+}
+
+spec fn is_shuffled(after: [Row], before: [Row], count: Int) -> Bool {
+  after.size == before.size and every lane in 0..lanes {
+    levels.are_sorted(column(after, lane), count)
+      and is_permutation(column(after, lane)[..8 * count], column(before, lane)[..8 * count])
+  }
+}
+
+proof fn shuffling(
+  after: [Row],
+  before: [Row],
+  count: Int,
+  packing: Packing,
+  keys: [Int],
+  plan: Plan,
+  batch: Batch,
+) {
+  require is_loaded(before, count, packing, keys, plan, batch), is_shuffled(after, before, count)
+  claim is_loaded(after, count, packing, keys, plan, batch)
+
+  unfold is_loaded(before, count, packing, keys, plan, batch)
+  unfold is_loaded(after, count, packing, keys, plan, batch)
+}
+
+spec fn is_merged(tile: [Row], count: Int) -> Bool {
+  0 <= 8 * count <= tile.size
+    and every lane in 0..lanes { is_ascending(column(tile, lane)[..8 * count]) }
+}
+
+// The lines in one column's first `count` levels.
+spec fn lines_in(packing: Packing, tile: [Row], count: Int, lane: Int) -> List<Line> {
+  opaque
+
+  require 0 <= lane < lanes, 0 <= 8 * count <= tile.size
+  claim result.size == 8 * count
+  claim every at in 0..8 * count { result[at] == packing.line_of(tile[at][lane]) }
+
+  packing.lines_of(column(tile, lane)[..8 * count])
+}
+
+spec fn has_overflowed(packing: Packing, changes: Int) -> Bool {
+  opaque
+
+  (changes & ~packing.quantity_mask()) != 0
+}
+
+proof fn overflows_add_up(packing: Packing, a: Int, b: Int) {
+  claim has_overflowed(packing, a | b) == (has_overflowed(packing, a) or has_overflowed(packing, b))
+
+  unfold has_overflowed(packing, a)
+  unfold has_overflowed(packing, b)
+  unfold has_overflowed(packing, a | b)
+}
+
+proof fn flipping_changes_the_product(packing: Packing, key: Int) {
+  require Int.min_value() <= key <= Int.max_value()
+  claim packing.line_of(~key).product != packing.line_of(key).product
+
+  unfold packing.line_of(key)
+  unfold packing.line_of(~key)
+}
+
+spec fn Sums.are_right(self, packing: Packing, tile: [Row], count: Int, at: Int) -> Bool {
+  0 <= 8 * count <= tile.size and every lane in 0..lanes {
+    has_overflowed(packing, @changes[lane])
+      or is_carry(@carry[lane], lines_in(packing, tile, count, lane), at)
+  }
+}
+
+spec fn Sums.leave(self, left: Row, packing: Packing, tile: [Row], count: Int, at: Int) -> Bool {
+  0 <= 8 * count <= tile.size and every lane in 0..lanes {
+    has_overflowed(packing, @changes[lane])
+      or carries.is_left(packing.line_of(left[lane]), lines_in(packing, tile, count, lane), at)
+  }
+}
+
+spec fn Sums.remember(self, before: Sums, packing: Packing) -> Bool {
+  every lane in 0..lanes {
+    has_overflowed(packing, @changes[lane]) or not has_overflowed(packing, before.changes[lane])
+  }
+}
+
+spec fn is_carry(carry: Int, lines: [Line], at: Int) -> Bool {
+  carry == carries.carried(lines, at) and -(1 << 29) <= carry < 1 << 29
+}
+
+// What `pass_up` does in one lane, unless it overflows.
+spec fn is_step(own: Line, previous: Line, carry_in: Int, left: Line, carry_out: Int) -> Bool {
+  sum = own.quantity + carry_in
+  sort_key(left) == sort_key(own)
+    and carry_out == (if sort_key(previous) == sort_key(own) { sum } else { 0 })
+    and left.quantity == sum - carry_out
+    and -(1 << 29) <= carry_out < 1 << 29
+}
+
+spec fn is_passed_up(
+  packing: Packing,
+  own: Row,
+  previous: Row,
+  before: Sums,
+  left: Row,
+  after: Sums,
+  lane: Int,
+) -> Bool {
+  require 0 <= lane < lanes
+
+  if has_overflowed(packing, after.changes[lane]) { return true }
+  if has_overflowed(packing, before.changes[lane]) { return false }
+  not (-(1 << 29) <= before.carry[lane] < 1 << 29)
+    or is_step(
+      packing.line_of(own[lane]),
+      packing.line_of(previous[lane]),
+      before.carry[lane],
+      packing.line_of(left[lane]),
+      after.carry[lane],
+    )
+}
+
+proof fn stepping(packing: Packing, own: Int, previous: Int, carry: Int) {
+  spec sum = own +% carry
+  spec bare = packing.without_quantity(own)
+  spec left = if bare == packing.without_quantity(previous) { bare } else { sum }
+
+  claim if -(1 << 29) <= carry < 1 << 29 and not has_overflowed(packing, sum ^ own) {
+    is_step(
+      packing.line_of(own),
+      packing.line_of(previous),
+      carry,
+      packing.line_of(left),
+      sum -% left,
+    )
+  }
+
+  if -(1 << 29) <= carry < 1 << 29 and not has_overflowed(packing, sum ^ own) {
+    unfold packing.line_of(own)
+    unfold packing.line_of(previous)
+    unfold packing.line_of(left)
+    a_total_that_outgrows_its_key_is_noticed(packing, own, i32(carry))
+    keys_order_and_match_by_product_and_price(packing, own, previous)
+    keys_order_and_match_by_product_and_price(packing, own, sum)
+    a_quantity_comes_off_exactly(packing, own)
+    a_quantity_comes_off_exactly(packing, sum)
+  }
+}
+
+// Where several lanes have one basket, the last of them writes over the others.
+spec fn is_last(batch: Batch, lane: Int) -> Bool {
+  0 <= lane < lanes and every later in lane + 1..lanes { batch[later] != batch[lane] }
+}
+
+spec fn is_batch(plan: Plan, batch: Batch) -> Bool {
+  plan.has_own_rows()
+    and every lane in 0..lanes { batch[lane] < plan.count and plan.heights[batch[lane]] > 0 }
+}
+
+spec fn spares_others(after: [Row], before: [Row], plan: Plan, batch: Batch) -> Bool {
+  after.size == row_room and before.size == row_room and every basket in 0..plan.count {
+    batch.has(u16(basket))
+      or every row in Int(plan.first_rows[basket])..Int(plan.first_rows[basket + 1]) {
+        after[row] == before[row]
+      }
+  }
+}
+
+// Whether the first `done` lanes' results are in their rows, and the later levels are as they were.
+spec fn is_scattered(
+  after: [Row],
+  before: [Row],
+  results: Block,
+  level: Level,
+  plan: Plan,
+  batch: Batch,
+  done: Int,
+) -> Bool {
+  after.size == row_room and before.size == row_room and every lane in 0..lanes {
+    (row, end) = (plan.first_rows[batch[lane]] + level, Int(plan.first_rows[batch[lane] + 1]))
+    (lane >= done or row >= end or not is_last(batch, lane) or after[row] == results[lane])
+      and every later in row + 1..end { after[later] == before[later] }
+  }
+}
+
+spec fn is_row_left(packing: Packing, row: Row, lines: [Line], level: Int) -> Bool {
+  opaque
+
+  every at in 0..lanes {
+    carries.is_left(packing.line_of(row[at]), lines, 8 * level + at)
+  }
+}
+
+// Whether the levels from `from` on have been combined and stored.
+spec fn is_stored(
+  packing: Packing,
+  tile: [Row],
+  count: Int,
+  from: Int,
+  plan: Plan,
+  batch: Batch,
+  rows: [Row],
+  sums: Sums,
+) -> Bool {
+  rows.size == row_room
+    and 0 <= from <= count <= max_height
+    and 8 * count <= tile.size
+    and every lane in 0..lanes {
+      lines = lines_in(packing, tile, count, lane)
+      has_overflowed(packing, sums.changes[lane])
+        or (is_carry(sums.carry[lane], lines, 8 * from)
+          and (not is_last(batch, lane)
+            or every level in from..min(count, Int(plan.heights[batch[lane]])) {
+              is_row_left(packing, rows[plan.first_rows[batch[lane]] + level], lines, level)
+            }))
+    }
+}
+
+// A basket's own keys may match the padding, and be sorted after some of it.
+proof fn padding_is_spare(packing: Packing, sorted: [Int], own: [Int], padding: [Int]) {
+  require own.size > 0, every key in padding { key == packing.padding() }
+  require is_ascending(sorted), is_permutation(sorted, own + padding)
+  claim carries.is_spare(packing.lines_of(sorted), own.size)
+  claim has_same_totals(packing.lines_of(sorted), packing.lines_of(own))
+
+  lines = packing.lines_of(sorted)
+  sorted_keys_are_sorted_lines(packing, sorted, own + padding)
+  padding_is_last(packing)
+  prove packing.lines_of(own + padding) == packing.lines_of(own) + packing.lines_of(padding)
+  prove every item: Int { model.total(packing.lines_of(padding), item) == 0 }
+  model.totals_add(packing.lines_of(own), packing.lines_of(padding))
+  if sorted[..own.size].find(packing.padding()) is some(first) {
+    prove every at in first..lines.size { sort_key(lines[at]) == sort_key(lines[first]) } by {
+      prove sort_key(lines[first]) <= sort_key(lines[at])
+    }
+  } else {
+    prove padding.count(key => key == packing.padding()) == padding.size
+    prove sorted.count(key => key == packing.padding()) >= padding.size
+    prove sorted[..own.size].count(key => key == packing.padding()) == 0
+    prove sorted[own.size..].count(key => key == packing.padding()) == padding.size
+    prove every key in sorted[own.size..] { key == packing.padding() }
+  }
+}
+
+proof fn finishing(
+  packing: Packing,
+  keys: [Int],
+  plan: Plan,
+  basket: Basket,
+  rows: [Row],
+  sorted: [Int],
+) {
+  require keys.size == key_room, rows.size == row_room, plan.has_own_rows(), basket < plan.count
+  require 0 < 8 * plan.heights[basket] <= sorted.size <= 8 * max_height, is_ascending(sorted)
+  require is_permutation(sorted, padded_run(packing, keys, plan, basket, 0, sorted.size))
+  require every level in 0..Int(plan.heights[basket]) {
+    is_row_left(packing, rows[plan.first_rows[basket] + level], packing.lines_of(sorted), level)
+  }
+
+  claim is_finished(packing, keys, plan, rows, basket)
+
+  lines = packing.lines_of(sorted)
+  own = plan.part_of(keys, basket)
+  padding = padded_run(packing, keys, plan, basket, own.size, sorted.size)
+  prove padded_run(packing, keys, plan, basket, 0, sorted.size) == own + padding
+  padding_is_spare(packing, sorted, own, padding)
+  sorted_keys_are_sorted_lines(packing, sorted, own + padding)
+
+  left = packing.lines_of(block.keys_of(plan.rows_of(rows, basket)))
+  prove every at in 0..left.size { carries.is_left(left[at], lines, at) } by {
+    row = rows[plan.first_rows[basket] + at / 8]
+    unfold is_row_left(packing, row, lines, at / 8)
+    prove left[at] == packing.line_of(row[at % 8])
+  }
+
+  carries.carrying_finishes(left, lines)
+  model.totals_decide_the_normal_form(lines, packing.lines_of(own))
+  unfold is_finished(packing, keys, plan, rows, basket)
+}
+
+// What `sort` has written so far.
+type Progress { rows: List<Row>, overflowed: List<Basket> }
+
+spec fn Progress.has_done(self, packing: Packing, keys: [Int], plan: Plan, basket: Int) -> Bool {
+  0 <= basket < plan.count
+    and (@overflowed.has(u16(basket)) or is_finished(packing, keys, plan, @rows, basket))
+}
+
+// Whether these baskets have been dealt with since `before`, and no other has been undone.
+spec fn Progress.adds(
+  self,
+  baskets: [Basket],
+  before: Progress,
+  packing: Packing,
+  keys: [Int],
+  plan: Plan,
+) -> Bool {
+  opaque
+
+  extends(@overflowed, before.overflowed, plan.count) and every basket in 0..plan.count {
+    @has_done(packing, keys, plan, basket)
+      or not (baskets.has(u16(basket)) or before.has_done(packing, keys, plan, basket))
+  }
+}
+
+proof fn adding(
+  now: Progress,
+  before: Progress,
+  start: Progress,
+  queue: [Basket],
+  number: Int,
+  batch: Batch,
+  packing: Packing,
+  keys: [Int],
+  plan: Plan,
+) {
+  require 0 <= number < queue.size / lanes, batch[..] == queue[8 * number..8 * number + 8]
+  require before.adds(queue[..8 * number], start, packing, keys, plan)
+  require now.adds(batch, before, packing, keys, plan)
+  claim now.adds(queue[..8 * number + 8], start, packing, keys, plan)
+
+  prove queue[..8 * number + 8] == queue[..8 * number] + batch
+
+  unfold before.adds(queue[..8 * number], start, packing, keys, plan)
+  unfold now.adds(batch, before, packing, keys, plan)
+  unfold now.adds(queue[..8 * number + 8], start, packing, keys, plan)
+}
+
+proof fn finishing_a_batch(
+  now: Progress,
+  before: Progress,
+  packing: Packing,
+  keys: [Int],
+  plan: Plan,
+  batch: Batch,
+  tile: [Row],
+  count: Int,
+  sums: Sums,
+) {
+  require keys.size == key_room, is_batch(plan, batch)
+  require every lane in 0..lanes { plan.heights[batch[lane]] <= count }
+  require is_loaded(tile, count, packing, keys, plan, batch), is_merged(tile, count)
+  require is_stored(packing, tile, count, 0, plan, batch, now.rows, sums)
+  require spares_others(now.rows, before.rows, plan, batch)
+  require extends(now.overflowed, before.overflowed, plan.count)
+  require every lane in 0..lanes {
+    now.overflowed.has(batch[lane]) or not has_overflowed(packing, sums.changes[lane])
+  }
+
+  claim now.adds(batch, before, packing, keys, plan)
+
+  prove every basket in 0..plan.count {
+    now.has_done(packing, keys, plan, basket) or not batch.has(u16(basket))
+  } by {
+    if batch.find_last_where(one => one == basket) is some(lane) {
+      sorted = column(tile, lane)[..8 * count]
+      prove is_last(batch, lane)
+      prove holds(column(tile, lane), count, packing, keys, plan, batch[lane]) by {
+        unfold is_loaded(tile, count, packing, keys, plan, batch)
+      }
+
+      unfold lines_in(packing, tile, count, lane)
+      finishing(packing, keys, plan, batch[lane], now.rows, sorted)
+    }
+  }
+
+  prove every basket in 0..plan.count {
+    batch.has(u16(basket))
+      or is_finished(packing, keys, plan, now.rows, basket)
+        == is_finished(packing, keys, plan, before.rows, basket)
+  } by {
+    prove plan.rows_of(now.rows, basket) == plan.rows_of(before.rows, basket)
+    unfold is_finished(packing, keys, plan, now.rows, basket)
+    unfold is_finished(packing, keys, plan, before.rows, basket)
+  }
+
+  unfold now.adds(batch, before, packing, keys, plan)
+}
