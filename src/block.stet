@@ -56,8 +56,6 @@ const merge_16: [u8; 25] = [
   0x24, 0x35, 0x68, 0x79, 0xac, 0xbd, 0x12, 0x34, 0x56, 0x78, 0x9a, 0xbc, 0xde,
 ]
 
-const bitonic_8: [u8; 12] = [0x04, 0x15, 0x26, 0x37, 0x02, 0x13, 0x46, 0x57, 0x01, 0x23, 0x45, 0x67]
-
 pub inline fn sort_columns(edit block: Block) {
   claim every lane in 0..lanes {
     is_ascending(column(block, lane))
@@ -69,8 +67,79 @@ pub inline fn sort_columns(edit block: Block) {
   apply(edit block, sort_8)
 }
 
+// What a row keeps when each key is compared with the one in `other` whose lane differs by `mask`.
+// The smaller key goes to the earlier lane, or within a lane, to the top row.
+pub spec fn crossed(own: Row, other: Row, mask: Int, is_top: Bool) -> Row {
+  opaque
+
+  require 0 <= mask < lanes
+  claim every lane in 0..lanes { result[lane] == crossed_at(own, other, mask, is_top, lane) }
+
+  var kept = own
+  for lane in 0..lanes {
+    invariant every done in 0..lane { kept[done] == crossed_at(own, other, mask, is_top, done) }
+
+    kept[lane] = crossed_at(own, other, mask, is_top, lane)
+  }
+
+  kept
+}
+
+pub spec fn crossed_at(own: Row, other: Row, mask: Int, is_top: Bool, lane: Int) -> Int {
+  require 0 <= mask < lanes, 0 <= lane < lanes
+
+  is_first = lane < (lane ^ mask) or (mask == 0 and is_top)
+  if is_first { min(own[lane], other[lane ^ mask]) } else { max(own[lane], other[lane ^ mask]) }
+}
+
+// Crosses each row with the one whose number differs by `row_mask`.
+pub spec fn stepped_rows(rows: [Row], row_mask: Int, lane_mask: Int) -> List<Row> {
+  opaque
+
+  require 0 <= lane_mask < lanes
+  claim result.size == rows.size
+  claim every at in 0..rows.size { result[at] == stepped_row(rows, row_mask, lane_mask, at) }
+
+  range_list(0, rows.size).map(at => stepped_row(rows, row_mask, lane_mask, at))
+}
+
+pub spec fn stepped_row(rows: [Row], row_mask: Int, lane_mask: Int, at: Int) -> Row {
+  require 0 <= lane_mask < lanes, 0 <= at < rows.size
+
+  crossed(rows[at], rows.get(at ^ row_mask) else rows[at], lane_mask, at < (at ^ row_mask))
+}
+
+pub spec fn halved_thrice(rows: [Row], stride: Int) -> List<Row> {
+  stepped_rows(stepped_rows(stepped_rows(rows, 4 * stride, 0), 2 * stride, 0), stride, 0)
+}
+
 // Sorts columns that rise and then fall, or are a rotation of one that does.
-pub inline fn sort_bitonic_columns(edit block: Block) { apply(edit block, bitonic_8) }
+pub inline fn sort_bitonic_columns(edit block: Block) {
+  claim never panics
+  claim block[..] == halved_thrice(old block, 1)
+
+  halve<4>(edit block)
+  halve<2>(edit block)
+  halve<1>(edit block)
+}
+
+inline fn halve<distance>(edit block: Block) {
+  claim never panics
+  claim block[..] == stepped_rows(old block, distance, 0)
+
+  for low in 0..lanes {
+    invariant every row in 0..lanes {
+      block[row]
+        == if min(row, row ^ distance) < low {
+          stepped_row(old block, distance, 0, row)
+        } else {
+          (old block)[row]
+        }
+    }
+
+    if low < (low ^ distance) { compare_and_swap(edit block, low, low ^ distance) }
+  }
+}
 
 // A tile is several blocks, one above another, and a level is a block's place in it.
 pub inline fn put<n>(edit tile: [Row; n], level: Size, block: Block) {
