@@ -1,5 +1,9 @@
 // Sorts a long basket by radix passes, starting from the least significant digit.
-import ./line { Line }
+import ./line { Line, sort_key }
+import ./model { is_in_order }
+import ./proofs/counting
+
+part proofs/radix
 
 const max_digit_bits = 11
 
@@ -13,9 +17,17 @@ type FieldBits = Int where 0 <= it <= 32
 
 fn Packing.new(basket: [Line]) -> Packing {
   require not basket.is_empty()
+  claim never panics
+  claim every line in basket { result.holds(line) }
 
   var low = basket[0], high = basket[0]
-  for line in basket {
+  for at, line in basket {
+    invariant low.product <= high.product and low.price <= high.price
+    invariant every done in 0..at {
+      low.product <= basket[done].product <= high.product
+        and low.price <= basket[done].price <= high.price
+    }
+
     (low.product, high.product) = (min(low.product, line.product), max(high.product, line.product))
     (low.price, high.price) = (min(low.price, line.price), max(high.price, line.price))
   }
@@ -32,39 +44,93 @@ inline fn Packing.key(self, line: Line) -> u64 {
   (u64(line.product - @min_product) << @price_bits) | u64(Int(line.price) - @min_price)
 }
 
+inline fn Packing.digit(self, line: Line, shift: Int, bits: Int) -> Int {
+  proved require @holds(line), 0 <= shift < 64, 0 <= bits <= max_digit_bits
+  claim result == digit_of(@key_of(line), shift, bits) by {
+    unfold @key_of(line)
+    unfold digit_of(@key_of(line), shift, bits)
+  }
+
+  Int((@key(line) >> shift) & ((u64(1) << bits) - 1))
+}
+
 pub fn sort(edit basket: [Line], edit spare: [Line]) {
   require spare.size == basket.size, not basket.is_empty()
+  claim never panics
+  claim is_in_order(basket) and is_permutation(basket, old basket)
 
   packing = Packing(basket)
   key_bits = packing.product_bits + packing.price_bits
   passes = key_bits.ceil_div(max_digit_bits)
+  var shift = 0
   for pass in 0..passes {
-    shift = key_bits * pass / passes
-    bits = key_bits * (pass + 1) / passes - shift
+    spec sorted = if pass % 2 == 0 { basket } else { spare }
+
+    invariant 0 <= shift and passes - pass <= key_bits - shift <= (passes - pass) * max_digit_bits
+    invariant is_permutation(sorted, old basket) and packing.has_sorted(sorted, shift)
+
+    bits = next_digit_bits(key_bits - shift, passes - pass)
     if pass % 2 == 0 {
       sort_by_digit(basket, edit spare, packing, shift, bits)
     } else {
       sort_by_digit(spare, edit basket, packing, shift, bits)
     }
+
+    shift += bits
   }
 
   if passes % 2 == 1 { basket.copy_from(spare) }
+  proof all_bits_give_the_order(packing, basket)
+}
+
+// Shares the bits that are left among the passes that are left.
+fn next_digit_bits(bits: Int, passes: Int) -> Int {
+  require 0 < passes <= bits <= 64, bits <= passes * max_digit_bits
+  claim 0 < result <= max_digit_bits
+    and passes - 1 <= bits - result <= (passes - 1) * max_digit_bits
+
+  bits / passes
 }
 
 // Lines with the same digit keep their order, so the work of the earlier passes isn't lost.
 fn sort_by_digit(from: [Line], edit to: [Line], packing: Packing, shift: Int, bits: Int) {
   require 0 <= shift < 64, 0 <= bits <= max_digit_bits
+  proved require shift + bits <= 64, packing.has_sorted(from, shift), to.size == from.size
+  claim never panics
+  claim is_permutation(to, from) and packing.has_sorted(to, shift + bits)
 
-  mask = (u64(1) << bits) - 1
+  spec digits = packing.digits_of(from, shift, bits)
   var next: Buckets = [0; 1 << max_digit_bits]
-  for line in from { next[Int((packing.key(line) >> shift) & mask)] += 1 }
+  for at, line in from {
+    invariant every digit in 0..next.size { next[digit] == counting.equal(digits[..at], digit) }
+
+    next[packing.digit(line, shift, bits)] += 1
+  }
 
   var start = 0
-  for edit bucket in next[..1 << bits] { start += replace(edit bucket, start) }
+  for digit in 0..1 << bits {
+    invariant start == counting.below(digits, digit)
+    invariant every other in 0..next.size {
+      next[other]
+        == if other < digit { counting.below(digits, other) } else { counting.equal(digits, other) }
+    }
 
-  for line in from {
-    edit bucket = next[Int((packing.key(line) >> shift) & mask)]
+    proof counting.buckets_touch(digits, digit)
+    start += replace(edit next[digit], start)
+  }
+
+  proof counting.places_differ(digits)
+  for at, line in from {
+    invariant counting.are_moved(to, from, digits, at)
+    invariant every digit in 0..1 << bits {
+      next[digit] == counting.below(digits, digit) + counting.equal(digits[..at], digit)
+    }
+
+    edit bucket = next[packing.digit(line, shift, bits)]
+    prove bucket == counting.place(digits, at) by { unfold counting.place(digits, at) }
     to[bucket] = line
     bucket += 1
   }
+
+  proof a_pass_sorts_more_bits(packing, to, from, shift, bits)
 }

@@ -5,9 +5,6 @@ import ./merge
 import ./network
 import ./radix
 
-// A longer basket is sorted by radix passes.
-const max_merge_size = 512
-
 // Scratch space that's reused from one stretch to the next.
 pub type Sorter {
   runs_by_size: List<List<Size>>,     // Where each run that's waiting for a network begins.
@@ -27,7 +24,7 @@ pub fn Sorter.sort_baskets(edit self, edit lines: [Line], starts: [Int]) {
   for start in reverse starts {
     if end - start <= network.max_size {
       @runs_by_size[end - start].push(start)
-    } else if end - start <= max_merge_size {
+    } else if end - start <= merge.max_size {
       @cut_into_runs(start, end)
     } else {
       radix.sort(edit lines[start..end], edit room_for(edit @spare, end - start))

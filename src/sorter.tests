@@ -22,5 +22,5 @@ test "medium baskets are sorted, and share batches with small ones" {
 }
 
 test "baskets are sorted on both sides of the change from merges to radix passes" {
-  expect_sorts([3, max_merge_size + 1, max_merge_size, 40], each(Mix.all))
+  expect_sorts([3, merge.max_size + 1, merge.max_size, 40], each(Mix.all))
 }

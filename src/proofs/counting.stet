@@ -89,3 +89,28 @@ pub proof fn moving_is_permuting<T: Exact>(after: [T], before: [T], places: [Int
     moving_is_permuting(after.without(gap), before[..before.size - 1], rest)
   }
 }
+
+// Whether the first `count` items are in their places.
+pub spec fn are_moved<T: Exact>(after: [T], before: [T], digits: [Int], count: Int) -> Bool {
+  after.size == digits.size
+    and before.size == digits.size
+    and count <= digits.size
+    and every at in 0..count { identical(after[place(digits, at)], before[at]) }
+}
+
+pub proof fn moving_sorts<T: Exact>(after: [T], before: [T], digits: [Int]) {
+  require are_moved(after, before, digits, digits.size)
+  claim is_permutation(after, before)
+  claim every to in 0..after.size { identical(after[to], before[source(digits, to)]) }
+  claim every j in 0..after.size {
+    every i in 0..j {
+      (a, b) = (source(digits, i), source(digits, j))
+      digits[a] < digits[b] or (digits[a] == digits[b] and a < b)
+    }
+  } by {
+    places_are_in_order(digits, source(digits, i), source(digits, j))
+  }
+
+  places_differ(digits)
+  moving_is_permuting(after, before, range_list(0, digits.size).map(at => safe_place(digits, at)))
+}
