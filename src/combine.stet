@@ -3,7 +3,14 @@
 // A loop for each basket would mispredict its exit nearly every time. So these loops run over
 // blocks of lines instead, whatever baskets they're in, and keep a bit for each line.
 import masks { bitmask_x64, clear_first_set_bit, first_set_bit }
-import ./line { Line }
+import ./line { Line, sort_key }
+import ./model {
+  are_bounds, are_new_offsets, basket_at, baskets_of, bound, has_same_totals, is_in_order, joined,
+  may_precede, new_offset, normal_form, without_gaps,
+}
+import ./proofs/carries { is_repeat }
+
+part proofs/combine
 
 const block_size = 64
 
@@ -18,30 +25,74 @@ type Block {
 
 pub fn Combiner.new() -> Combiner { Combiner { blocks: [] } }
 
-// Combines the sorted baskets that begin at `starts`, the last of which runs to `end`, and moves
-// them down to begin at `to`. Returns where they now end.
-pub fn Combiner.combine(
-  edit self,
-  edit lines: [Line],
-  edit starts: [Int],
-  end: Size,
-  to: Size,
-) -> Size {
-  require not starts.is_empty(), to <= starts[0] <= end <= lines.size
+// Combines the sorted baskets that begin at `starts`, the last of which runs to the end of `lines`,
+// and moves them down to begin at `to`. Returns where they now end.
+pub fn Combiner.combine(edit self, edit lines: [Line], edit starts: [Int], to: Size) -> Size {
+  require not starts.is_empty(), to <= starts[0] <= lines.size
+
+  spec baskets = baskets_of(old lines, old starts)
+
+  proved require are_bounds(starts, lines.size)
+  proved require every basket in 0..starts.size { is_in_order(basket_at(lines, starts, basket)) }
+  claim never panics
+  claim result <= lines.size and lines[..result] == (old lines)[..to] + joined(baskets)
+  claim are_new_offsets(starts, baskets, to)
 
   from = starts[0]
-  @find_matches(lines[from..end])
+  @find_matches(lines[from..])
+  @unmark_first_lines(proof_only(lines[from..]), starts)
+  @pool_repeats(edit lines[from..])
 
-  // A basket's first line is no repeat, even if it matches the last line of the one before.
-  for start in starts {
-    @blocks[block_of(start - from)].repeats &= ~bit_of(start - from)
+  spec pooled = lines[from..]
+  prove every at in 0..starts.size {
+    kept_before(pooled, starts[at] - from).size == new_offset(baskets, at)
+  } by {
+    joining_baskets(pooled, old lines, starts, @blocks, at)
   }
 
-  @pool_repeats(edit lines[from..end])
-  new_end = @close_gaps(edit lines, from, end, to)
-  for edit start in starts { start = @new_position(start - from) }
+  proof joining_baskets(pooled, old lines, starts, @blocks, starts.size)
+
+  new_end = @close_gaps(edit lines, from, to)
+  for at in 0..starts.size {
+    invariant every one in 0..starts.size {
+      starts[one] == if one < at { to + new_offset(baskets, one) } else { (old starts)[one] }
+    }
+
+    position = starts[at] - from
+    proof counting_kept(@blocks[position / 64], pooled, position / 64 * 64, to, position % 64)
+    starts[at] = @new_position(position)
+  }
 
   new_end
+}
+
+// A basket's first line is no repeat, even if it matches the last line of the one before.
+fn Combiner.unmark_first_lines(edit self, stretch: ProofOnly<List<Line>>, starts: [Int]) {
+  require not starts.is_empty()
+  proved require are_bounds(starts, starts[0] + stretch.size)
+  proved require has_blocks_for(@blocks, stretch.size), marks_repeats(@blocks, stretch, [], 0)
+  claim never panics
+  claim has_blocks_for(@blocks, stretch.size) and marks_repeats(@blocks, stretch, starts, starts[0])
+
+  for at, start in starts {
+    invariant has_blocks_for(@blocks, stretch.size)
+      and marks_repeats(@blocks, stretch, starts[..at], starts[0])
+
+    unmark(edit @blocks, start - starts[0])
+  }
+}
+
+inline fn unmark(edit blocks: [Block], at: Size) {
+  claim every other in 0..64 * blocks.size {
+    is_marked(blocks, other) == (other != at and is_marked(old blocks, other))
+  }
+
+  spec mask = blocks.get(at / 64)?.repeats else 0
+  prove every bit in 0..64 {
+    has_bit(mask & ~bit_of(at), bit) == (bit != at % 64 and has_bit(mask, bit))
+  }
+
+  blocks[block_of(at)].repeats &= ~bit_of(at)
 }
 
 fn block_of(at: Size) -> Size { at / block_size }
@@ -49,10 +100,17 @@ fn bit_of(at: Size) -> u64 { u64(1) << (at % block_size) }
 
 // The last block is never full, so that an empty basket at the very end has a bit too.
 simd fn Combiner.find_matches(edit self, stretch: [Line]) {
+  claim never panics
+  claim has_blocks_for(@blocks, stretch.size) and marks_repeats(@blocks, stretch, [], 0)
+
   @blocks.clear()
   var carry: u64 = 0
-  for first in 0..=stretch.size by block_size {
-    matches = matches_with_next(stretch[first..])
+  for index in 0..block_of(stretch.size) + 1 {
+    invariant @blocks.size == index and marks_repeats(@blocks, stretch, [], 0)
+    invariant carry == Int(is_repeat(stretch, 64 * index))
+
+    matches = matches_with_next(stretch[index * block_size..])
+    proof shifting_in(matches, carry)
     @blocks.push(Block { repeats: (matches <<% 1) | carry })
     carry = matches >> (block_size - 1)
   }
@@ -60,34 +118,115 @@ simd fn Combiner.find_matches(edit self, stretch: [Line]) {
 
 // A bit for each line of the first block that has the same product and price as the next line.
 inline fn matches_with_next(lines: [Line]) -> u64 {
+  claim every bit in 0..64 { has_bit(result, bit) == is_repeat(lines, bit + 1) }
+
   if lines.size > block_size { return bitmask_x64(at => is_match(lines[at], lines[at + 1])) }
   var mask: u64 = 0
-  for at in 0..lines.size - 1 { mask |= u64(is_match(lines[at], lines[at + 1])) << at }
+  for at in 0..lines.size - 1 {
+    invariant every bit in 0..64 {
+      has_bit(mask, bit) == (bit < at and is_repeat(lines, bit + 1))
+    }
+
+    mask |= u64(is_match(lines[at], lines[at + 1])) << at
+  }
+
   mask
 }
 
 fn is_match(a: Line, b: Line) -> Bool { (a.product == b.product) & (a.price == b.price) }
 
 fn Combiner.pool_repeats(self, edit stretch: [Line]) {
+  proved require are_marks_sound(@blocks, stretch)
+  claim never panics
+  claim is_pooled_to(stretch, old stretch, @blocks, stretch.size + 1) by {
+    skipping_lines(stretch, old stretch, @blocks, 64 * @blocks.size, stretch.size + 1)
+  }
+
   var carry: u64 = 0
   for index, block in @blocks {
+    invariant is_pooled_to(stretch, old stretch, @blocks, 64 * index)
+    invariant carry == Int(is_marked(@blocks, 64 * index - 1))
+
+    proof shifting_in(block.repeats, carry)
     var first_repeats = block.repeats & ~((block.repeats <<% 1) | carry)
     carry = block.repeats >> (block_size - 1)
+    spec var done = 0
     while first_repeats != 0 {
+      invariant 0 <= done <= 64 and is_pooled_to(stretch, old stretch, @blocks, 64 * index + done)
+      invariant every bit in 0..64 {
+        has_bit(first_repeats, bit) == (bit >= done and is_second(@blocks, 64 * index + bit))
+      }
+
       second = index * block_size + first_set_bit(first_repeats)
-      var end = second + 1
-      while (@blocks[block_of(end)].repeats & bit_of(end)) != 0 { end += 1 }
-      pool(edit stretch[second - 1..end])
+      prove every at in 64 * index + done..second { not is_second(@blocks, at) } by {
+        prove not has_bit(first_repeats, at - 64 * index)
+      }
+
+      proof skipping_lines(stretch, old stretch, @blocks, 64 * index + done, second)
+      @pool_group(edit stretch, second, proof_only(old stretch))
+      spec done = first_set_bit(first_repeats) + 1
       first_repeats = clear_first_set_bit(first_repeats)
     }
+
+    prove every at in 64 * index + done..64 * index + 64 { not is_second(@blocks, at) } by {
+      prove not has_bit(first_repeats, at - 64 * index)
+    }
+
+    proof skipping_lines(stretch, old stretch, @blocks, 64 * index + done, 64 * index + 64)
   }
+}
+
+inline fn Combiner.pool_group(
+  self,
+  edit stretch: [Line],
+  second: Size,
+  sorted: ProofOnly<List<Line>>,
+) {
+  proved require are_marks_sound(@blocks, sorted), is_second(@blocks, second)
+  proved require has_same_items(stretch, sorted), is_pooled_to(stretch, sorted, @blocks, second)
+  claim never panics
+  claim is_pooled_to(stretch, sorted, @blocks, second + 1)
+
+  var end = second + 1
+  while (@blocks[block_of(end)].repeats & bit_of(end)) != 0 {
+    invariant second < end <= stretch.size and every at in second..end { is_marked(@blocks, at) }
+    decreases stretch.size - end
+
+    prove is_marked(@blocks, end)
+    end += 1
+  }
+
+  proof a_group_matches(stretch, sorted, @blocks, second - 1, end)
+  pool(edit stretch[second - 1..end])
+  proof pooling_a_group(stretch, old stretch, sorted, @blocks, second - 1, end)
+}
+
+spec fn all_match(lines: [Line]) -> Bool {
+  every at in 0..lines.size { sort_key(lines[at]) == sort_key(lines[0]) }
+}
+
+spec fn is_pooled_form(after: [Line], before: [Line]) -> Bool {
+  has_same_items(after, before)
+    and has_same_totals(after, before)
+    and every at in 1..after.size { may_precede(after[at - 1], after[at]) }
 }
 
 // Moves the quantities of matching lines into as few as can hold them, and leaves 0 in the rest.
 fn pool(edit matching: [Line]) {
+  proved require all_match(matching)
+  claim never panics
   claim total_quantity(matching) == total_quantity(old matching)
+  claim is_pooled_form(matching, old matching) by {
+    prove every item: Int {
+      model.total(matching, item) == model.total(old matching, item)
+    } by {
+      matching_lines_have_one_total(matching, item)
+      matching_lines_have_one_total(old matching, item)
+    }
+  }
 
-  var rest = 0
+  // Over four billion lines could overflow an Int.
+  var rest: i128 = 0
   for at, line in matching {
     invariant rest == total_quantity(matching[..at]) and fits(rest, at)
 
@@ -97,6 +236,9 @@ fn pool(edit matching: [Line]) {
   for at in 0..matching.size {
     invariant total_quantity(matching[..at]) + rest == total_quantity(old matching)
     invariant fits(rest, matching.size - at)
+    invariant has_same_items(matching, old matching)
+    invariant every done in 1..at { may_precede(matching[done - 1], matching[done]) }
+    invariant at == 0 or matching[at - 1].quantity == model.capped(matching[at - 1].quantity + rest)
 
     matching[at].quantity = i32(rest.clamp(i32.min_value(), i32.max_value()))
     rest -= matching[at].quantity
@@ -109,37 +251,71 @@ spec fn fits(total: Int, line_count: Int) -> Bool {
   line_count * i32.min_value() <= total <= line_count * i32.max_value()
 }
 
-// Moves the lines in from..end that have a quantity down to `to`, and returns where they end.
-simd fn Combiner.close_gaps(
-  edit self,
-  edit lines: [Line],
-  from: Size,
-  end: Size,
-  to: Size,
-) -> Size {
-  require end <= lines.size
+// Moves the lines from `from` on that have a quantity down to `to`, and returns where they end.
+simd fn Combiner.close_gaps(edit self, edit lines: [Line], from: Size, to: Size) -> Size {
+  spec stretch = (old lines)[from..]
+
+  proved require to <= from <= lines.size, has_blocks_for(@blocks, lines.size - from)
+  claim never panics
+  claim result <= lines.size
+    and lines[..result] == (old lines)[..to] + kept_before(stretch, stretch.size)
+  claim @blocks.size == old @blocks.size
+  claim every index in 0..@blocks.size { @blocks[index].records(stretch, 64 * index, to) }
 
   var next = to
-  for index, edit block in @blocks {
+  for index in 0..@blocks.size {
+    invariant @blocks.size == old @blocks.size
+      and has_moved(lines, old lines, from, 64 * index, to, next)
+    invariant every done in 0..index { @blocks[done].records(stretch, 64 * done, to) }
+
     first = from + index * block_size
-    block.kept = with_quantity(lines[first..end])
-    block.moved_to = next
-    var to_move = block.kept
+    var to_move = with_quantity(lines[first..])
+    @blocks[index].kept = to_move
+    @blocks[index].moved_to = next
+    spec var done = 64 * index
     while to_move != 0 {
+      invariant 64 * index <= done <= 64 * index + 64
+        and has_moved(lines, old lines, from, done, to, next)
+      invariant every bit in 0..64 {
+        has_bit(to_move, bit) == (64 * index + bit >= done and is_kept(stretch, 64 * index + bit))
+      }
+
+      spec source = 64 * index + first_set_bit(to_move)
+      prove every at in done..source { not is_kept(stretch, at) } by {
+        prove not has_bit(to_move, at - 64 * index)
+      }
+
+      proof keeping_none(stretch, done, source)
+      proof keeping_one(stretch, source)
       lines[next] = lines[first + first_set_bit(to_move)]
       next += 1
       to_move = clear_first_set_bit(to_move)
+      spec done = source + 1
     }
+
+    prove every at in done..64 * index + 64 { not is_kept(stretch, at) } by {
+      prove not has_bit(to_move, at - 64 * index)
+    }
+
+    proof keeping_none(stretch, done, 64 * index + 64)
   }
 
+  proof keeping_none(stretch, stretch.size, 64 * @blocks.size)
   next
 }
 
 // A bit for each line of the first block whose quantity isn't 0.
 inline fn with_quantity(lines: [Line]) -> u64 {
+  claim every bit in 0..64 { has_bit(result, bit) == is_kept(lines, bit) }
+
   if lines.size >= block_size { return bitmask_x64(at => lines[at].quantity != 0) }
   var mask: u64 = 0
-  for at, line in lines { mask |= u64(line.quantity != 0) << at }
+  for at, line in lines {
+    invariant every bit in 0..64 { has_bit(mask, bit) == (bit < at and is_kept(lines, bit)) }
+
+    mask |= u64(line.quantity != 0) << at
+  }
+
   mask
 }
 

@@ -78,6 +78,11 @@ pub spec fn new_offset(baskets: [List<Line>], at: Int) -> Int {
   if 0 <= at <= baskets.size { joined(baskets[..at]).size } else { 0 }
 }
 
+// Whether these are the baskets' offsets, once their normal forms are laid out from `start` on.
+pub spec fn are_new_offsets(offsets: [Int], baskets: [List<Line>], start: Int) -> Bool {
+  every at in 0..offsets.size { offsets[at] == start + new_offset(baskets, at) }
+}
+
 // The whole quantity of one product at one price, which `item` gives as a sort key.
 pub spec fn total(lines: [Line], item: Int) -> Int {
   lines.sum(line => if sort_key(line) == item { Int(line.quantity) } else { 0 })

@@ -212,3 +212,21 @@ pub proof fn joined_basket(baskets: [List<Line>], at: Int) {
   joined_part(baskets, at, at + 1)
   joined_ends(baskets[at..at + 1])
 }
+
+pub proof fn shuffling_baskets(a: [List<Line>], b: [List<Line>], count: Int) {
+  require 0 <= count <= a.size,
+    a.size == b.size,
+    every at in 0..count { is_permutation(a[at], b[at]) }
+  decreases count
+  claim joined(a[..count]) == joined(b[..count]) and new_offset(a, count) == new_offset(b, count)
+
+  unfold joined(a[..count])
+  unfold joined(b[..count])
+  unfold new_offset(a, count)
+  unfold new_offset(b, count)
+  if count > 0 {
+    shuffling_baskets(a, b, count - 1)
+    shuffling_keeps_totals(a[count - 1], b[count - 1])
+    totals_decide_the_normal_form(a[count - 1], b[count - 1])
+  }
+}

@@ -1,0 +1,286 @@
+part of combine
+
+spec fn has_blocks_for(blocks: [Block], line_count: Int) -> Bool {
+  blocks.size == line_count / 64 + 1
+}
+
+spec fn is_marked(blocks: [Block], at: Int) -> Bool {
+  0 <= at < 64 * blocks.size and has_bit(blocks[at / 64].repeats, at % 64)
+}
+
+// Whether just those repeats are marked that don't begin one of these baskets.
+spec fn marks_repeats(blocks: [Block], stretch: [Line], starts: [Int], from: Int) -> Bool {
+  every at in 0..64 * blocks.size {
+    is_marked(blocks, at)
+      == (is_repeat(stretch, at) and every start in starts { start != from + at })
+  }
+}
+
+spec fn are_marks_sound(blocks: [Block], stretch: [Line]) -> Bool {
+  has_blocks_for(blocks, stretch.size)
+    and every at in 0..64 * blocks.size { is_repeat(stretch, at) or not is_marked(blocks, at) }
+}
+
+proof fn shifting_in(mask: u64, carry: u64) {
+  require carry <= 1
+  claim every bit in 0..64 {
+    has_bit((mask <<% 1) | carry, bit) == if bit == 0 { carry == 1 } else { has_bit(mask, bit - 1) }
+  }
+
+  claim mask >> 63 == Int(has_bit(mask, 63))
+}
+
+// The first line of the matching ones that this is among.
+spec fn group_start(blocks: [Block], at: Int) -> Int {
+  opaque
+
+  decreases at + 1
+  claim result <= at and not is_marked(blocks, result)
+  claim every later in result + 1..at + 1 { is_marked(blocks, later) }
+
+  if is_marked(blocks, at) { group_start(blocks, at - 1) } else { at }
+}
+
+spec fn has_same_items(after: [Line], before: [Line]) -> Bool {
+  after.size == before.size
+    and every at in 0..after.size { sort_key(after[at]) == sort_key(before[at]) }
+}
+
+// Whether no quantity has crossed this position.
+spec fn is_barrier(after: [Line], before: [Line], at: Int) -> Bool {
+  opaque
+
+  0 <= at <= after.size and after.size == before.size and has_same_totals(after[..at], before[..at])
+}
+
+// Whether each group whose second line is before `reached` has been pooled.
+spec fn is_pooled_to(after: [Line], before: [Line], blocks: [Block], reached: Int) -> Bool {
+  opaque
+
+  has_same_items(after, before)
+    and (every at in 0..after.size + 1 { is_marked(blocks, at) or is_barrier(after, before, at) })
+    and every at in 1..after.size {
+      not is_marked(blocks, at)
+        or group_start(blocks, at) + 1 >= reached
+        or may_precede(after[at - 1], after[at])
+    }
+}
+
+spec fn is_second(blocks: [Block], at: Int) -> Bool {
+  is_marked(blocks, at) and not is_marked(blocks, at - 1)
+}
+
+proof fn skipping_lines(after: [Line], before: [Line], blocks: [Block], from: Int, to: Int) {
+  require is_pooled_to(after, before, blocks, from),
+    every at in from..to { not is_second(blocks, at) }
+  claim is_pooled_to(after, before, blocks, to) and has_same_items(after, before)
+
+  unfold is_pooled_to(after, before, blocks, from)
+  unfold is_pooled_to(after, before, blocks, to)
+  prove every at in 1..after.size {
+    not is_marked(blocks, at) or is_second(blocks, group_start(blocks, at) + 1)
+  }
+}
+
+spec fn is_group(blocks: [Block], start: Int, end: Int) -> Bool {
+  0 <= start < end
+    and not is_marked(blocks, start)
+    and not is_marked(blocks, end)
+    and every at in start + 1..end { is_marked(blocks, at) }
+}
+
+proof fn a_group_matches(lines: [Line], first: [Line], blocks: [Block], start: Int, end: Int) {
+  require is_group(blocks, start, end),
+    end <= lines.size,
+    are_marks_sound(blocks, first),
+    has_same_items(lines, first)
+  claim all_match(lines[start..end])
+
+  prove every at in start..end { sort_key(first[at]) == sort_key(first[start]) }
+}
+
+proof fn pooling_a_group(
+  after: [Line],
+  before: [Line],
+  first: [Line],
+  blocks: [Block],
+  start: Int,
+  end: Int,
+) {
+  require is_group(blocks, start, end), end <= before.size, after.size == before.size
+  require every at in 0..after.size { start <= at < end or after[at] == before[at] }
+  require is_pooled_form(after[start..end], before[start..end])
+  require is_pooled_to(before, first, blocks, start + 1)
+  claim is_pooled_to(after, first, blocks, start + 2)
+
+  unfold is_pooled_to(before, first, blocks, start + 1)
+  (now, was) = (after[start..end], before[start..end])
+  prove every at in start..end {
+    after[at] == now[at - start] and before[at] == was[at - start]
+  }
+
+  prove has_same_items(after, first)
+  prove every at in 0..after.size + 1 { is_marked(blocks, at) or is_barrier(after, first, at) } by {
+    prove is_barrier(before, first, at)
+    unfold is_barrier(before, first, at)
+    unfold is_barrier(after, first, at)
+    if at <= start {
+      prove after[..at] == before[..at]
+    } else {
+      prove after[..at] == before[..start] + now + before[end..at]
+      prove before[..at] == before[..start] + was + before[end..at]
+    }
+  }
+
+  prove every at in start + 1..end { may_precede(after[at - 1], after[at]) }
+  unfold is_pooled_to(after, first, blocks, start + 2)
+}
+
+proof fn neighbors_decide_pooling(lines: [Line]) {
+  require every at in 1..lines.size { may_precede(lines[at - 1], lines[at]) }
+  claim model.is_pooled(lines)
+
+  if lines.size > 0 { neighbors_decide_pooling(lines[..lines.size - 1]) }
+}
+
+proof fn matching_lines_have_one_total(lines: [Line], item: Int) {
+  require all_match(lines)
+  claim model.total(lines, item)
+    == if lines.size > 0 and item == sort_key(lines[0]) { total_quantity(lines) } else { 0 }
+
+  if lines.size > 0 { matching_lines_have_one_total(lines[..lines.size - 1], item) }
+}
+
+proof fn pooling_a_basket(after: [Line], before: [Line], blocks: [Block], start: Int, end: Int) {
+  require 0 <= start <= end <= before.size,
+    after.size == before.size,
+    is_in_order(before[start..end])
+  require is_pooled_to(after, before, blocks, before.size + 1)
+  require not is_marked(blocks, start), not is_marked(blocks, end)
+  require every at in start + 1..end { is_marked(blocks, at) == is_repeat(before, at) }
+  claim without_gaps(after[start..end]) == normal_form(before[start..end])
+
+  unfold is_pooled_to(after, before, blocks, before.size + 1)
+  (now, was) = (after[start..end], before[start..end])
+  prove every at in 1..now.size { may_precede(now[at - 1], now[at]) } by {
+    prove sort_key(was[at - 1]) <= sort_key(was[at])
+    prove may_precede(after[start + at - 1], after[start + at])
+  }
+
+  neighbors_decide_pooling(now)
+  prove is_barrier(after, before, start) and is_barrier(after, before, end)
+  prove every item: Int { model.total(now, item) == model.total(was, item) } by {
+    unfold is_barrier(after, before, start)
+    unfold is_barrier(after, before, end)
+    prove model.total(after[..start], item) == model.total(before[..start], item)
+    prove model.total(after[..end], item) == model.total(before[..end], item)
+  }
+
+  model.closing_gaps_finishes(now, was)
+}
+
+// The lines before `at` that have a quantity.
+spec fn kept_before(lines: [Line], at: Int) -> List<Line> {
+  opaque
+
+  claim result.size <= max(min(at, lines.size), 0)
+
+  without_gaps(lines[..max(min(at, lines.size), 0)])
+}
+
+spec fn is_kept(lines: [Line], at: Int) -> Bool { 0 <= at < lines.size and lines[at].quantity != 0 }
+
+proof fn keeping_one(lines: [Line], at: Int) {
+  claim kept_before(lines, at + 1)
+    == if is_kept(lines, at) {
+      kept_before(lines, at) + [lines[at]]
+    } else {
+      kept_before(lines, at)
+    }
+
+  unfold kept_before(lines, at)
+  unfold kept_before(lines, at + 1)
+}
+
+proof fn keeping_none(lines: [Line], from: Int, to: Int) {
+  require from <= to, every at in from..to { not is_kept(lines, at) }
+  decreases to - from
+  claim kept_before(lines, to) == kept_before(lines, from)
+
+  if from < to {
+    keeping_none(lines, from, to - 1)
+    keeping_one(lines, to - 1)
+  }
+}
+
+// Whether the kept lines among a stretch's first `done` are now at to..next, and the later ones
+// haven't been overwritten.
+spec fn has_moved(after: [Line], before: [Line], from: Int, done: Int, to: Int, next: Int) -> Bool {
+  0 <= to <= from <= before.size
+    and after.size == before.size
+    and done >= 0
+    and next == to + kept_before(before[from..], done).size
+    and after[..next] == before[..to] + kept_before(before[from..], done)
+    and every at in from + done..after.size { after[at] == before[at] }
+}
+
+spec fn Block.records(self, stretch: [Line], first: Int, to: Int) -> Bool {
+  @moved_to == to + kept_before(stretch, first).size
+    and every bit in 0..64 { has_bit(@kept, bit) == is_kept(stretch, first + bit) }
+}
+
+spec fn ones_below(mask: u64, bit: Int) -> Int {
+  require 0 <= bit < 64
+
+  (mask & ((u64(1) << bit) - 1)).count_ones()
+}
+
+proof fn counting_kept(block: Block, stretch: [Line], first: Int, to: Int, bit: Int) {
+  require block.records(stretch, first, to), 0 <= bit < 64
+  decreases bit
+  claim block.moved_to + ones_below(block.kept, bit) == to + kept_before(stretch, first + bit).size
+
+  if bit > 0 {
+    counting_kept(block, stretch, first, to, bit - 1)
+    keeping_one(stretch, first + bit - 1)
+    counting_one_more(block.kept, bit - 1)
+  }
+}
+
+proof fn counting_one_more(mask: u64, bit: Int) {
+  require 0 <= bit < 63
+  claim ones_below(mask, bit + 1) == ones_below(mask, bit) + Int(has_bit(mask, bit))
+}
+
+proof fn joining_baskets(
+  pooled: [Line],
+  lines: [Line],
+  starts: [Int],
+  blocks: [Block],
+  count: Int,
+) {
+  require starts.size > 0, 0 <= count <= starts.size, are_bounds(starts, lines.size)
+  require every basket in 0..starts.size { is_in_order(basket_at(lines, starts, basket)) }
+  require pooled.size == lines.size - starts[0], has_blocks_for(blocks, pooled.size)
+  require marks_repeats(blocks, lines[starts[0]..], starts, starts[0])
+  require is_pooled_to(pooled, lines[starts[0]..], blocks, pooled.size + 1)
+  decreases count
+
+  spec baskets = baskets_of(lines, starts)
+  spec end = bound(starts, lines.size, count) - starts[0]
+
+  claim kept_before(pooled, end) == joined(baskets[..count])
+  claim kept_before(pooled, end).size == new_offset(baskets, count)
+
+  unfold joined(baskets[..count])
+  unfold new_offset(baskets, count)
+  if count > 0 {
+    start = starts[count - 1] - starts[0]
+    joining_baskets(pooled, lines, starts, blocks, count - 1)
+    prove lines[starts[0]..][start..end] == basket_at(lines, starts, count - 1)
+    pooling_a_basket(pooled, lines[starts[0]..], blocks, start, end)
+    prove pooled[..end] == pooled[..start] + pooled[start..end]
+    unfold kept_before(pooled, start)
+    unfold kept_before(pooled, end)
+  }
+}
