@@ -211,7 +211,9 @@ pub simd fn Packing.first_misfit(self, lines: [Line], start: Size) -> Int? {
 
 pub simd fn Packing.unpack(self, keys: [Int], edit lines: [Line]) {
   require keys.size == lines.size
-  claim every at in 0..keys.size { lines[at] == @line(keys[at]) }
+  claim every at in 0..keys.size { lines[at] == @line_of(keys[at]) } by {
+    unfold @line_of(keys[at])
+  }
 
   simd512.enable()
   for at, key in keys { lines[at] = @line(key) }

@@ -94,6 +94,7 @@ pub spec fn Plan.has_taller_in_order(self) -> Bool {
   lists(@tall, @heights, @count, max_short_height + 1, max_height)
     and is_tallest_first(@tall, @heights)
     and lists(@long, @heights, @count, max_height + 1, max_rows)
+    and has_no_repeats(@long)
 }
 
 pub spec fn never_falls(bounds: [u16], count: Int) -> Bool {
@@ -111,6 +112,12 @@ pub spec fn lists(queue: [Basket], heights: Heights, count: Int, low: Int, high:
     }
 }
 
+pub spec fn has_no_repeats(queue: [Basket]) -> Bool {
+  every j in 0..queue.size {
+    every i in 0..j { queue[i] != queue[j] }
+  }
+}
+
 pub spec fn is_tallest_first(queue: [Basket], heights: Heights) -> Bool {
   every j in 0..queue.size {
     every i in 0..j { heights[queue[i]] >= heights[queue[j]] }
@@ -122,6 +129,7 @@ spec fn Plan.is_queued(self, queue: Int, size: QueueSize, count: Int) -> Bool {
 
   high = if queue < max_short_height { queue + 1 } else { max_rows }
   lists(@queues[queue][..size], @heights, count, queue + 1, high)
+    and (queue < max_short_height or has_no_repeats(@queues[queue][..size]))
 }
 
 pub fn Plan.new() -> Plan { Plan {} }
@@ -245,6 +253,7 @@ inline fn plus_earlier<distance>(values: [u16; lanes]) -> [u16; lanes] {
 inline fn add(edit queue: Queue, edit size: QueueSize, first: Size, chosen: u8) {
   proved require size <= first, first + lanes <= max_baskets
   claim old size <= size <= old size + lanes
+  claim has_no_repeats(queue[old size..size])
   claim every at in 0..size {
     if at < old size { queue[at] == (old queue)[at] } else { has_lane(chosen, queue[at] - first) }
   }
@@ -278,6 +287,7 @@ fn Plan.order_taller(edit self) {
     }
 
     invariant @long == taller[..at].filter(one => @heights[one] > max_height)
+    invariant has_no_repeats(@long)
 
     if @heights[basket] > max_height { @long.push(basket) } else { places[@heights[basket]] += 1 }
   }

@@ -1,6 +1,7 @@
 // Cuts the baskets into stretches, each of which is small enough to stay in one core's cache.
 import parallel
-import ./model { are_bounds, bound }
+import ./line { Line }
+import ./model { are_bounds, baskets_of, bound }
 
 // With its scratch space and the next one's lines, a stretch takes about 600 KB of that cache.
 pub const max_lines = 12_288
@@ -33,6 +34,11 @@ pub spec fn are_starts(offsets: [Int], line_count: Int) -> Bool {
     and line_count <= max_lines
     and offsets[0] <= 1 << 56
     and are_bounds(offsets, offsets[0] + line_count)
+}
+
+// The baskets that begin at `offsets`, where `lines` begins with the first of them.
+pub spec fn baskets_in(lines: [Line], offsets: [Int]) -> List<List<Line>> {
+  baskets_of(lines, offsets.map(offset => offset - (offsets.first() else 0)))
 }
 
 // Each cut waits for memory several times, so groups of this many baskets are cut side by side.

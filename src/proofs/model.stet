@@ -230,3 +230,31 @@ pub proof fn shuffling_baskets(a: [List<Line>], b: [List<Line>], count: Int) {
     totals_decide_the_normal_form(a[count - 1], b[count - 1])
   }
 }
+
+pub proof fn appending_a_basket(lines: [Line], offsets: [Int], basket: [Line]) {
+  require are_bounds(offsets, lines.size)
+  claim are_bounds(offsets + [lines.size], lines.size + basket.size)
+  claim every at in 0..offsets.size + 1 {
+    basket_at(lines + basket, offsets + [lines.size], at)
+      == if at < offsets.size { basket_at(lines, offsets, at) } else { basket }
+  }
+}
+
+// The new offsets cut the new lines into the baskets' normal forms.
+pub proof fn reading_back(lines: [Line], offsets: [Int], baskets: [List<Line>], start: Int) {
+  require 0 <= start <= lines.size, lines[start..] == joined(baskets)
+  require offsets.size == baskets.size, are_new_offsets(offsets, baskets, start)
+  claim are_bounds(offsets, lines.size) and bound(offsets, lines.size, 0) == start
+  claim every at in 0..offsets.size {
+    basket_at(lines, offsets, at) == normal_form(baskets[at])
+  } by {
+    joined_basket(baskets, at)
+  }
+
+  joined_ends(baskets)
+  prove every j in 0..offsets.size {
+    every i in 0..j + 1 { offsets[i] <= offsets[j] <= lines.size }
+  } by {
+    joined_part(baskets, i, j)
+  }
+}
