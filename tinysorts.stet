@@ -4,6 +4,7 @@ pub module
 
 import ./src/layout
 import ./src/line
+import ./src/model { baskets_of, normal_form }
 import ./src/stretch
 import ./src/waves
 import ./src/wide { Wide }
@@ -24,13 +25,30 @@ const min_for_waves = 1500
 pub fn normalize(edit lines: List<Line>, edit offsets: [Int]) fails BadOffsets {
   claim succeeds == layout.is_valid(old offsets, old lines.size)
   claim if fails { lines == old lines and offsets == old offsets }
+  claim never panics
+  claim terminates
+
+  // The new offsets describe the new lines, and each basket has become its own normal form.
+  claim if succeeds { layout.is_valid(offsets, lines.size) }
+  claim if succeeds {
+    baskets_of(lines, offsets)
+      == baskets_of(old lines, old offsets).map(basket => normal_form(basket))
+  }
 
   layout.check(offsets, lines.size)
+  proof layout.valid_offsets_are_bounds(offsets, lines.size)
   lines.truncate(normalize_checked(edit lines, edit offsets))
+  proof model.reading_back(lines, offsets, baskets_of(old lines, old offsets), 0)
 }
 
 // Returns how many lines are left at the front of `lines`.
 fn normalize_checked(edit lines: [Line], edit offsets: [Int]) -> Size {
+  spec baskets = baskets_of(old lines, old offsets)
+
+  proved require model.are_bounds(offsets, lines.size)
+  claim result <= lines.size and lines[..result] == model.joined(baskets)
+  claim model.are_new_offsets(offsets, baskets, 0)
+
   if lines.size + offsets.size >= min_for_waves {
     return waves.normalize(edit lines, edit offsets, stretch.max_lines)
   }
