@@ -1,0 +1,113 @@
+// The rules in NOTES.md, in a caller's terms. These don't use the model, so they check it too.
+// Nothing calls them.
+import ./tinysorts { BadOffsets, Line }
+import ./src/line { sort_key }
+import ./src/model
+
+spec fn basket(lines: [Line], offsets: [Int], number: Int) -> List<Line> {
+  start = offsets.get(number) else lines.size
+  end = offsets.get(number + 1) else lines.size
+  if 0 <= start <= end <= lines.size { lines[start..end] } else { [] }
+}
+
+// Whether each product and price has the same total quantity in both.
+spec fn has_same_contents(a: [Line], b: [Line]) -> Bool {
+  every wanted: Line { quantity_like(wanted, a) == quantity_like(wanted, b) }
+}
+
+spec fn quantity_like(wanted: Line, lines: [Line]) -> Int {
+  lines.sum(one => if is_match(one, wanted) { Int(one.quantity) } else { 0 })
+}
+
+spec fn is_match(a: Line, b: Line) -> Bool { a.product == b.product and a.price == b.price }
+
+spec fn is_sorted_and_combined(lines: [Line]) -> Bool {
+  (every one in lines { one.quantity != 0 })
+    and every at in 1..lines.size { may_follow(lines[at - 1], lines[at]) }
+}
+
+// A product and price only repeat after a line that's full, and then keep its sign.
+spec fn may_follow(first: Line, second: Line) -> Bool {
+  if first.product != second.product { return first.product < second.product }
+  if first.price != second.price { return first.price < second.price }
+  first.quantity == if second.quantity > 0 { i32.max_value() } else { i32.min_value() }
+}
+
+pub fn one_call(edit lines: List<Line>, edit offsets: [Int]) fails BadOffsets {
+  // No basket gains or loses anything.
+  claim if succeeds {
+    every at in 0..offsets.size {
+      has_same_contents(basket(lines, offsets, at), basket(old lines, old offsets, at))
+    }
+  }
+
+  // Each is in order and combined, and is no longer than it was, so an empty one stays empty.
+  claim if succeeds {
+    every at in 0..offsets.size {
+      is_sorted_and_combined(basket(lines, offsets, at))
+        and basket(lines, offsets, at).size <= basket(old lines, old offsets, at).size
+    }
+  }
+
+  tinysorts.normalize(edit lines, edit offsets)
+  prove every at in 0..offsets.size {
+    (after, before) = (basket(lines, offsets, at), basket(old lines, old offsets, at))
+    has_same_contents(after, before) and is_sorted_and_combined(after) and after.size <= before.size
+  } by {
+    prove model.baskets_of(lines, offsets)[at]
+      == model.normal_form(basket(old lines, old offsets, at))
+    normal_form_keeps_the_rules(basket(old lines, old offsets, at))
+  }
+}
+
+pub data Day { lines: List<Line>, offsets: List<Int> }
+
+// Baskets with the same contents end up alike, wherever they are and whatever lies beside them.
+pub fn two_calls(edit a: Day, edit b: Day, in_a: Size, in_b: Size) fails BadOffsets {
+  require in_a < a.offsets.size, in_b < b.offsets.size
+
+  spec one = basket(old a.lines, old a.offsets, in_a)
+  spec other = basket(old b.lines, old b.offsets, in_b)
+
+  claim if succeeds and has_same_contents(one, other) {
+    basket(a.lines, a.offsets, in_a) == basket(b.lines, b.offsets, in_b)
+  }
+
+  tinysorts.normalize(edit a.lines, edit a.offsets)
+  tinysorts.normalize(edit b.lines, edit b.offsets)
+  prove model.baskets_of(a.lines, a.offsets)[in_a] == model.normal_form(one)
+  prove model.baskets_of(b.lines, b.offsets)[in_b] == model.normal_form(other)
+  proof if has_same_contents(one, other) { contents_decide_the_normal_form(one, other) }
+}
+
+proof fn normal_form_keeps_the_rules(lines: [Line]) {
+  spec normal = model.normal_form(lines)
+
+  claim has_same_contents(normal, lines) and is_sorted_and_combined(normal)
+
+  model.normal_form_is_right(lines)
+  prove every wanted: Line {
+    quantity_like(wanted, normal) == quantity_like(wanted, lines)
+  } by {
+    totals_agree(wanted, normal)
+    totals_agree(wanted, lines)
+  }
+}
+
+proof fn contents_decide_the_normal_form(a: [Line], b: [Line]) {
+  require has_same_contents(a, b)
+  claim model.normal_form(a) == model.normal_form(b)
+
+  prove every item: Int { model.total(a, item) == model.total(b, item) } by {
+    if (a + b).first_where(one => sort_key(one) == item) is some(wanted) {
+      totals_agree(wanted, a)
+      totals_agree(wanted, b)
+    }
+  }
+
+  model.totals_decide_the_normal_form(a, b)
+}
+
+proof fn totals_agree(wanted: Line, lines: [Line]) {
+  claim quantity_like(wanted, lines) == model.total(lines, sort_key(wanted))
+}
