@@ -233,6 +233,20 @@ fn pool(edit matching: [Line]) {
     rest += line.quantity
   }
 
+  // Nearly every total fits one line, and clamping an i128 for each line is slow.
+  if i32.min_value() <= rest <= i32.max_value() and not matching.is_empty() {
+    for at in 1..matching.size {
+      invariant has_same_items(matching, old matching)
+      invariant every done in 1..at { matching[done].quantity == 0 }
+
+      matching[at].quantity = 0
+    }
+
+    matching[0].quantity = i32(rest)
+    prove total_quantity(matching[1..]) == 0
+    return
+  }
+
   for at in 0..matching.size {
     invariant total_quantity(matching[..at]) + rest == total_quantity(old matching)
     invariant fits(rest, matching.size - at)
