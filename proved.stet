@@ -54,8 +54,6 @@ pub fn one_call(edit lines: List<Line>, edit offsets: [Int]) fails BadOffsets {
     (after, before) = (basket(lines, offsets, at), basket(old lines, old offsets, at))
     has_same_contents(after, before) and is_sorted_and_combined(after) and after.size <= before.size
   } by {
-    prove model.baskets_of(lines, offsets)[at]
-      == model.normal_form(basket(old lines, old offsets, at))
     normal_form_keeps_the_rules(basket(old lines, old offsets, at))
   }
 }
@@ -75,8 +73,6 @@ pub fn two_calls(edit a: Day, edit b: Day, in_a: Size, in_b: Size) fails BadOffs
 
   tinysorts.normalize(edit a.lines, edit a.offsets)
   tinysorts.normalize(edit b.lines, edit b.offsets)
-  prove model.baskets_of(a.lines, a.offsets)[in_a] == model.normal_form(one)
-  prove model.baskets_of(b.lines, b.offsets)[in_b] == model.normal_form(other)
   proof if has_same_contents(one, other) { contents_decide_the_normal_form(one, other) }
 }
 
@@ -90,7 +86,6 @@ proof fn normal_form_keeps_the_rules(lines: [Line]) {
     quantity_like(wanted, normal) == quantity_like(wanted, lines)
   } by {
     totals_agree(wanted, normal)
-    totals_agree(wanted, lines)
   }
 }
 

@@ -36,7 +36,6 @@ pub fn normalize(edit lines: List<Line>, edit offsets: [Int]) fails BadOffsets {
   }
 
   layout.check(offsets, lines.size)
-  proof layout.valid_offsets_are_bounds(offsets, lines.size)
   lines.truncate(normalize_checked(edit lines, edit offsets))
   proof model.reading_back(lines, offsets, baskets_of(old lines, old offsets), 0)
 }

@@ -51,12 +51,10 @@ pub simd fn sort_runs(edit lines: [Line], starts: [Size], size: Size, lookahead:
     // Any spare lanes sort the last run again, and store the same answer over it.
     chunk = starts[number * lanes..min(number * lanes + lanes, starts.size)]
     for lane in 0..lanes { lane_starts[lane] = chunk[min(lane, chunk.size - 1)] }
-    prove every at in 0..chunk.size { chunk[at] == lane_starts[at] }
     spec before = lines
 
     // allow(slow-guard): testing the eight starts here saves testing every line.
     batch.sort(edit lines, lane_starts, size, lookahead)
-    prove starts[..min(number * lanes + lanes, starts.size)] == starts[..number * lanes] + chunk
     proof sorting_more(lines, before, old lines, starts[..number * lanes], chunk, size)
   }
 }
@@ -78,7 +76,6 @@ inline fn Batch.sort(
   @store(edit lines, starts, size, lookahead)
   prove every start in starts { is_run_sorted(lines, old lines, start, size) } by {
     if starts.find_last_where(one => one == start) is some(lane) {
-      prove is_last(starts, lane)
       prove lines[start..start + size] == @lines_in(lane, size)
     }
   }
@@ -93,13 +90,7 @@ inline fn Batch.load(edit self, lines: [Line], starts: [Size; lanes], size: Size
 
   // With the loops this way round, the compiler transposes eight rows at a time in registers.
   for row in 0..size {
-    invariant every done in 0..row {
-      every lane in 0..lanes { @line(done, lane) == lines[starts[lane] + done] }
-    }
-
-    spec before = self
     for lane in 0..lanes {
-      invariant every done in 0..row { @has_row_of(before, done) }
       invariant every done in 0..lane { @line(row, done) == lines[starts[done] + row] }
 
       line = lines[starts[lane] + row]
@@ -148,8 +139,6 @@ inline fn Batch.store(
   claim @is_stored(lines, old lines, starts, size, 0)
 
   for row in 0..size {
-    invariant @is_stored(lines, old lines, starts, row, 0)
-
     for lane in 0..lanes {
       invariant @is_stored(lines, old lines, starts, row, lane)
 
@@ -184,13 +173,6 @@ inline fn Batch.compare_and_swap(edit self, exchange: Exchange) {
   var low_price = @prices[low], high_price = @prices[high]
   var low_quantity = @quantities[low], high_quantity = @quantities[high]
   for lane in 0..lanes {
-    invariant every one in 0..lanes {
-      (
-        Line { product: low_product[one], price: low_price[one], quantity: low_quantity[one] },
-        Line { product: high_product[one], price: high_price[one], quantity: high_quantity[one] },
-      ) == if one < lane { @in_order(exchange, one) } else { (@line(low, one), @line(high, one)) }
-    }
-
     (a, b) = (low_product[lane], high_product[lane])
     should_swap = (a > b) | ((a == b) & (low_price[lane] > high_price[lane]))
     (low_product[lane], high_product[lane]) = (min(a, b), max(a, b))

@@ -69,14 +69,11 @@ simd fn sort(edit rows: [Row], used: Size) {
   claim has_same_keys(rows, old rows) and is_ascending(down_columns(rows))
 
   simd512.enable()
-  prove used.round_up(lanes) <= rows.size by { heights_are_few(rows.size) }
   sort_blocks(edit rows, used.round_up(lanes))
 
   var height: Size = lanes
   while height < rows.size {
     invariant has_same_keys(rows, old rows) and is_height(height) and height <= rows.size
-    invariant has_short_runs(rows, height, 0, rows.size)
-    invariant is_padding(rows, run_end(used, height))
     decreases rows.size - height
 
     prove is_height(2 * height) and 2 * height <= rows.size by bits
@@ -99,14 +96,10 @@ inline fn sort_blocks(edit rows: [Row], used: Size) {
     and is_padding(rows, used)
 
   for level in 0..used / lanes {
-    invariant has_grown(rows, old rows, lanes, level * lanes)
-
     spec before = rows
     sort_block(edit rows.chunk(level, lanes))
     proof growing(rows, before, old rows, lanes, level * lanes)
   }
-
-  proof skipping_padding(rows, old rows, lanes, 0, used)
 }
 
 inline fn sort_block(edit rows: [Row]) {
@@ -119,8 +112,6 @@ inline fn sort_block(edit rows: [Row]) {
     prove every lane in 0..lanes { rows[i][lane] <= rows[j][lane] } by {
       prove column(rows, lane)[i] <= column(rows, lane)[j]
     }
-
-    unfold is_above(rows[i], rows[j])
   }
 
   var columns = [[0; lanes]; lanes]
@@ -170,20 +161,16 @@ inline fn merge<width>(edit rows: [Row]) {
   claim never panics
   claim has_same_keys(rows, old rows) and has_runs(rows, group)
 
-  prove is_power(group) and is_power(group / 2) by bits
   mirror<width>(edit rows)
   proof mirroring(rows, old rows, width)
 
   // The last pass may repeat a distance, which changes nothing.
   var stride = rows.size
   while stride > 1 {
-    invariant is_power(stride) and stride <= rows.size
-    invariant is_merging(rows, old rows, group, min(stride, group / 2))
     decreases stride
 
     spec size = min(stride, group / 2)
     stride = max(stride / lanes, 1)
-    prove is_power(stride) and size <= lanes * stride by bits
     proof halving_thrice(rows, old rows, group, size, stride)
     halve_thrice(edit rows, stride)
   }
@@ -194,8 +181,6 @@ inline fn mirror<width>(edit rows: [Row]) {
   claim is_mirrored(rows, old rows, width, rows.size / 2)
 
   for at in 0..rows.size / 2 {
-    invariant is_mirrored(rows, old rows, width, at)
-
     var top = rows[at], bottom = rows[rows.size - 1 - at]
     (top, bottom) = mirrored<width>(top, bottom)
     if width >= 8 { (top, bottom) = (across<2>(top), across<2>(bottom)) }
@@ -244,16 +229,11 @@ simd fn halve_thrice(edit rows: [Row], stride: Size) {
   claim rows == halved_thrice(old rows, stride)
 
   simd512.enable()
-  prove every row in 0..rows.size { 0 <= span_of(row, stride) < rows.size / lanes } by {
-    rows_have_spans(rows.size, stride, row)
-  }
+  prove every row in 0..rows.size { 0 <= span_of(row, stride) < rows.size / lanes }
 
   for number in 0..rows.size / lanes {
-    invariant are_spans_done(rows, old rows, stride, number)
-
     spec before = rows
     first = (number & ~(stride - 1)) * lanes + (number & (stride - 1))
-    proof locating_a_span(rows.size, stride, number)
     edit span = rows[first..=first + (lanes - 1) * stride]
     var columns = [[0; lanes]; lanes]
     for row in 0..lanes { columns[row] = span[row * stride] }
@@ -290,7 +270,6 @@ fn combine(packing: Packing, rows: [Row], edit keys: [Int], edit out: List<Line>
     spec added = added + out[start..]
   }
 
-  proof unfold spell(added, groups[..count])
   proof model.tidy_is_normal(added, lines)
 }
 
@@ -317,7 +296,6 @@ inline fn add_up(
   var tally = Tally { previous: packing.without_quantity(rows[0][0]) }
   proof locating(rows, 0, 0)
   proof baring(packing, rows[0][0], 0)
-  proof heights_are_few(rows.size)
   for lane in 0..lanes {
     invariant tally.has(packing, keys, totals, lines, min(lane * rows.size, keys.size))
 
@@ -382,6 +360,4 @@ inline fn push_total(line: Line, total: Int, edit out: List<Line>) {
     spec added = added + [Line { ..line, quantity }]
     rest -= quantity
   }
-
-  prove out[old out.size..] == added
 }

@@ -167,10 +167,7 @@ pub inline fn merge_columns<n>(edit tile: [Row; n], low: Size, high: Size) {
   prove every lane in 0..lanes {
     levels.is_merge(column(tile, lane), column(old tile, lane), low, high)
   } by {
-    order.neighbors_decide_the_order(level_of(column(old tile, lane), low))
-    order.neighbors_decide_the_order(level_of(column(old tile, lane), high))
     merge_16_merges(column(before, lane))
-    unfold levels.is_merge(column(tile, lane), column(old tile, lane), low, high)
   }
 }
 

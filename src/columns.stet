@@ -110,20 +110,8 @@ simd fn sort_short<height>(
   for number in 0..queue.size / lanes {
     invariant Progress { rows, overflowed }.adds(queue[..8 * number], start, packing, keys, plan)
 
-    spec before = Progress { rows, overflowed }
     batch = batch_at(queue, number)
     sort_short_batch<height>(packing, keys, plan, batch, edit rows, edit overflowed, edit fetcher)
-    proof adding(
-      Progress { rows, overflowed },
-      before,
-      start,
-      queue,
-      number,
-      batch,
-      packing,
-      keys,
-      plan,
-    )
   }
 }
 
@@ -145,8 +133,6 @@ inline fn sort_short_batch<height>(
 
   var tile = [[0; lanes]; height * lanes]
   for level in 0..height {
-    invariant is_loaded(tile, level, packing, keys, plan, batch)
-
     fetcher.step()
     load(
       edit tile,
@@ -159,15 +145,10 @@ inline fn sort_short_batch<height>(
     )
   }
 
-  spec loaded = tile
   merge_short(edit tile)
-  proof shuffling(tile, loaded, height, packing, keys, plan, batch)
 
   var sums = Sums {}
   for level in reverse 0..height {
-    invariant is_stored(packing, tile, height, level, plan, batch, rows, sums)
-    invariant spares_others(rows, old rows, plan, batch)
-
     fetcher.step()
     store(packing, tile, proof_only(height), level, plan, batch, edit rows, edit sums, true)
   }
@@ -199,12 +180,7 @@ inline fn merge_short<n>(edit tile: [Row; n]) {
     merge(edit tile, proof_only(height), 0, 1)
   }
 
-  prove every lane in 0..lanes { is_ascending(column(tile, lane)[..8 * height]) } by {
-    own = column(tile, lane)
-    prove height < 2 or own[7] <= own[8]
-    prove height < 3 or own[15] <= own[16]
-    order.neighbors_decide_the_order(own[..8 * height])
-  }
+  prove every lane in 0..lanes { is_ascending(column(tile, lane)[..8 * height]) }
 }
 
 // The rest, whose blocks are merged in pairs by a network. There are few of each height, so a batch
@@ -229,23 +205,8 @@ simd fn sort_tall(
   var tile = [[0; lanes]; max_height * lanes]
   queue = plan.tall[..]
   for number in 0..queue.size / lanes {
-    invariant Progress { rows, overflowed }.adds(queue[..8 * number], start, packing, keys, plan)
-
-    spec before = Progress { rows, overflowed }
     batch = batch_at(queue, number)
-    prove every lane in 0..lanes { batch[lane] == plan.tall[8 * number + lane] }
     sort_tall_batch(packing, keys, plan, batch, edit tile, edit rows, edit overflowed, edit fetcher)
-    proof adding(
-      Progress { rows, overflowed },
-      before,
-      start,
-      queue,
-      number,
-      batch,
-      packing,
-      keys,
-      plan,
-    )
   }
 }
 
@@ -276,15 +237,11 @@ inline fn sort_tall_batch(
   last: Level = plan.heights[batch[0]] - 1
   last_shared: Level = plan.heights[batch[lanes - 1]] - 1
   for level in 0..last_shared {
-    invariant is_loaded(tile, level, packing, keys, plan, batch)
-
     fetcher.step()
     load(edit tile, level, packing, keys, plan, batch, :full)
   }
 
   for level in last_shared..last + 1 {
-    invariant is_loaded(tile, level, packing, keys, plan, batch)
-
     fetcher.step()
     load(edit tile, level, packing, keys, plan, batch, :mixed)
   }
@@ -295,17 +252,11 @@ inline fn sort_tall_batch(
 
   var sums = Sums {}
   for level in reverse last_shared + 1..last + 1 {
-    invariant is_stored(packing, tile, last + 1, level, plan, batch, rows, sums)
-    invariant spares_others(rows, old rows, plan, batch)
-
     fetcher.step()
     store(packing, tile, proof_only(last + 1), level, plan, batch, edit rows, edit sums, false)
   }
 
   for level in reverse 0..last_shared + 1 {
-    invariant is_stored(packing, tile, last + 1, level, plan, batch, rows, sums)
-    invariant spares_others(rows, old rows, plan, batch)
-
     fetcher.step()
     store(packing, tile, proof_only(last + 1), level, plan, batch, edit rows, edit sums, true)
   }
@@ -337,7 +288,6 @@ inline fn merge_tall(edit tile: [Row; max_height * lanes], height: Size, edit fe
   }
 
   for at, exchange in exchanges {
-    invariant is_shuffled(tile, old tile, height)
     invariant every lane in 0..lanes {
       levels.will_sort(exchanges[at..], column(tile, lane), height)
     }
@@ -431,12 +381,9 @@ inline fn load<n>(
   prove every lane in 0..lanes {
     holds(column(tile, lane), level + 1, packing, keys, plan, batch[lane])
   } by {
-    unfold is_loaded(old tile, level, packing, keys, plan, batch)
     prove levels.level_of(column(tile, lane), level) == column(columns, lane)
     loading(column(tile, lane), column(old tile, lane), level, packing, keys, plan, batch[lane])
   }
-
-  proof unfold is_loaded(tile, level + 1, packing, keys, plan, batch)
 }
 
 // A row of keys for each basket, with padding where it has none.
@@ -524,9 +471,6 @@ inline fn scatter(
   claim spares_others(rows, old rows, plan, batch)
 
   for lane in 0..lanes {
-    invariant is_scattered(rows, old rows, results, level, plan, batch, lane)
-    invariant spares_others(rows, old rows, plan, batch)
-
     own_level = if is_shared { level } else { level * Int(level < plan.heights[batch[lane]]) }
     rows[own_level + plan.first_rows[batch[lane]]] = results[lane]
   }
@@ -547,14 +491,10 @@ inline fn combined<n>(
   claim every lane in 0..lanes {
     has_overflowed(packing, sums.changes[lane])
       or is_row_left(packing, result[lane], lines_in(packing, tile, height, lane), level)
-  } by {
-    unfold is_row_left(packing, result[lane], lines_in(packing, tile, height, lane), level)
   }
 
   var results = [[0; lanes]; lanes]
   for row in reverse 0..lanes {
-    invariant sums.are_right(packing, tile, height, 8 * level + row)
-      and sums.remember(old sums, packing)
     invariant every done in row..lanes {
       sums.leave(results[done], packing, tile, height, 8 * level + done)
     }
@@ -588,7 +528,6 @@ inline fn combined_row<n>(
   } by {
     flipping_changes_the_product(packing, own[lane])
     unfold carries.carried(lines_in(packing, tile, height, lane), at)
-    unfold carries.is_left(packing.line_of(left[lane]), lines_in(packing, tile, height, lane), at)
   }
 
   left
@@ -601,15 +540,6 @@ inline fn pass_up(packing: Packing, own: Row, previous: Row, edit sums: Sums) ->
 
   var left = [0; lanes]
   for lane in 0..lanes {
-    invariant every done in 0..lane {
-      is_passed_up(packing, own, previous, old sums, left, sums, done)
-    }
-
-    invariant every later in lane..lanes {
-      sums.carry[later] == (old sums).carry[later]
-        and sums.changes[later] == (old sums).changes[later]
-    }
-
     proof stepping(packing, own[lane], previous[lane], sums.carry[lane])
     sum = own[lane] +% sums.carry[lane]
     proof overflows_add_up(packing, sums.changes[lane], sum ^ own[lane])
@@ -646,17 +576,10 @@ inline fn note_overflows(
 
   var flagged = lanes_where(lane => (changes[lane] & ~packing.quantity_mask()) != 0)
   while flagged != 0 {
-    invariant every basket in old overflowed { overflowed.has(basket) }
-    invariant every basket in overflowed { batch.has(basket) or (old overflowed).has(basket) }
     invariant every lane in 0..lanes {
       has_lane(flagged, lane)
         or overflowed.has(batch[lane])
         or not has_overflowed(packing, changes[lane])
-    }
-
-    prove every lane in 0..lanes {
-      has_lane(flagged & (flagged - 1), lane)
-        == (has_lane(flagged, lane) and lane != flagged.trailing_zeros())
     }
 
     overflowed.push(batch[flagged.trailing_zeros()])

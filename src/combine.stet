@@ -74,22 +74,12 @@ fn Combiner.unmark_first_lines(edit self, stretch: ProofOnly<List<Line>>, starts
   claim never panics
   claim has_blocks_for(@blocks, stretch.size) and marks_repeats(@blocks, stretch, starts, starts[0])
 
-  for at, start in starts {
-    invariant has_blocks_for(@blocks, stretch.size)
-      and marks_repeats(@blocks, stretch, starts[..at], starts[0])
-
-    unmark(edit @blocks, start - starts[0])
-  }
+  for start in starts { unmark(edit @blocks, start - starts[0]) }
 }
 
 inline fn unmark(edit blocks: [Block], at: Size) {
   claim every other in 0..64 * blocks.size {
     is_marked(blocks, other) == (other != at and is_marked(old blocks, other))
-  }
-
-  spec mask = blocks.get(at / 64)?.repeats else 0
-  prove every bit in 0..64 {
-    has_bit(mask & ~bit_of(at), bit) == (bit != at % 64 and has_bit(mask, bit))
   }
 
   blocks[block_of(at)].repeats &= ~bit_of(at)
@@ -110,7 +100,6 @@ simd fn Combiner.find_matches(edit self, stretch: [Line]) {
     invariant carry == Int(is_repeat(stretch, 64 * index))
 
     matches = matches_with_next(stretch[index * block_size..])
-    proof shifting_in(matches, carry)
     @blocks.push(Block { repeats: (matches <<% 1) | carry })
     carry = matches >> (block_size - 1)
   }
@@ -122,13 +111,7 @@ inline fn matches_with_next(lines: [Line]) -> u64 {
 
   if lines.size > block_size { return bitmask_x64(at => is_match(lines[at], lines[at + 1])) }
   var mask: u64 = 0
-  for at in 0..lines.size - 1 {
-    invariant every bit in 0..64 {
-      has_bit(mask, bit) == (bit < at and is_repeat(lines, bit + 1))
-    }
-
-    mask |= u64(is_match(lines[at], lines[at + 1])) << at
-  }
+  for at in 0..lines.size - 1 { mask |= u64(is_match(lines[at], lines[at + 1])) << at }
 
   mask
 }
@@ -147,7 +130,6 @@ fn Combiner.pool_repeats(self, edit stretch: [Line]) {
     invariant is_pooled_to(stretch, old stretch, @blocks, 64 * index)
     invariant carry == Int(is_marked(@blocks, 64 * index - 1))
 
-    proof shifting_in(block.repeats, carry)
     var first_repeats = block.repeats & ~((block.repeats <<% 1) | carry)
     carry = block.repeats >> (block_size - 1)
     spec var done = 0
@@ -158,9 +140,7 @@ fn Combiner.pool_repeats(self, edit stretch: [Line]) {
       }
 
       second = index * block_size + first_set_bit(first_repeats)
-      prove every at in 64 * index + done..second { not is_second(@blocks, at) } by {
-        prove not has_bit(first_repeats, at - 64 * index)
-      }
+      prove every at in 64 * index + done..second { not is_second(@blocks, at) }
 
       proof skipping_lines(stretch, old stretch, @blocks, 64 * index + done, second)
       @pool_group(edit stretch, second, proof_only(old stretch))
@@ -168,11 +148,7 @@ fn Combiner.pool_repeats(self, edit stretch: [Line]) {
       first_repeats = clear_first_set_bit(first_repeats)
     }
 
-    prove every at in 64 * index + done..64 * index + 64 { not is_second(@blocks, at) } by {
-      prove not has_bit(first_repeats, at - 64 * index)
-    }
-
-    proof skipping_lines(stretch, old stretch, @blocks, 64 * index + done, 64 * index + 64)
+    prove every at in 64 * index + done..64 * index + 64 { not is_second(@blocks, at) }
   }
 }
 
@@ -192,7 +168,6 @@ inline fn Combiner.pool_group(
     invariant second < end <= stretch.size and every at in second..end { is_marked(@blocks, at) }
     decreases stretch.size - end
 
-    prove is_marked(@blocks, end)
     end += 1
   }
 
@@ -235,12 +210,7 @@ fn pool(edit matching: [Line]) {
 
   // Nearly every total fits one line, and clamping an i128 for each line is slow.
   if i32.min_value() <= rest <= i32.max_value() and not matching.is_empty() {
-    for at in 1..matching.size {
-      invariant has_same_items(matching, old matching)
-      invariant every done in 1..at { matching[done].quantity == 0 }
-
-      matching[at].quantity = 0
-    }
+    for at in 1..matching.size { matching[at].quantity = 0 }
 
     matching[0].quantity = i32(rest)
     prove total_quantity(matching[1..]) == 0
@@ -250,8 +220,6 @@ fn pool(edit matching: [Line]) {
   for at in 0..matching.size {
     invariant total_quantity(matching[..at]) + rest == total_quantity(old matching)
     invariant fits(rest, matching.size - at)
-    invariant has_same_items(matching, old matching)
-    invariant every done in 1..at { may_precede(matching[done - 1], matching[done]) }
     invariant at == 0 or matching[at - 1].quantity == model.capped(matching[at - 1].quantity + rest)
 
     matching[at].quantity = i32(rest.clamp(i32.min_value(), i32.max_value()))
@@ -278,10 +246,6 @@ simd fn Combiner.close_gaps(edit self, edit lines: [Line], from: Size, to: Size)
 
   var next = to
   for index in 0..@blocks.size {
-    invariant @blocks.size == old @blocks.size
-      and has_moved(lines, old lines, from, 64 * index, to, next)
-    invariant every done in 0..index { @blocks[done].records(stretch, 64 * done, to) }
-
     first = from + index * block_size
     var to_move = with_quantity(lines[first..])
     @blocks[index].kept = to_move
@@ -295,9 +259,6 @@ simd fn Combiner.close_gaps(edit self, edit lines: [Line], from: Size, to: Size)
       }
 
       spec source = 64 * index + first_set_bit(to_move)
-      prove every at in done..source { not is_kept(stretch, at) } by {
-        prove not has_bit(to_move, at - 64 * index)
-      }
 
       proof keeping_none(stretch, done, source)
       proof keeping_one(stretch, source)
@@ -305,10 +266,6 @@ simd fn Combiner.close_gaps(edit self, edit lines: [Line], from: Size, to: Size)
       next += 1
       to_move = clear_first_set_bit(to_move)
       spec done = source + 1
-    }
-
-    prove every at in done..64 * index + 64 { not is_kept(stretch, at) } by {
-      prove not has_bit(to_move, at - 64 * index)
     }
 
     proof keeping_none(stretch, done, 64 * index + 64)
@@ -324,11 +281,7 @@ inline fn with_quantity(lines: [Line]) -> u64 {
 
   if lines.size >= block_size { return bitmask_x64(at => lines[at].quantity != 0) }
   var mask: u64 = 0
-  for at, line in lines {
-    invariant every bit in 0..64 { has_bit(mask, bit) == (bit < at and is_kept(lines, bit)) }
-
-    mask |= u64(line.quantity != 0) << at
-  }
+  for at, line in lines { mask |= u64(line.quantity != 0) << at }
 
   mask
 }

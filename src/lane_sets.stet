@@ -48,6 +48,4 @@ pub proof fn members_are_right(set: u8) {
 
   claim every at in 0..set.count_ones() { has_lane(set, members[set][at]) }
   claim every at in 0..set.count_ones() { rank(set, members[set][at]) == at }
-
-  cases set
 }

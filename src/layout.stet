@@ -1,7 +1,5 @@
 // Checks the offsets that a caller passes, so that the rest of the package can rely on them.
 import parallel
-import ./model
-import ./proofs/order
 
 // A case's number is the position of the first offset that's wrong.
 pub type BadOffsets = out_of_range(Int) | decreasing(Int) | lines_in_no_basket
@@ -21,13 +19,6 @@ pub spec fn is_valid(offsets: [Int], line_count: Int) -> Bool {
   (every offset in offsets { 0 <= offset <= line_count })
     and (every basket in 1..offsets.size { offsets[basket - 1] <= offsets[basket] })
     and (line_count == 0 or offsets.first() == 0)
-}
-
-pub proof fn valid_offsets_are_bounds(offsets: [Int], line_count: Int) {
-  require is_valid(offsets, line_count)
-  claim model.are_bounds(offsets, line_count)
-
-  order.neighbors_decide_the_order(offsets)
 }
 
 // The offsets that one core looks over at a time.

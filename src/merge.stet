@@ -24,7 +24,7 @@ pub fn levels(size: Size) -> Int {
 pub fn run_start(size: Size, level: Int, run: Int) -> Size {
   proved require is_run(size, level, run)
   claim never panics
-  claim result == edge(size, level, run) by { unfold edge(size, level, run) }
+  claim result == edge(size, level, run)
 
   (size * run) >> level
 }
@@ -123,12 +123,10 @@ fn merge(from: [Line], middle: Size, edit to: [Line]) {
   proof counting.places_differ(keys)
   var left = 0, right: Int = middle, last_left = middle - 1, last_right = from.size - 1
   for at in 0..from.size / 2 {
-    invariant 0 <= left and middle <= right and left + right == middle + at
-    invariant last_left < middle
-      and last_right < from.size
-      and last_left + last_right == middle + from.size - 2 - at
+    // Each end has taken just the lines that belong there.
     invariant is_cut(keys, middle, left, right, at)
-    invariant is_cut(keys, middle, last_left + 1, last_right + 1, from.size - at)
+      and is_cut(keys, middle, last_left + 1, last_right + 1, from.size - at)
+    invariant 0 <= left and middle <= right and left + right == middle + at
     invariant every one in 0..from.size {
       at <= place(keys, one) < from.size - at or to[place(keys, one)] == from[one]
     }
@@ -147,9 +145,6 @@ fn merge(from: [Line], middle: Size, edit to: [Line]) {
   }
 
   if from.size % 2 == 1 {
-    spec odd_one = counting.source(keys, from.size / 2)
-    prove left <= odd_one <= last_left or right <= odd_one <= last_right
-    prove place(keys, if left <= last_left { left } else { right }) == from.size / 2
     to[from.size / 2] = from[choose(Int(left <= last_left), left, right)]
   }
 

@@ -67,7 +67,7 @@ spec fn is_blank_for(staged: Staged, lines: [Line], offsets: [Int]) -> Bool {
 fn Narrow.normalize_as_lines(edit self, lines: [Line], offsets: [Int], edit staged: Staged) {
   proved require is_blank_for(staged, lines, offsets)
   claim never panics
-  claim staged.is_right() by { unfold staged.is_right() }
+  claim staged.is_right()
 
   var starts = offsets.map(offset => offset - offsets[0])
   staged.has_keys = false
@@ -76,9 +76,6 @@ fn Narrow.normalize_as_lines(edit self, lines: [Line], offsets: [Int], edit stag
   staged.line_count = @wide.normalize(edit staged.odd_lines, edit starts, 0)
   staged.odd_lines.truncate(staged.line_count)
   for at, start in starts {
-    invariant staged.starts.size == at
-      and every done in 0..at { staged.starts[done] == starts[done] }
-
     proof model.joined_basket(staged.baskets, at)
     staged.starts.push(u16(start))
   }
@@ -189,11 +186,9 @@ fn Narrow.normalize_long(edit self, edit staged: Staged) {
   claim @has_staged(staged, @plan.long)
 
   for at, basket in @plan.long {
-    invariant staged.keys.size == columns.key_room and staged.are_odd_ones_right()
     invariant @has_staged(staged, @plan.long[..at])
 
     if @misfits.has(basket) { continue }
-    prove not @plan.long[..at].has(basket) and is_packed(staged, @plan, basket)
     normalize_one_long(@plan, basket, edit @rows, edit staged)
   }
 }
@@ -245,9 +240,6 @@ fn Narrow.sort_in_columns(edit self, staged: Staged, edit fetcher: Fetcher) {
     @misfits.has(u16(basket))
       or staged.odd_baskets.has(u16(basket))
       or is_in_rows(staged, @plan, @rows, basket)
-  } by {
-    unfold columns.is_finished(staged.packing, staged.keys, @plan, @rows, basket)
-    unfold kept_in(staged.packing, @plan.rows_of(@rows, basket))
   }
 
   columns.sort(staged.packing, staged.keys, @plan, edit @rows, edit @misfits, edit fetcher)
@@ -262,14 +254,8 @@ fn Narrow.normalize_misfits(edit self, lines: [Line], edit staged: Staged) {
 
   @misfits.sort()
   @misfits.dedup()
-  prove every basket in @misfits { basket < @plan.count }
-  prove every basket in old @misfits { @misfits.has(basket) }
   (first, start) = (staged.odd_baskets.size, staged.odd_lines.size)
-  for at, basket in @misfits {
-    invariant staged.odd_baskets == old staged.odd_baskets + @misfits[..at]
-    invariant awaits_sorting(staged, first, start)
-
-    proof model.appending_a_basket(staged.odd_lines, staged.odd_starts, staged.baskets[basket])
+  for basket in @misfits {
     staged.begin_odd_basket(basket)
     staged.odd_lines.extend(lines[@plan.starts[basket]..@plan.starts[basket + 1]])
   }
@@ -292,14 +278,6 @@ fn finish_odd_baskets(edit wide: Wide, edit staged: Staged, first: Size, start: 
     basket_at(staged.odd_lines, staged.odd_starts, at)
       == basket_at(old staged.odd_lines, old staged.odd_starts, at)
   }
-
-  prove every at in first..staged.odd_starts.size {
-    basket_at(staged.odd_lines, staged.odd_starts, at)
-      == normal_form(basket_at(old staged.odd_lines, old staged.odd_starts, at))
-  } by {
-    prove basket_at(staged.odd_lines, staged.odd_starts[first..], at - first)
-      == normal_form(waiting[at - first])
-  }
 }
 
 // An odd basket's rows get a key with a quantity for each of its lines.
@@ -312,7 +290,6 @@ fn Narrow.hold_places(edit self, staged: Staged) {
 
   for at, basket in staged.odd_baskets {
     invariant @rows.size == columns.row_room and are_odd_or_in_rows(staged, @plan, @rows)
-    invariant every done in 0..at { has_places(staged, @plan, @rows, staged.odd_baskets[done]) }
 
     spec before = @rows
     size = staged.odd_basket(at).size
@@ -333,8 +310,6 @@ fn fill_with_placeholders(packing: Packing, edit rows: [Row], count: Size) {
   claim kept_in(packing, rows).size == count by { holding_places(packing, rows, count) }
 
   for level in 0..rows.size {
-    invariant are_placeholders(packing, rows, count, level)
-
     for lane in 0..lanes {
       rows[level][lane] = packing.no_quantity() + Int(level * lanes + lane < count)
     }
@@ -345,7 +320,7 @@ fn Narrow.stage_rows(edit self, edit staged: Staged) {
   proved require are_rows_ready(staged, @plan, @rows), staged.are_odd_ones_right()
   proved require staged.keys.size == columns.key_room, staged.starts.is_empty()
   claim never panics
-  claim staged.is_right() by { unfold staged.is_right() }
+  claim staged.is_right()
 
   prove every basket in 0..@plan.count {
     kept_in(staged.packing, @rows[..@plan.first_rows[basket]]).size
@@ -355,7 +330,6 @@ fn Narrow.stage_rows(edit self, edit staged: Staged) {
   }
 
   proof joining_rows(staged, @plan, @rows, @plan.count)
-  proof model.joined_ends(staged.baskets)
 
   row_count = @plan.first_rows[@plan.count]
   staged.has_keys = true
@@ -391,11 +365,8 @@ simd fn close_gaps(rows: [Row], packing: Packing, edit keys: [Int], edit moved_t
       packing.line_of(keys[done]) == kept_in(packing, rows[..at])[done]
     }
 
-    invariant every done in 0..at { moved_to[done] == kept_in(packing, rows[..done]).size }
-
     var row = [0; lanes]
     for lane in 0..lanes { row[lane] = rows[at][lane] }
-    prove rows[at..at + 1] == [row]
     proof keeping_in_parts(packing, rows, at, at + 1)
     proof keeping_in_parts(packing, rows, at + 1, rows.size)
     (packed, kept) = compressed(packing, row)
@@ -422,14 +393,11 @@ inline fn compressed(packing: Packing, row: Row) -> (Row, Int) {
   proof {
     prove every lane in 0..lanes {
       has_lane(kept, lane) == (packing.line_of(row[lane]).quantity != 0)
-    } by {
-      having_a_quantity(packing, row[lane])
     }
 
     compressing(packing.lines_of(packed), packing.lines_of(row), kept, lanes)
     lane_sets.members_are_right(kept)
     prove block.keys_of([row]) == row[..]
-    unfold kept_in(packing, [row])
   }
 
   (packed, kept.count_ones())

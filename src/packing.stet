@@ -78,7 +78,7 @@ pub spec fn Packing.has_room_for(self, line: Line) -> Bool {
 }
 
 pub inline fn Packing.fits(self, line: Line) -> Bool {
-  claim result == @has_room_for(line) by { cases @quantity_bits }
+  claim result == @has_room_for(line)
 
   @excess(line) == 0
 }
@@ -211,9 +211,7 @@ pub simd fn Packing.first_misfit(self, lines: [Line], start: Size) -> Int? {
 
 pub simd fn Packing.unpack(self, keys: [Int], edit lines: [Line]) {
   require keys.size == lines.size
-  claim every at in 0..keys.size { lines[at] == @line_of(keys[at]) } by {
-    unfold @line_of(keys[at])
-  }
+  claim every at in 0..keys.size { lines[at] == @line_of(keys[at]) }
 
   simd512.enable()
   for at, key in keys { lines[at] = @line(key) }

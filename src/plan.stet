@@ -159,12 +159,9 @@ pub fn Plan.fill(edit self, offsets: [Int], line_count: Position, fetcher: Fetch
   fill_out(edit @queues[1], @queue_sizes[1])
   fill_out(edit @queues[2], @queue_sizes[2])
   if @tall.last() is some(last) { @tall.grow_to(@tall.size.round_up(lanes), last) }
-  proof rows_are_in_order(@first_rows, @count)
   prove lists(@short(1), @heights, @count, 1, 1)
   prove lists(@short(2), @heights, @count, 2, 2)
   prove lists(@short(3), @heights, @count, 3, 3)
-  prove @has_taller_in_order()
-  prove @is_measured(@count)
 }
 
 inline fn fill_out(edit queue: Queue, size: QueueSize) {

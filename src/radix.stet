@@ -22,7 +22,6 @@ fn Packing.new(basket: [Line]) -> Packing {
 
   var low = basket[0], high = basket[0]
   for at, line in basket {
-    invariant low.product <= high.product and low.price <= high.price
     invariant every done in 0..at {
       low.product <= basket[done].product <= high.product
         and low.price <= basket[done].price <= high.price
@@ -46,10 +45,7 @@ inline fn Packing.key(self, line: Line) -> u64 {
 
 inline fn Packing.digit(self, line: Line, shift: Int, bits: Int) -> Int {
   proved require @holds(line), 0 <= shift < 64, 0 <= bits <= max_digit_bits
-  claim result == digit_of(@key_of(line), shift, bits) by {
-    unfold @key_of(line)
-    unfold digit_of(@key_of(line), shift, bits)
-  }
+  claim result == digit_of(@key_of(line), shift, bits)
 
   Int((@key(line) >> shift) & ((u64(1) << bits) - 1))
 }

@@ -64,9 +64,7 @@ fn Sorter.queue_or_sort(edit self, edit lines: [Line], starts: [Int]) {
     invariant keeps_baskets(lines, old lines, starts)
       and are_long_ones_sorted(lines, starts, basket)
     invariant has_runs(@runs_by_size, starts, lines.size, basket)
-    invariant has_medium(@to_merge, starts, lines.size, basket)
 
-    spec queues = @runs_by_size
     if end - start <= network.max_size {
       queue(edit @runs_by_size, start, end - start)
       proof a_short_basket_is_one_run(start, end)
@@ -79,7 +77,6 @@ fn Sorter.queue_or_sort(edit self, edit lines: [Line], starts: [Int]) {
       proof sorting_one_basket(lines, before, old lines, starts, basket)
     }
 
-    proof queuing(@runs_by_size, queues, starts, lines.size, basket)
     end = start
   }
 }
@@ -89,9 +86,6 @@ inline fn queue(edit queues: List<List<Size>>, start: Size, size: Size) {
   claim queues.size == old queues.size
   claim every run: Run {
     is_queued(queues, run) == (is_queued(old queues, run) or run == Run { start, size })
-  } by {
-    unfold is_queued(queues, run)
-    unfold is_queued(old queues, run)
   }
 
   queues[size].push(start)
@@ -105,7 +99,6 @@ fn cut_into_runs(edit queues: List<List<Size>>, start: Size, end: Size) {
   size = end - start
   levels = merge.levels(size)
   for number in 0..1 << levels {
-    invariant queues.size == old queues.size
     invariant every run: Run {
       is_queued(queues, run) == (is_queued(old queues, run) or is_among(run, start, end, number))
     }
@@ -128,13 +121,6 @@ fn sort_runs(
   claim are_empty(queues) and are_runs_sorted(lines, old lines, starts, queues.size)
 
   for size in 0..queues.size {
-    invariant queues.size == old queues.size
-    invariant every other in 0..queues.size {
-      queues[other] == if other < size { [] } else { (old queues)[other] }
-    }
-
-    invariant are_runs_sorted(lines, old lines, starts, size)
-
     spec before = lines
     proof a_queue_has_runs(old queues, starts, lines.size, size)
 

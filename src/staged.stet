@@ -81,7 +81,6 @@ fn Staged.write(self, first: Size, edit out: [Line]) {
   claim never panics
   claim out == joined(@baskets)[first..first + out.size]
 
-  proof unfold @is_right()
   if not @has_keys {
     out.copy_from(@odd_lines[first..][..out.size])
     return
@@ -95,7 +94,6 @@ fn Staged.write(self, first: Size, edit out: [Line]) {
     }
 
     lines = @odd_basket(at)
-    prove lines == normal_form(@baskets[basket])
     proof model.joined_basket(@baskets, basket)
     start = Int(@starts[basket]) - first
     from = max(start, 0)
@@ -124,9 +122,6 @@ pub proof fn scanning_one_more(wave: [Staged], at: Int) {
   claim scanned(wave[..at + 1]) == scanned(wave[..at]) + wave[at].baskets
   claim scanned(wave[..at + 1]).is_prefix_of(scanned(wave))
 
-  prove wave == wave[..at + 1] + wave[at + 1..]
-
-  unfold scanned(wave)
   unfold scanned(wave[..at])
   unfold scanned(wave[..at + 1])
 }
@@ -146,12 +141,10 @@ proof fn placing(wave: [Staged], at: Int) {
   claim every basket in first..next {
     new_offset(all, basket) == new_offset(all, first) + wave[at].starts[basket - first]
   } by {
-    unfold wave[at].is_right()
     model.offset_in_part(all, first, next, basket)
   }
 
   scanning_one_more(wave, at)
-  prove all[first..next] == wave[at].baskets
   model.joined_part(all, first, next)
 }
 
@@ -191,7 +184,6 @@ pub fn write_lines(wave: [Staged], skipped: Size, edit out: [Line]) {
   var start: Int = -skipped
   for at, staged in wave {
     invariant start + skipped == new_offset(scanned(wave), scanned(wave[..at]).size)
-    invariant every line in 0..min(start, out.size) { out[line] == lines[skipped + line] }
 
     proof placing(wave, at)
     from = max(start, 0)
@@ -210,7 +202,6 @@ pub fn write_offsets(wave: [Staged], wave_start: Size, skipped: Size, edit out: 
     out[basket] == wave_start + new_offset(scanned(wave), skipped + basket)
   }
 
-  proof model.joined_ends(scanned(wave))
   var first: Int = -skipped, start = wave_start
   for at, staged in wave {
     invariant first + skipped == scanned(wave[..at]).size

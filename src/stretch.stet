@@ -78,8 +78,6 @@ fn cut_from(basket: Size, offsets: [Int], line_count: Size, max_size: Size) -> L
 
   var stretches = List<Stretch>(), first = basket
   while first < offsets.size {
-    invariant first <= offsets.size and cover(stretches, basket, first)
-    invariant every one in stretches { one.suits(offsets, line_count, max_size) }
     decreases offsets.size - first
 
     next = first + baskets_in_stretch(offsets[first..], line_count, max_size)

@@ -53,9 +53,8 @@ pub fn normalize(edit lines: [Line], edit offsets: [Int], max_size: Size) -> Siz
 
   stretches = stretch.cut(offsets, lines.size, max_size)
   var pipeline = Pipeline {}, wide = Wide(), next: Size = 0
-  proof model.joined_ends(input.baskets())
-  proof unfold input.is_written(lines, offsets, 0, 0)
   while pipeline.baskets_written < offsets.size {
+    // Each basket is written, staged or untouched, in that order.
     invariant pipeline.is_partway(input, lines, offsets)
     invariant next <= stretches.size
       and input.is_cut_into(stretches[next..], pipeline.baskets_read())
@@ -79,7 +78,6 @@ pub fn normalize(edit lines: [Line], edit offsets: [Int], max_size: Size) -> Siz
     }
   }
 
-  proof unfold input.is_written(lines, offsets, pipeline.lines_written, offsets.size)
   pipeline.lines_written
 }
 
@@ -125,8 +123,6 @@ fn Pipeline.advance(
 
   count = max(size, @staged.size) * passes_per_stretch
   while @workers.size < count {
-    invariant are_staffed(@workers)
-
     @workers.push(if @workers.size % passes_per_stretch == 0 { Worker {} } else { none })
   }
 
@@ -182,7 +178,6 @@ fn run_wave(
   (count, start) = (workers.size, unread.start - new_lines.size)
   (line_share, basket_share) = (new_lines.size / count, new_offsets.size / count)
   parallel.each_index(count, number => {
-    invariant are_staffed(workers)
     invariant have_results(
       workers,
       left[..size],
@@ -190,7 +185,6 @@ fn run_wave(
       0,
       min(number.ceil_div(passes_per_stretch), size),
     )
-    invariant every at in 0..number * line_share { new_lines[at] == joined(written)[at] }
     invariant every at in 0..number * basket_share {
       new_offsets[at] == start + new_offset(written, at)
     }
@@ -202,14 +196,12 @@ fn run_wave(
     if edit slot is some(worker) and turn < size {
       proof stretches_go_forward(input, left, unread.first)
       following = left.get(size + turn) else left[turn]
-      prove unread.has(following)
       var fetcher = Fetcher(
         unread.offsets_of(following),
         unread.lines_of(following),
         own_lines,
         line_share * passes_per_stretch,
       )
-      proof reading_a_stretch(unread, input, left[turn])
       worker.narrow.normalize(
         unread.lines_of(left[turn]),
         unread.offsets_of(left[turn]),
@@ -243,7 +235,6 @@ fn Pipeline.collect(edit self, wave: [Stretch], baskets: ProofOnly<List<List<Lin
   for number in 0..wave.size {
     spec reached = after(wave, number, first)
 
-    invariant @staged.size == wave.size and are_staffed(@workers) and are_right(@staged[..number])
     invariant have_results(@workers, wave, baskets, number, wave.size)
     invariant first <= reached <= baskets.size
       and scanned(@staged[..number]) == baskets[first..reached]

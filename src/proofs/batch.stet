@@ -52,8 +52,6 @@ proof fn exchanging(lines: [Line], start: [Line], at: Int) {
 
   claim is_on_course(exchanged(lines, exchange), start, at + 1)
 
-  unfold is_on_course(lines, start, at)
-  unfold is_on_course(exchanged(lines, exchange), start, at + 1)
   prove keys_of(exchanged(lines, exchange)) == network.exchanged(keys_of(lines), exchange)
   network.running_one(network.for_size[lines.size], at, keys_of(lines))
 }
@@ -62,15 +60,7 @@ proof fn arriving(lines: [Line], start: [Line]) {
   require lines.size <= max_size, is_on_course(lines, start, network.for_size[lines.size].size)
   claim is_sorted_form(lines, start)
 
-  unfold is_on_course(lines, start, network.for_size[lines.size].size)
   network.networks_sort(keys_of(start))
-  prove every j in 0..lines.size {
-    every i in 0..j { sort_key(lines[i]) <= sort_key(lines[j]) }
-  } by {
-    prove keys_of(lines)[i] <= keys_of(lines)[j]
-  }
-
-  unfold is_sorted_form(lines, start)
 }
 
 // Where several lanes have one run, the last of them writes over the others.
@@ -110,16 +100,4 @@ proof fn sorting_more(
   require are_runs(done + more, size, first.size)
   require are_sorted(before, first, done, size), are_sorted(after, before, more, size)
   claim are_sorted(after, first, done + more, size)
-
-  prove every start in done + more { is_run_sorted(after, first, start, size) } by {
-    (now, was, began) =
-      (after[start..start + size], before[start..start + size], first[start..start + size])
-    prove more.has(start) or now == was
-    prove done.has(start) or was == began
-    if more.has(start) and done.has(start) {
-      unfold is_sorted_form(now, was)
-      unfold is_sorted_form(was, began)
-      unfold is_sorted_form(now, began)
-    }
-  }
 }

@@ -1,12 +1,7 @@
+// Read down the columns, each step on the rows is one of the plain steps in zigzags.stet.
 part of bitonic
 
 spec fn is_height(count: Int) -> Bool { is_power(count) and lanes <= count <= max_height }
-
-// Saying which power it is makes dividing by it easy for the prover.
-proof fn heights_are_few(count: Int) {
-  require is_height(count)
-  claim count is 8 | 16 | 32 | 64 | 128 | 256 | 512 | 1024 | 2048 by bits
-}
 
 // The keys in the order that they're sorted in.
 spec fn down_columns(rows: [Row]) -> List<Int> {
@@ -30,9 +25,6 @@ proof fn locating(rows: [Row], row: Int, lane: Int) {
   require 0 <= row < rows.size, 0 <= lane < lanes
   claim 0 <= position(rows.size, row, lane) < lanes * rows.size
     and down_columns(rows)[position(rows.size, row, lane)] == rows[row][lane]
-
-  unfold down_columns(rows)
-  cases lane
 }
 
 proof fn dividing(count: Int, at: Int) {
@@ -40,8 +32,6 @@ proof fn dividing(count: Int, at: Int) {
   claim 0 <= at % count < count
     and 0 <= at / count < lanes
     and at == position(count, at % count, at / count)
-
-  heights_are_few(count)
 }
 
 // Three bits in the middle of a number can be flipped apart from the rest.
@@ -52,15 +42,6 @@ proof fn flipping_fields(unit: u16, a: u16, b: u16, i: u8, j: u8) {
 
   shift = Int(unit).trailing_zeros()
   prove unit == 1 << shift and shift < 12 by bits
-  prove (a & (7 << shift)) == 0 and (b & (7 << shift)) == 0
-  flipping_at(shift, a, b, i, j)
-}
-
-proof fn flipping_at(shift: Int, a: u16, b: u16, i: u8, j: u8) {
-  require 0 <= shift < 12, i < 8, j < 8
-  claim if (a & (7 << shift)) == 0 and (b & (7 << shift)) == 0 {
-    ((a + (Int(i) << shift)) ^ (b + (Int(j) << shift))) == (a ^ b) + (Int(i ^ j) << shift)
-  } by bits
 }
 
 proof fn comparing_positions(count: Int, row: Int, lane: Int, other_row: Int, other_lane: Int) {
@@ -77,9 +58,7 @@ proof fn comparing_positions(count: Int, row: Int, lane: Int, other_row: Int, ot
   claim (a < b) == (lane < other_lane or (lane == other_lane and row < other_row))
   claim ((a ^ b) < count) == (lane == other_lane)
 
-  heights_are_few(count)
   zigzags.partner_is_inside(count, row, other_row)
-  zigzags.partner_is_inside(lanes, lane, other_lane)
   flipping_fields(u16(count), u16(row), u16(other_row), u8(lane), u8(other_lane))
 }
 
@@ -92,12 +71,9 @@ proof fn stepping_rows(rows: [Row], row_mask: Int, lane_mask: Int) {
   claim after == zigzags.stepped(down_columns(rows), mask)
     and is_permutation(after, down_columns(rows))
 
-  prove is_power(lanes * rows.size) by bits
-  locating(rows, row_mask, lane_mask)
   prove every at in 0..after.size {
     after[at] == zigzags.stepped(down_columns(rows), mask)[at]
   } by {
-    dividing(rows.size, at)
     stepping_one(rows, row_mask, lane_mask, at % rows.size, at / rows.size)
   }
 
@@ -115,8 +91,6 @@ proof fn stepping_one(rows: [Row], row_mask: Int, lane_mask: Int, row: Int, lane
   claim down_columns(after).get(at) == zigzags.stepped(down_columns(rows), mask).get(at)
 
   zigzags.partner_is_inside(rows.size, row, row_mask)
-  zigzags.partner_is_inside(lanes, lane, lane_mask)
-  locating(rows, row_mask, lane_mask)
   locating(rows, row, lane)
   locating(after, row, lane)
   locating(rows, row ^ row_mask, lane ^ lane_mask)
@@ -154,14 +128,9 @@ proof fn short_runs_are_runs(rows: [Row], size: Int) {
     dividing(count, i)
     dividing(count, j)
     locating(rows, i % count, i / count)
-    locating(rows, j % count, j / count)
     comparing_positions(count, i % count, i / count, j % count, j / count)
     prove ((i % count) ^ (j % count)) < size
-    prove is_above(rows[i % count], rows[j % count])
-    unfold is_above(rows[i % count], rows[j % count])
   }
-
-  unfold zigzags.are_ordered(keys, size, 1)
 }
 
 proof fn runs_are_columns(rows: [Row]) {
@@ -171,7 +140,6 @@ proof fn runs_are_columns(rows: [Row]) {
   } by {
     prove every lane in 0..lanes { rows[i][lane] <= rows[j][lane] } by {
       locating(rows, i, lane)
-      locating(rows, j, lane)
       comparing_positions(rows.size, i, lane, j, lane)
       zigzags.no_inversion(
         down_columns(rows),
@@ -181,23 +149,12 @@ proof fn runs_are_columns(rows: [Row]) {
         position(rows.size, j, lane),
       )
     }
-
-    unfold is_above(rows[i], rows[j])
   }
 }
 
 proof fn one_run_is_sorted(rows: [Row]) {
   require is_height(rows.size), has_runs(rows, lanes * rows.size)
   claim is_ascending(down_columns(rows))
-
-  keys = down_columns(rows)
-  prove is_power(lanes * rows.size) by bits
-  prove every j in 0..keys.size {
-    every i in 0..j { keys[i] <= keys[j] }
-  } by {
-    zigzags.partner_is_inside(keys.size, i, j)
-    zigzags.no_inversion(keys, keys.size, 1, i, j)
-  }
 }
 
 spec fn has_same_keys(after: [Row], before: [Row]) -> Bool {
@@ -254,7 +211,7 @@ proof fn rows_have_the_columns_keys(rows: [Row]) {
     rest = rows[..rows.size - 1]
     rows_have_the_columns_keys(rest)
     cutting_rows(rows, rest.size)
-    prove down_columns(rows[rest.size..]) == last[..] by { unfold down_columns(rows[rest.size..]) }
+    prove down_columns(rows[rest.size..]) == last[..]
     prove block.keys_of(rows) == block.keys_of(rest) + last[..]
   }
 }
@@ -276,7 +233,6 @@ proof fn halving(rows: [Row], start: [Row], group: Int, size: Int, row_mask: Int
 
   claim is_merging(stepped_rows(rows, row_mask, lane_mask), start, group, min(size, distance))
 
-  prove is_power(lanes * rows.size) and is_power(2 * distance) by bits
   stepping_rows(rows, row_mask, lane_mask)
   zigzags.halving_splits(down_columns(rows), group, size, distance)
 }
@@ -318,16 +274,12 @@ proof fn mirroring(after: [Row], before: [Row], width: Int) {
   first = stepped_rows(before, count - 1, width - 1)
   stepping_rows(before, count - 1, width - 1)
   zigzags.mirroring_splits(down_columns(before), group / 2)
-  prove is_merging(first, before, group, group / 2)
   if width == 8 {
     halving(first, before, group, 4 * count, 0, 2)
     halving(stepped_rows(first, 0, 2), before, group, 2 * count, 0, 1)
     prove after == stepped_rows(stepped_rows(first, 0, 2), 0, 1)
   } else if width == 4 {
     halving(first, before, group, 2 * count, 0, 1)
-    prove after == stepped_rows(first, 0, 1)
-  } else {
-    prove after == first
   }
 }
 
@@ -336,8 +288,6 @@ proof fn halving_thrice(rows: [Row], start: [Row], group: Int, size: Int, stride
   require stride <= size <= lanes * stride <= rows.size <= group <= lanes * rows.size
   require is_merging(rows, start, group, size)
   claim is_merging(halved_thrice(rows, stride), start, group, stride)
-
-  prove is_power(2 * stride) and is_power(4 * stride) by bits
 
   first = stepped_rows(rows, 4 * stride, 0)
   halving(rows, start, group, size, 4 * stride, 0)
@@ -375,10 +325,7 @@ proof fn spans_have_rows(count: Int, stride: Int, number: Int, at: Int) {
     and span_of(row, stride) == number
     and row == span_row(number, stride, 0) + at * stride
 
-  unfold span_row(number, stride, at)
-  unfold span_row(number, stride, 0)
   prove 0 <= row < count by bits
-  unfold span_of(row, stride)
   prove span_of(row, stride) == number by bits
 }
 
@@ -388,14 +335,6 @@ proof fn rows_have_spans(count: Int, stride: Int, row: Int) {
   spec number = span_of(row, stride)
 
   claim 0 <= number < count / lanes and any at in 0..lanes { span_row(number, stride, at) == row }
-
-  place = Int((row & stride) != 0)
-    + 2 * Int((row & (2 * stride)) != 0)
-    + 4 * Int((row & (4 * stride)) != 0)
-  unfold span_of(row, stride)
-  prove 0 <= number < count / lanes by bits
-  unfold span_row(number, stride, place)
-  prove span_row(number, stride, place) == row by bits
 }
 
 spec fn is_span(span: [Row], rows: [Row], number: Int, stride: Int) -> Bool {
@@ -416,8 +355,6 @@ proof fn partners_share_a_span(stride: Int, number: Int, at: Int, distance: Int)
     and (row ^ (distance * stride)) == other
     and (row < other) == (at < (at ^ distance))
 
-  unfold span_row(number, stride, at)
-  unfold span_row(number, stride, at ^ distance)
   first = (number & ~(stride - 1)) * lanes + (number & (stride - 1))
   flipping_fields(u16(stride), u16(first), 0, u8(at), u8(distance))
 }
@@ -435,7 +372,6 @@ proof fn stepping_a_span(span: [Row], rows: [Row], number: Int, stride: Int, dis
     stepped_rows(rows, distance * stride, 0).get(span_row(number, stride, at))
       == stepped_rows(span, distance, 0)[at]
   } by {
-    zigzags.partner_is_inside(lanes, at, distance)
     partners_share_a_span(stride, number, at, distance)
   }
 }
@@ -445,18 +381,6 @@ spec fn are_spans_done(rows: [Row], start: [Row], stride: Int, count: Int) -> Bo
     rows[row]
       == if span_of(row, stride) < count { halved_thrice(start, stride)[row] } else { start[row] }
   }
-}
-
-proof fn locating_a_span(count: Int, stride: Int, number: Int) {
-  require has_spans(count, stride), 0 <= number < count / lanes
-
-  spec first = (number & ~(stride - 1)) * lanes + (number & (stride - 1))
-
-  claim first == span_row(number, stride, 0) and 0 <= first and first + 7 * stride < count
-
-  unfold span_row(number, stride, 0)
-  spans_have_rows(count, stride, number, 0)
-  spans_have_rows(count, stride, number, 7)
 }
 
 proof fn finishing_a_span(
@@ -487,7 +411,6 @@ proof fn finishing_a_span(
 
   (span_4, rows_4) = (stepped_rows(span, 4, 0), stepped_rows(start, 4 * stride, 0))
   stepping_a_span(span, start, number, stride, 4)
-  stepping_a_span(span_4, rows_4, number, stride, 2)
   stepping_a_span(
     stepped_rows(span_4, 2, 0),
     stepped_rows(rows_4, 2 * stride, 0),
@@ -540,9 +463,6 @@ proof fn growing(after: [Row], before: [Row], start: [Row], size: Int, from: Int
     every i in 0..j { (i ^ j) >= size or is_above(after[i], after[j]) }
   } by {
     prove j < from or from <= i by bits
-    if from <= i {
-      prove is_above(after[from..to][i - from], after[from..to][j - from])
-    }
   }
 }
 
@@ -558,9 +478,6 @@ proof fn part_has_runs(rows: [Row], before: [Row], size: Int, from: Int) {
   own = rows[from..from + size]
   prove every j in 0..size {
     every i in 0..j { (i ^ j) >= size / 2 or is_above(own[i], own[j]) }
-  } by {
-    prove ((from + i) ^ (from + j)) == (i ^ j) by bits
-    prove is_above(before[from + i], before[from + j])
   }
 
   short_runs_are_runs(own, size / 2)
@@ -576,11 +493,7 @@ proof fn skipping_padding(after: [Row], before: [Row], size: Int, half: Int, don
   prove every j in 0..after.size {
     every i in 0..j { (i ^ j) >= size or is_above(after[i], after[j]) }
   } by {
-    if j >= done + half {
-      unfold is_above(after[i], after[j])
-    } else if j >= done {
-      prove done <= i and (i ^ j) < half by bits
-    }
+    if j >= done + half {} else if j >= done { prove done <= i and (i ^ j) < half by bits }
   }
 }
 
@@ -594,8 +507,6 @@ proof fn padding_comes_last(sorted: [Int], keys: [Int], rest: [Int]) {
 
   if rest.size > 0 {
     prove rest[0] == padding and sorted.has(padding) and (keys + rest).has(sorted[sorted.size - 1])
-    prove sorted == sorted[..sorted.size - 1] + [padding]
-    prove keys + rest == keys + rest[..rest.size - 1] + [padding]
     padding_comes_last(sorted[..sorted.size - 1], keys, rest[..rest.size - 1])
   }
 }
@@ -644,14 +555,6 @@ proof fn grouping(groups: [Group], lines: [Line], at: Int) {
   require 0 <= at < lines.size, sums_up(groups, lines[..at])
   require groups.is_empty() or groups[groups.size - 1].item <= sort_key(lines[at])
   claim sums_up(with_line(groups, lines[at]), lines[..at + 1])
-
-  unfold sums_up(groups, lines[..at])
-  unfold sums_up(with_line(groups, lines[at]), lines[..at + 1])
-  prove every item: Int {
-    total_in(with_line(groups, lines[at]), item) == model.total(lines[..at + 1], item)
-  } by {
-    prove total_in(groups, item) == model.total(lines[..at], item)
-  }
 }
 
 proof fn baring(packing: Packing, key: Int, other: Int) {
@@ -662,9 +565,6 @@ proof fn baring(packing: Packing, key: Int, other: Int) {
   claim packing.without_quantity(bare) == bare
   claim (bare == packing.without_quantity(other)) == (item == sort_key(packing.line_of(other)))
 
-  unfold packing.line_of(key)
-  unfold packing.line_of(bare)
-  unfold packing.line_of(other)
   a_quantity_comes_off_exactly(packing, key)
   keys_order_and_match_by_product_and_price(packing, key, other)
 }
@@ -714,13 +614,4 @@ proof fn spelling(lines: [Line], more: [Line], groups: [Group], at: Int) {
   require 0 <= at < groups.size, spell(lines, groups[..at]), spell_one(more, groups[at])
   require at == 0 or groups[at - 1].item < groups[at].item
   claim spell(lines + more, groups[..at + 1])
-
-  unfold spell(lines, groups[..at])
-  unfold spell(lines + more, groups[..at + 1])
-  prove every item: Int {
-    total_in(groups[..at + 1], item) == model.total(lines + more, item)
-  } by {
-    prove total_in(groups[..at], item) == model.total(lines, item)
-    prove item == groups[at].item or model.total(more, item) == 0
-  }
 }

@@ -34,8 +34,6 @@ proof fn sort_8_sorts(keys: [Int]) {
   claim is_ascending(run(decoded(sort_8), keys))
 
   prove verdict.has_passed
-
-  network.sorting(decoded(sort_8), keys, 0, 8)
 }
 
 proof fn merge_16_merges(keys: [Int]) {

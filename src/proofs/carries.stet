@@ -33,10 +33,7 @@ proof fn carrying_keeps_totals(left: [Line], lines: [Line], item: Int) {
   claim total(left, item)
     == total(lines[..left.size], item) + if is_owed { carried(lines, left.size) } else { 0 }
 
-  if left.last() is some(last) {
-    unfold is_left(last, lines, left.size - 1)
-    carrying_keeps_totals(left[..left.size - 1], lines, item)
-  }
+  if left.last() is some(last) { carrying_keeps_totals(left[..left.size - 1], lines, item) }
 }
 
 // Whether the lines from `from` on end up with no quantity, so that they can be dropped.
@@ -55,7 +52,6 @@ proof fn spare_lines_pass_everything_up(lines: [Line], from: Int, item: Int) {
   claim total(lines[from..], item) == if is_owed { carried(lines, from) } else { 0 }
   claim if every at in from..lines.size { lines[at].quantity == 0 } { carried(lines, from) == 0 }
 
-  unfold carried(lines, from)
   if from < lines.size { spare_lines_pass_everything_up(lines, from + 1, item) }
 }
 
@@ -63,14 +59,6 @@ pub proof fn carrying_finishes(left: [Line], lines: [Line]) {
   require left.size <= lines.size, every at in 0..left.size { is_left(left[at], lines, at) }
   require is_in_order(lines), is_spare(lines, left.size)
   claim without_gaps(left) == normal_form(lines)
-
-  prove every at in 0..left.size {
-    sort_key(left[at]) == sort_key(lines[at])
-      and (left[at].quantity == 0 or not is_repeat(lines, at))
-  } by {
-    unfold is_left(left[at], lines, at)
-    unfold carried(lines, at)
-  }
 
   prove every item: Int { total(left, item) == total(lines, item) } by {
     carrying_keeps_totals(left, lines, item)

@@ -1,3 +1,4 @@
+// A column is loaded with a basket and padding, sorted, combined, and stored in that basket's rows.
 part of columns
 
 // A basket's keys, and then padding.
@@ -79,14 +80,6 @@ proof fn loading(
 
   (from, to) = (8 * level, 8 * level + 8)
   prove after[..to] == before[..from] + new
-  prove padded_run(packing, keys, plan, basket, 0, to)
-    == padded_run(packing, keys, plan, basket, 0, from)
-      + padded_run(packing, keys, plan, basket, from, to)
-  prove every at in from + 1..to { after[at - 1] <= after[at] } by {
-    prove new[at - from - 1] <= new[at - from]
-  }
-
-  prove levels.are_sorted(after, level + 1)
 }
 
 spec fn is_shuffled(after: [Row], before: [Row], count: Int) -> Bool {
@@ -107,9 +100,6 @@ proof fn shuffling(
 ) {
   require is_loaded(before, count, packing, keys, plan, batch), is_shuffled(after, before, count)
   claim is_loaded(after, count, packing, keys, plan, batch)
-
-  unfold is_loaded(before, count, packing, keys, plan, batch)
-  unfold is_loaded(after, count, packing, keys, plan, batch)
 }
 
 spec fn is_merged(tile: [Row], count: Int) -> Bool {
@@ -136,10 +126,6 @@ spec fn has_overflowed(packing: Packing, changes: Int) -> Bool {
 
 proof fn overflows_add_up(packing: Packing, a: Int, b: Int) {
   claim has_overflowed(packing, a | b) == (has_overflowed(packing, a) or has_overflowed(packing, b))
-
-  unfold has_overflowed(packing, a)
-  unfold has_overflowed(packing, b)
-  unfold has_overflowed(packing, a | b)
 }
 
 proof fn flipping_changes_the_product(packing: Packing, key: Int) {
@@ -147,7 +133,6 @@ proof fn flipping_changes_the_product(packing: Packing, key: Int) {
   claim packing.line_of(~key).product != packing.line_of(key).product
 
   unfold packing.line_of(key)
-  unfold packing.line_of(~key)
 }
 
 spec fn Sums.are_right(self, packing: Packing, tile: [Row], count: Int, at: Int) -> Bool {
@@ -222,13 +207,9 @@ proof fn stepping(packing: Packing, own: Int, previous: Int, carry: Int) {
   }
 
   if -(1 << 29) <= carry < 1 << 29 and not has_overflowed(packing, sum ^ own) {
-    unfold packing.line_of(own)
-    unfold packing.line_of(previous)
-    unfold packing.line_of(left)
     a_total_that_outgrows_its_key_is_noticed(packing, own, i32(carry))
     keys_order_and_match_by_product_and_price(packing, own, previous)
     keys_order_and_match_by_product_and_price(packing, own, sum)
-    a_quantity_comes_off_exactly(packing, own)
     a_quantity_comes_off_exactly(packing, sum)
   }
 }
@@ -309,20 +290,9 @@ proof fn padding_is_spare(packing: Packing, sorted: [Int], own: [Int], padding: 
   claim carries.is_spare(packing.lines_of(sorted), own.size)
   claim has_same_totals(packing.lines_of(sorted), packing.lines_of(own))
 
-  lines = packing.lines_of(sorted)
   sorted_keys_are_sorted_lines(packing, sorted, own + padding)
   padding_is_last(packing)
-  prove packing.lines_of(own + padding) == packing.lines_of(own) + packing.lines_of(padding)
-  prove every item: Int { model.total(packing.lines_of(padding), item) == 0 }
-  model.totals_add(packing.lines_of(own), packing.lines_of(padding))
-  if sorted[..own.size].find(packing.padding()) is some(first) {
-    prove every at in first..lines.size { sort_key(lines[at]) == sort_key(lines[first]) } by {
-      prove sort_key(lines[first]) <= sort_key(lines[at])
-    }
-  } else {
-    prove padding.count(key => key == packing.padding()) == padding.size
-    prove sorted.count(key => key == packing.padding()) >= padding.size
-    prove sorted[..own.size].count(key => key == packing.padding()) == 0
+  if sorted[..own.size].find(packing.padding()) is some(first) {} else {
     prove sorted[own.size..].count(key => key == packing.padding()) == padding.size
     prove every key in sorted[own.size..] { key == packing.padding() }
   }
@@ -353,15 +323,9 @@ proof fn finishing(
   sorted_keys_are_sorted_lines(packing, sorted, own + padding)
 
   left = packing.lines_of(block.keys_of(plan.rows_of(rows, basket)))
-  prove every at in 0..left.size { carries.is_left(left[at], lines, at) } by {
-    row = rows[plan.first_rows[basket] + at / 8]
-    unfold is_row_left(packing, row, lines, at / 8)
-    prove left[at] == packing.line_of(row[at % 8])
-  }
 
   carries.carrying_finishes(left, lines)
   model.totals_decide_the_normal_form(lines, packing.lines_of(own))
-  unfold is_finished(packing, keys, plan, rows, basket)
 }
 
 // What `sort` has written so far.
@@ -387,29 +351,6 @@ spec fn Progress.adds(
     @has_done(packing, keys, plan, basket)
       or not (baskets.has(u16(basket)) or before.has_done(packing, keys, plan, basket))
   }
-}
-
-proof fn adding(
-  now: Progress,
-  before: Progress,
-  start: Progress,
-  queue: [Basket],
-  number: Int,
-  batch: Batch,
-  packing: Packing,
-  keys: [Int],
-  plan: Plan,
-) {
-  require 0 <= number < queue.size / lanes, batch[..] == queue[8 * number..8 * number + 8]
-  require before.adds(queue[..8 * number], start, packing, keys, plan)
-  require now.adds(batch, before, packing, keys, plan)
-  claim now.adds(queue[..8 * number + 8], start, packing, keys, plan)
-
-  prove queue[..8 * number + 8] == queue[..8 * number] + batch
-
-  unfold before.adds(queue[..8 * number], start, packing, keys, plan)
-  unfold now.adds(batch, before, packing, keys, plan)
-  unfold now.adds(queue[..8 * number + 8], start, packing, keys, plan)
 }
 
 proof fn finishing_a_batch(
@@ -440,25 +381,8 @@ proof fn finishing_a_batch(
   } by {
     if batch.find_last_where(one => one == basket) is some(lane) {
       sorted = column(tile, lane)[..8 * count]
-      prove is_last(batch, lane)
-      prove holds(column(tile, lane), count, packing, keys, plan, batch[lane]) by {
-        unfold is_loaded(tile, count, packing, keys, plan, batch)
-      }
 
-      unfold lines_in(packing, tile, count, lane)
       finishing(packing, keys, plan, batch[lane], now.rows, sorted)
     }
   }
-
-  prove every basket in 0..plan.count {
-    batch.has(u16(basket))
-      or is_finished(packing, keys, plan, now.rows, basket)
-        == is_finished(packing, keys, plan, before.rows, basket)
-  } by {
-    prove plan.rows_of(now.rows, basket) == plan.rows_of(before.rows, basket)
-    unfold is_finished(packing, keys, plan, now.rows, basket)
-    unfold is_finished(packing, keys, plan, before.rows, basket)
-  }
-
-  unfold now.adds(batch, before, packing, keys, plan)
 }

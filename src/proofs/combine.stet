@@ -1,3 +1,4 @@
+// The bits mark just the repeats within a basket, so pooling moves no quantity out of one.
 part of combine
 
 spec fn has_blocks_for(blocks: [Block], line_count: Int) -> Bool {
@@ -19,15 +20,6 @@ spec fn marks_repeats(blocks: [Block], stretch: [Line], starts: [Int], from: Int
 spec fn are_marks_sound(blocks: [Block], stretch: [Line]) -> Bool {
   has_blocks_for(blocks, stretch.size)
     and every at in 0..64 * blocks.size { is_repeat(stretch, at) or not is_marked(blocks, at) }
-}
-
-proof fn shifting_in(mask: u64, carry: u64) {
-  require carry <= 1
-  claim every bit in 0..64 {
-    has_bit((mask <<% 1) | carry, bit) == if bit == 0 { carry == 1 } else { has_bit(mask, bit - 1) }
-  }
-
-  claim mask >> 63 == Int(has_bit(mask, 63))
 }
 
 // The first line of the matching ones that this is among.
@@ -74,12 +66,6 @@ proof fn skipping_lines(after: [Line], before: [Line], blocks: [Block], from: In
   require is_pooled_to(after, before, blocks, from),
     every at in from..to { not is_second(blocks, at) }
   claim is_pooled_to(after, before, blocks, to) and has_same_items(after, before)
-
-  unfold is_pooled_to(after, before, blocks, from)
-  unfold is_pooled_to(after, before, blocks, to)
-  prove every at in 1..after.size {
-    not is_marked(blocks, at) or is_second(blocks, group_start(blocks, at) + 1)
-  }
 }
 
 spec fn is_group(blocks: [Block], start: Int, end: Int) -> Bool {
@@ -95,8 +81,6 @@ proof fn a_group_matches(lines: [Line], first: [Line], blocks: [Block], start: I
     are_marks_sound(blocks, first),
     has_same_items(lines, first)
   claim all_match(lines[start..end])
-
-  prove every at in start..end { sort_key(first[at]) == sort_key(first[start]) }
 }
 
 proof fn pooling_a_group(
@@ -113,27 +97,11 @@ proof fn pooling_a_group(
   require is_pooled_to(before, first, blocks, start + 1)
   claim is_pooled_to(after, first, blocks, start + 2)
 
-  unfold is_pooled_to(before, first, blocks, start + 1)
   (now, was) = (after[start..end], before[start..end])
-  prove every at in start..end {
-    after[at] == now[at - start] and before[at] == was[at - start]
-  }
 
-  prove has_same_items(after, first)
   prove every at in 0..after.size + 1 { is_marked(blocks, at) or is_barrier(after, first, at) } by {
-    prove is_barrier(before, first, at)
-    unfold is_barrier(before, first, at)
-    unfold is_barrier(after, first, at)
-    if at <= start {
-      prove after[..at] == before[..at]
-    } else {
-      prove after[..at] == before[..start] + now + before[end..at]
-      prove before[..at] == before[..start] + was + before[end..at]
-    }
+    if at <= start {} else { prove after[..at] == before[..start] + now + before[end..at] }
   }
-
-  prove every at in start + 1..end { may_precede(after[at - 1], after[at]) }
-  unfold is_pooled_to(after, first, blocks, start + 2)
 }
 
 proof fn neighbors_decide_pooling(lines: [Line]) {
@@ -160,21 +128,10 @@ proof fn pooling_a_basket(after: [Line], before: [Line], blocks: [Block], start:
   require every at in start + 1..end { is_marked(blocks, at) == is_repeat(before, at) }
   claim without_gaps(after[start..end]) == normal_form(before[start..end])
 
-  unfold is_pooled_to(after, before, blocks, before.size + 1)
   (now, was) = (after[start..end], before[start..end])
-  prove every at in 1..now.size { may_precede(now[at - 1], now[at]) } by {
-    prove sort_key(was[at - 1]) <= sort_key(was[at])
-    prove may_precede(after[start + at - 1], after[start + at])
-  }
 
   neighbors_decide_pooling(now)
   prove is_barrier(after, before, start) and is_barrier(after, before, end)
-  prove every item: Int { model.total(now, item) == model.total(was, item) } by {
-    unfold is_barrier(after, before, start)
-    unfold is_barrier(after, before, end)
-    prove model.total(after[..start], item) == model.total(before[..start], item)
-    prove model.total(after[..end], item) == model.total(before[..end], item)
-  }
 
   model.closing_gaps_finishes(now, was)
 }
@@ -197,9 +154,6 @@ proof fn keeping_one(lines: [Line], at: Int) {
     } else {
       kept_before(lines, at)
     }
-
-  unfold kept_before(lines, at)
-  unfold kept_before(lines, at + 1)
 }
 
 proof fn keeping_none(lines: [Line], from: Int, to: Int) {
@@ -207,10 +161,7 @@ proof fn keeping_none(lines: [Line], from: Int, to: Int) {
   decreases to - from
   claim kept_before(lines, to) == kept_before(lines, from)
 
-  if from < to {
-    keeping_none(lines, from, to - 1)
-    keeping_one(lines, to - 1)
-  }
+  if from < to { keeping_none(lines, from, to - 1) }
 }
 
 // Whether the kept lines among a stretch's first `done` are now at to..next, and the later ones
@@ -272,15 +223,9 @@ proof fn joining_baskets(
   claim kept_before(pooled, end) == joined(baskets[..count])
   claim kept_before(pooled, end).size == new_offset(baskets, count)
 
-  unfold joined(baskets[..count])
-  unfold new_offset(baskets, count)
   if count > 0 {
     start = starts[count - 1] - starts[0]
     joining_baskets(pooled, lines, starts, blocks, count - 1)
-    prove lines[starts[0]..][start..end] == basket_at(lines, starts, count - 1)
     pooling_a_basket(pooled, lines[starts[0]..], blocks, start, end)
-    prove pooled[..end] == pooled[..start] + pooled[start..end]
-    unfold kept_before(pooled, start)
-    unfold kept_before(pooled, end)
   }
 }

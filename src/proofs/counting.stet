@@ -44,7 +44,6 @@ pub proof fn places_differ(digits: [Int]) {
     every a in 0..b { place(digits, a) != place(digits, b) }
   } by {
     places_are_in_order(digits, a, b)
-    places_are_in_order(digits, b, a)
   }
 }
 

@@ -32,16 +32,12 @@ proof fn ends_of_a_merge(both: [Int], a: [Int], b: [Int]) {
   claim both[0] >= min(a[0], b[0]) and both[15] <= max(a[7], b[7])
   claim both[7] <= min(a[7], b[7]) and both[8] >= max(a[0], b[0])
 
-  prove (a + b).has(both[0]) and (a + b).has(both[15])
-
   top = min(a[7], b[7])
   prove a.count(key => key <= top) == 8 or b.count(key => key <= top) == 8
-  prove both.count(key => key <= top) >= 8
   prove both[7] <= top or both[7..].count(key => key <= top) == 0
 
   bottom = max(a[0], b[0])
   prove a.count(key => key >= bottom) == 8 or b.count(key => key >= bottom) == 8
-  prove both.count(key => key >= bottom) >= 8
   prove both[8] >= bottom or both[..9].count(key => key >= bottom) == 0
 }
 
@@ -65,16 +61,11 @@ pub proof fn merging(after: [Int], before: [Int], low: Int, high: Int, count: In
     and has_merged_ends(after, before, low, high)
     and is_permutation(after[..8 * count], before[..8 * count])
 
-  unfold is_merge(after, before, low, high)
   (a, b, end) = (8 * low, 8 * high, 8 * count)
   both = level_of(after, low) + level_of(after, high)
   order.neighbors_decide_the_order(level_of(before, low))
   order.neighbors_decide_the_order(level_of(before, high))
   ends_of_a_merge(both, level_of(before, low), level_of(before, high))
-  prove every at in a..a + 8 { after[at] == both[at - a] }
-  prove every at in b..b + 8 { after[at] == both[at - b + 8] }
-  prove are_sorted(after, count)
-  prove has_merged_ends(after, before, low, high)
   prove after[..a] == before[..a] and after[a + 8..b] == before[a + 8..b]
   prove after[b + 8..end] == before[b + 8..end]
   two_levels_first(after, low, high, end)
@@ -88,13 +79,6 @@ proof fn two_levels_first(keys: [Int], low: Int, high: Int, end: Int) {
     (level_of(keys, low) + level_of(keys, high))
       + (keys[..8 * low] + keys[8 * low + 8..8 * high] + keys[8 * high + 8..end]),
   )
-
-  prove keys[..end]
-    == keys[..8 * low]
-      + level_of(keys, low)
-      + keys[8 * low + 8..8 * high]
-      + level_of(keys, high)
-      + keys[8 * high + 8..end]
 }
 
 // A bit for each level, which is 1 if the key that was picked there reaches the limit.
@@ -120,7 +104,6 @@ pub proof fn at_first(keys: [Int], count: Int) {
   require 0 <= count <= network.max_size
   claim will_sort(network.for_size[count], keys, count)
 
-  unfold will_sort(network.for_size[count], keys, count)
   prove every picks: Picks {
     picks.bits.size != count or is_ascending(run(network.for_size[count], picks.bits))
   } by {
@@ -171,15 +154,10 @@ pub proof fn at_last(rest: [Exchange], keys: [Int], count: Int) {
   require rest.is_empty(), are_sorted(keys, count), will_sort(rest, keys, count)
   claim is_ascending(keys[..8 * count])
 
-  unfold will_sort(rest, keys, count)
   prove every at in 1..8 * count { keys[at - 1] <= keys[at] } by {
     limit = keys[at - 1]
     bits = range_list(0, count).map(level => Int(level == at / 8 - 1 or keys[8 * level] >= limit))
     picks = Picks { bits, limit }
     prove can_pick(picks, keys, count)
-    prove is_ascending(run(rest, picks.bits))
-    prove bits[at / 8 - 1] <= bits[at / 8]
   }
-
-  order.neighbors_decide_the_order(keys[..8 * count])
 }

@@ -10,13 +10,6 @@ proof fn runs_are_halved(size: Int, level: Int, run: Int) {
   claim start == edge(size, level + 1, 2 * run) and end == edge(size, level + 1, 2 * run + 2)
   claim start <= end
     and (end - start) / 2 <= edge(size, level + 1, 2 * run + 1) - start <= (end - start + 1) / 2
-
-  unfold edge(size, level, run)
-  unfold edge(size, level, run + 1)
-  unfold edge(size, level + 1, 2 * run)
-  unfold edge(size, level + 1, 2 * run + 1)
-  unfold edge(size, level + 1, 2 * run + 2)
-  cases level
 }
 
 pub proof fn runs_are_in_order(size: Int, level: Int, run: Int, later: Int) {
@@ -25,10 +18,6 @@ pub proof fn runs_are_in_order(size: Int, level: Int, run: Int, later: Int) {
   claim if later == run + 1 and size <= network.max_size << level {
     edge(size, level, later) - edge(size, level, run) <= network.max_size
   }
-
-  unfold edge(size, level, run)
-  unfold edge(size, level, later)
-  cases level
 }
 
 spec fn keys_of(lines: [Line]) -> List<Int> {

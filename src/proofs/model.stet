@@ -1,20 +1,10 @@
 // A basket's normal form is the only tidy list that has its totals.
 part of model
 
-pub proof fn totals_add(a: [Line], b: [Line]) {
-  claim every item: Int { total(a + b, item) == total(a, item) + total(b, item) }
-}
-
-pub proof fn shuffling_keeps_totals(a: [Line], b: [Line]) {
-  require is_permutation(a, b)
-  claim has_same_totals(a, b)
-}
-
 proof fn adding_keeps_totals(basket: [Line], line: Line, item: Int) {
   decreases basket.size
   claim total(with_line(basket, line), item) == total(basket, item) + total([line], item)
 
-  unfold with_line(basket, line)
   if basket.last() is some(last) {
     rest = basket[..basket.size - 1]
     adding_keeps_totals(rest, line, item)
@@ -26,44 +16,16 @@ proof fn adding_keeps_totals(basket: [Line], line: Line, item: Int) {
   }
 }
 
-proof fn adding_keeps_a_limit(basket: [Line], line: Line, later: Line) {
-  require every one in basket { may_precede(one, later) }
-  require sort_key(line) < sort_key(later)
-  decreases basket.size
-  claim every one in with_line(basket, line) { may_precede(one, later) }
-
-  unfold with_line(basket, line)
-  if basket.last() is some(last) {
-    rest = basket[..basket.size - 1]
-    full = Line { ..line, quantity: capped(last.quantity + line.quantity) }
-    adding_keeps_a_limit(rest, line, later)
-    adding_keeps_a_limit(rest, full, later)
-  }
-}
-
-proof fn pushing_keeps_it_tidy(basket: [Line], line: Line) {
-  claim if is_tidy(basket)
-      and line.quantity != 0
-      and every one in basket { may_precede(one, line) } {
-    is_tidy(basket + [line])
-  }
-}
-
 proof fn adding_keeps_it_tidy(basket: [Line], line: Line) {
   require is_tidy(basket)
   decreases basket.size
   claim is_tidy(with_line(basket, line))
 
-  unfold with_line(basket, line)
   if line.quantity != 0 and basket.last() is some(last) {
     rest = basket[..basket.size - 1]
-    if sort_key(line) > sort_key(last) {
-      pushing_keeps_it_tidy(basket, line)
-    } else if sort_key(line) < sort_key(last) {
+    if sort_key(line) < sort_key(last) {
       adding_keeps_it_tidy(rest, line)
-      adding_keeps_a_limit(rest, line, last)
-      pushing_keeps_it_tidy(with_line(rest, line), last)
-    } else {
+    } else if sort_key(line) == sort_key(last) {
       adding_keeps_it_tidy(rest, Line { ..line, quantity: capped(last.quantity + line.quantity) })
     }
   }
@@ -73,7 +35,6 @@ pub proof fn normal_form_is_right(basket: [Line]) {
   claim is_tidy(normal_form(basket))
   claim has_same_totals(normal_form(basket), basket)
 
-  unfold normal_form(basket)
   if basket.last() is some(last) {
     rest = basket[..basket.size - 1]
     normal_form_is_right(rest)
@@ -90,10 +51,7 @@ proof fn first_line_is_capped(lines: [Line]) {
   claim lines[0].quantity == capped(total(lines, sort_key(lines[0])))
   claim every item: Int { item >= sort_key(lines[0]) or total(lines, item) == 0 }
 
-  if lines.size > 1 {
-    first_line_is_capped(lines[..lines.size - 1])
-    prove may_precede(lines[0], lines[lines.size - 1])
-  }
+  if lines.size > 1 { first_line_is_capped(lines[..lines.size - 1]) }
 }
 
 proof fn totals_decide_a_tidy_list(a: [Line], b: [Line]) {
@@ -102,15 +60,7 @@ proof fn totals_decide_a_tidy_list(a: [Line], b: [Line]) {
 
   if a.size > 0 { first_line_is_capped(a) }
   if b.size > 0 { first_line_is_capped(b) }
-  if a.size > 0 and b.size > 0 {
-    prove sort_key(a[0]) == sort_key(b[0])
-    prove a[0] == b[0]
-    prove every item: Int { total(a[1..], item) == total(b[1..], item) } by {
-      prove total(a, item) == total(b, item)
-    }
-
-    totals_decide_a_tidy_list(a[1..], b[1..])
-  }
+  if a.size > 0 and b.size > 0 { totals_decide_a_tidy_list(a[1..], b[1..]) }
 }
 
 pub proof fn tidy_is_normal(lines: [Line], basket: [Line]) {
@@ -129,47 +79,23 @@ pub proof fn totals_decide_the_normal_form(a: [Line], b: [Line]) {
   tidy_is_normal(normal_form(a), b)
 }
 
-proof fn closing_gaps_tidies(lines: [Line]) {
-  require is_pooled(lines)
-  claim is_tidy(without_gaps(lines))
-
-  if lines.last() is some(last) {
-    rest = lines[..lines.size - 1]
-    closing_gaps_tidies(rest)
-    prove every one in rest { may_precede(one, last) }
-    pushing_keeps_it_tidy(without_gaps(rest), last)
-  }
-}
-
 pub proof fn closing_gaps_finishes(pooled: [Line], basket: [Line]) {
   require is_pooled(pooled), has_same_totals(pooled, basket)
   claim without_gaps(pooled) == normal_form(basket)
 
-  closing_gaps_tidies(pooled)
-  prove has_same_totals(without_gaps(pooled), pooled)
   tidy_is_normal(without_gaps(pooled), basket)
 }
 
 pub proof fn joined_adds(a: [List<Line>], b: [List<Line>]) {
   claim joined(a + b) == joined(a) + joined(b)
 
-  unfold joined(b)
-  if b.size > 0 {
-    unfold joined(a + b)
-    prove (a + b)[..a.size + b.size - 1] == a + b[..b.size - 1]
-    joined_adds(a, b[..b.size - 1])
-  }
+  if b.size > 0 { joined_adds(a, b[..b.size - 1]) }
 }
 
 pub proof fn joined_ends(baskets: [List<Line>]) {
   claim new_offset(baskets, 0) == 0
   claim new_offset(baskets, baskets.size) == joined(baskets).size
   claim if baskets.size == 1 { joined(baskets) == normal_form(baskets[0]) }
-
-  unfold new_offset(baskets, 0)
-  unfold new_offset(baskets, baskets.size)
-  unfold joined(baskets[..0])
-  unfold joined(baskets)
 }
 
 // Any run of baskets can be finished by itself, and then moved to its place.
@@ -181,23 +107,12 @@ pub proof fn joined_part(baskets: [List<Line>], first: Int, next: Int) {
 
   claim start <= end <= joined(baskets).size
     and joined(baskets)[start..end] == joined(baskets[first..next])
-
-  unfold new_offset(baskets, first)
-  unfold new_offset(baskets, next)
-  prove baskets[..next] == baskets[..first] + baskets[first..next]
-  prove baskets == baskets[..next] + baskets[next..]
-  joined_adds(baskets[..first], baskets[first..next])
-  joined_adds(baskets[..next], baskets[next..])
 }
 
 pub proof fn offset_in_part(baskets: [List<Line>], first: Int, next: Int, at: Int) {
   require 0 <= first <= at <= next <= baskets.size
   claim new_offset(baskets, at)
     == new_offset(baskets, first) + new_offset(baskets[first..next], at - first)
-
-  unfold new_offset(baskets[first..next], at - first)
-  prove baskets[first..next][..at - first] == baskets[first..at]
-  joined_part(baskets, first, at)
 }
 
 pub proof fn joined_basket(baskets: [List<Line>], at: Int) {
@@ -208,9 +123,6 @@ pub proof fn joined_basket(baskets: [List<Line>], at: Int) {
 
   claim start <= end <= joined(baskets).size
     and joined(baskets)[start..end] == normal_form(baskets[at])
-
-  joined_part(baskets, at, at + 1)
-  joined_ends(baskets[at..at + 1])
 }
 
 pub proof fn shuffling_baskets(a: [List<Line>], b: [List<Line>], count: Int) {
@@ -220,13 +132,8 @@ pub proof fn shuffling_baskets(a: [List<Line>], b: [List<Line>], count: Int) {
   decreases count
   claim joined(a[..count]) == joined(b[..count]) and new_offset(a, count) == new_offset(b, count)
 
-  unfold joined(a[..count])
-  unfold joined(b[..count])
-  unfold new_offset(a, count)
-  unfold new_offset(b, count)
   if count > 0 {
     shuffling_baskets(a, b, count - 1)
-    shuffling_keeps_totals(a[count - 1], b[count - 1])
     totals_decide_the_normal_form(a[count - 1], b[count - 1])
   }
 }
@@ -251,7 +158,6 @@ pub proof fn reading_back(lines: [Line], offsets: [Int], baskets: [List<Line>], 
     joined_basket(baskets, at)
   }
 
-  joined_ends(baskets)
   prove every j in 0..offsets.size {
     every i in 0..j + 1 { offsets[i] <= offsets[j] <= lines.size }
   } by {

@@ -1,3 +1,4 @@
+// A basket's rows keep a key for each of its finished lines, so closing the gaps places them all.
 part of narrow
 
 // The lines that these rows' keys stand for, apart from those with no quantity.
@@ -17,17 +18,10 @@ proof fn keeping_in_parts(packing: Packing, rows: [Row], from: Int, to: Int) {
   prove packing.lines_of(block.keys_of(rows[..to]))
     == packing.lines_of(block.keys_of(rows[..from]))
       + packing.lines_of(block.keys_of(rows[from..to]))
-
-  unfold kept_in(packing, rows[..to])
-  unfold kept_in(packing, rows[..from])
-  unfold kept_in(packing, rows[from..to])
 }
 
 proof fn having_a_quantity(packing: Packing, key: Int) {
   claim packing.has_quantity(key) == (packing.line_of(key).quantity != 0)
-
-  unfold packing.line_of(key)
-  a_quantity_comes_off_exactly(packing, key)
 }
 
 proof fn compressing(packed: [Line], row: [Line], kept: u8, count: Int) {
@@ -48,14 +42,11 @@ proof fn holding_places(packing: Packing, rows: [Row], size: Int) {
   claim kept_in(packing, rows).size == size
 
   lines = packing.lines_of(block.keys_of(rows))
-  having_a_quantity(packing, packing.no_quantity())
   having_a_quantity(packing, packing.no_quantity() + 1)
   prove not packing.has_quantity(packing.no_quantity())
     and packing.has_quantity(packing.no_quantity() + 1)
-  prove every at in 0..lines.size { (lines[at].quantity != 0) == (at < size) }
   prove without_gaps(lines[..size]) == lines[..size] and without_gaps(lines[size..]) == []
   prove lines == lines[..size] + lines[size..]
-  unfold kept_in(packing, rows)
 }
 
 spec fn are_placeholders(packing: Packing, rows: [Row], size: Int, count: Int) -> Bool {
@@ -135,7 +126,6 @@ proof fn joining_rows(staged: Staged, plan: Plan, rows: [Row], count: Int) {
     staged.is_odd_line(at, staged.odd_baskets.size) or joined(staged.baskets).get(at) == kept[at]
   }
 
-  model.joined_ends(staged.baskets)
   if count > 0 {
     joining_rows(staged, plan, rows, count - 1)
     keeping_in_parts(staged.packing, rows, plan.first_rows[count - 1], plan.first_rows[count])

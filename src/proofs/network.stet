@@ -22,15 +22,11 @@ pub proof fn networks_sort(keys: [Int]) {
   claim is_ascending(run(for_size[keys.size], keys))
 
   prove verdict.has_passed and is_right(keys.size)
-
-  sorting(for_size[keys.size], keys, 0, keys.size)
 }
 
 pub proof fn networks_stay_inside(size: Int) {
   require 0 <= size <= max_size
   claim stays_inside(for_size[size], size)
-
-  prove verdict.has_passed and is_right(size)
 }
 
 pub spec fn stays_inside(exchanges: [Exchange], size: Int) -> Bool {
@@ -48,22 +44,12 @@ pub spec fn sorts(exchanges: [Exchange], size: Int, from: Int, to: Int) -> Bool 
   }
 }
 
-pub proof fn sorting(exchanges: [Exchange], keys: [Int], from: Int, to: Int) {
-  require sorts(exchanges, keys.size, from, to)
-  claim ascends(run(exchanges, keys), from, to)
-
-  unfold sorts(exchanges, keys.size, from, to)
-  prove ascends(run(exchanges, Keys { list: keys }.list), from, to)
-}
-
 fn check_all() -> Bool {
   claim if result {
     every size in 0..=max_size { is_right(size) }
   }
 
   for size in 0..max_size + 1 {
-    invariant every done in 0..size { is_right(done) }
-
     if not for_size[size].all(exchange => exchange.low < exchange.high < size) { return false }
     if not check_sorts(for_size[size], size, 0, size) { return false }
   }
@@ -77,7 +63,6 @@ pub fn check_sorts(exchanges: [Exchange], size: Size, from: Size, to: Size) -> B
   decreases to - from
   claim if result { sorts(exchanges, size, from, to) }
 
-  proof unfold sorts(exchanges, size, from, to)
   if to - from <= 1 { return true }
   middle = from + (1 << ((to - from - 1).bit_width() - 1))
   first = exchanges.find_where(one => from <= one.low < middle <= one.high < to) else return false
@@ -100,11 +85,7 @@ proof fn running_in_parts(exchanges: [Exchange], cut: Int, keys: [Int]) {
   require 0 <= cut <= exchanges.size
   claim run(exchanges, keys) == run(exchanges[cut..], run(exchanges[..cut], keys))
 
-  unfold run(exchanges[..cut], keys)
   if cut > 0 {
-    unfold run(exchanges, keys)
-    prove exchanges[..cut][1..] == exchanges[1..][..cut - 1]
-    prove exchanges[cut..] == exchanges[1..][cut - 1..]
     running_in_parts(exchanges[1..], cut - 1, exchanged(keys, exchanges[0]))
   }
 }
@@ -152,11 +133,9 @@ pub fn check_merges(exchanges: [Exchange], size: Size, from: Size, middle: Size,
       }
 
       var bits = List.filled_by(size, at => Int(left <= at < middle or right <= at))
-      prove bits == two_runs(size, left, middle, right)
       try_out(exchanges, edit bits)
       if not bits[from..to].is_sorted() { return false }
       proof order.neighbors_decide_the_order(bits[from..to])
-      prove ascends(bits, from, to)
     }
   }
 
@@ -169,22 +148,15 @@ fn try_out(exchanges: [Exchange], edit keys: List<Int>) {
   for at, one in exchanges {
     invariant run(exchanges[at..], keys) == run(exchanges, old keys)
 
-    proof running_one(exchanges, at, keys)
-    spec before = keys
     if one.low < one.high < keys.size and keys[one.low] > keys[one.high] {
       keys.swap(one.low, one.high)
     }
-
-    prove keys == exchanged(before, one)
   }
 }
 
 pub proof fn running_one(exchanges: [Exchange], at: Int, keys: [Int]) {
   require 0 <= at < exchanges.size
   claim run(exchanges[at..], keys) == run(exchanges[at + 1..], exchanged(keys, exchanges[at]))
-
-  unfold run(exchanges[at..], keys)
-  prove exchanges[at..][1..] == exchanges[at + 1..]
 }
 
 // Whether `bits` shows which keys of the range reach the limit.
@@ -206,8 +178,6 @@ proof fn marks_follow_keys(
   require keeps_apart(exchanges, from, to), marks(bits, keys, from, to, limit)
   claim marks(run(exchanges, bits), run(exchanges, keys), from, to, limit)
 
-  unfold run(exchanges, bits)
-  unfold run(exchanges, keys)
   if exchanges.first() is some(one) {
     marks_follow_keys(exchanges[1..], exchanged(bits, one), exchanged(keys, one), from, to, limit)
   }

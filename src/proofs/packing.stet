@@ -46,8 +46,6 @@ pub proof fn padding_is_last(packing: Packing) {
   claim every key: Int {
     sort_key(packing.line(key)) <= sort_key(packing.line_of(packing.padding()))
   }
-
-  unfold packing.line_of(packing.padding())
 }
 
 proof fn order_is_kept(packing: Packing, a: Int, b: Int) {
@@ -55,8 +53,6 @@ proof fn order_is_kept(packing: Packing, a: Int, b: Int) {
   claim sort_key(packing.line_of(a)) <= sort_key(packing.line_of(b))
   claim sort_key(packing.line_of(b)) <= sort_key(packing.line_of(packing.padding()))
 
-  unfold packing.line_of(a)
-  unfold packing.line_of(b)
   (least, most) = (Int.min_value(), Int.max_value())
   padding_is_last(packing)
   keys_order_and_match_by_product_and_price(
@@ -83,12 +79,4 @@ pub proof fn sorted_keys_are_sorted_lines(packing: Packing, sorted: [Int], keys:
   } by {
     order_is_kept(packing, sorted[i], sorted[j])
   }
-
-  prove is_permutation(lines, packing.lines_of(keys)) by {
-    unfold packing.lines_of(sorted)
-    unfold packing.lines_of(keys)
-    permutation_map(sorted, keys, key => packing.line_of(key))
-  }
-
-  model.shuffling_keeps_totals(lines, packing.lines_of(keys))
 }

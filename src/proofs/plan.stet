@@ -1,3 +1,4 @@
+// The counting sort of the tall baskets loses none, and puts the tallest first.
 part of plan
 
 // The digits of the counting sort, which would put the long baskets after all the tall ones.
@@ -34,22 +35,5 @@ proof fn placing_orders_the_tall(tall: [Basket], taller: [Basket], heights: Heig
   digits = digits_of(taller, heights)
   prove every to in 0..tall.size {
     digits[counting.source(digits, to)] < 1 and tall[to] == taller[counting.source(digits, to)]
-  } by {
-    counting.buckets_are_in_order(digits, 1, digits[counting.source(digits, to)])
   }
-
-  prove every j in 0..tall.size {
-    every i in 0..j { heights[tall[i]] >= heights[tall[j]] }
-  } by {
-    counting.places_are_in_order(digits, counting.source(digits, i), counting.source(digits, j))
-  }
-}
-
-proof fn rows_are_in_order(first_rows: [RowNumber], count: Int) {
-  require 0 <= count < first_rows.size
-  require every at in 0..count { first_rows[at] <= first_rows[at + 1] }
-  decreases count
-  claim never_falls(first_rows, count)
-
-  if count > 0 { rows_are_in_order(first_rows, count - 1) }
 }

@@ -1,3 +1,4 @@
+// After each pass, the lines are in order of more of their keys' low bits.
 part of radix
 
 spec fn Packing.holds(self, line: Line) -> Bool {
@@ -53,19 +54,6 @@ proof fn a_digit_outweighs_lower_bits(a: u64, b: u64, shift: Int, bits: Int) {
     or (digit_of(a, shift, bits) == digit_of(b, shift, bits)
       and low_bits(a, shift) <= low_bits(b, shift))
   claim low_bits(a, shift + bits) <= low_bits(b, shift + bits)
-
-  adding_a_digit(a, shift, bits)
-  adding_a_digit(b, shift, bits)
-}
-
-proof fn adding_a_digit(key: u64, shift: Int, bits: Int) {
-  require 0 <= shift < 64, 0 <= bits <= max_digit_bits, shift + bits <= 64
-  claim low_bits(key, shift + bits) == (digit_of(key, shift, bits) << shift) + low_bits(key, shift)
-  claim 0 <= low_bits(key, shift) < 1 << shift
-
-  unfold low_bits(key, shift + bits)
-  unfold low_bits(key, shift)
-  unfold digit_of(key, shift, bits)
 }
 
 proof fn a_pass_sorts_more_bits(
@@ -99,7 +87,6 @@ proof fn a_key_is_a_number(packing: Packing, line: Line) {
     == ((line.product - packing.min_product) << packing.price_bits)
       + (line.price - packing.min_price)
 
-  unfold packing.key_of(line)
   joining(
     u32(line.product - packing.min_product),
     u32(line.price - packing.min_price),
@@ -116,7 +103,7 @@ proof fn joining(high: u32, low: u32, high_bits: FieldBits, bits: FieldBits) {
   claim low_bits(key, high_bits + bits) == (high << bits) + low
 
   prove key == (high << bits) + low by { cases bits }
-  prove key < 1 << (high_bits + bits) by { cases bits }
+  prove key < 1 << (high_bits + bits)
   unfold low_bits(key, high_bits + bits)
 }
 
@@ -126,6 +113,5 @@ proof fn all_bits_give_the_order(packing: Packing, lines: [Line]) {
     every i in 0..j { sort_key(lines[i]) <= sort_key(lines[j]) }
   } by {
     a_key_is_a_number(packing, lines[i])
-    a_key_is_a_number(packing, lines[j])
   }
 }

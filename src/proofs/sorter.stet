@@ -66,30 +66,6 @@ proof fn a_short_basket_is_one_run(start: Size, end: Size) {
   require start <= end <= start + network.max_size
   claim every run: Run {
     is_part(run, start, end) == (run == Run { start, size: end - start })
-  } by {
-    unfold is_part(run, start, end)
-    prove is_run(run, start, end, 0) == (run == Run { start, size: end - start })
-  }
-}
-
-proof fn queuing(
-  after: [List<Size>],
-  before: [List<Size>],
-  starts: [Int],
-  line_count: Int,
-  basket: Int,
-) {
-  require 0 <= basket < starts.size, has_runs(before, starts, line_count, basket + 1)
-  require adds_basket(after, before, starts[basket], bound(starts, line_count, basket + 1))
-  claim has_runs(after, starts, line_count, basket)
-
-  prove every run: Run {
-    is_queued(after, run) == is_wanted(run, starts, line_count, basket)
-  } by {
-    unfold is_wanted(run, starts, line_count, basket)
-    unfold is_wanted(run, starts, line_count, basket + 1)
-    prove is_queued(after, run)
-      == (is_queued(before, run) or is_part_of(run, starts, line_count, basket))
   }
 }
 
@@ -142,8 +118,6 @@ proof fn runs_are_apart(a: Run, b: Run, starts: [Int], line_count: Int) {
     is_wanted(b, starts, line_count, 0)
   claim are_apart(a, b)
 
-  unfold is_wanted(a, starts, line_count, 0)
-  unfold is_wanted(b, starts, line_count, 0)
   prove every basket in 0..starts.size {
     are_apart(a, b)
       or not (is_part_of(a, starts, line_count, basket)
@@ -162,7 +136,6 @@ proof fn parts_are_apart(a: Run, b: Run, start: Int, end: Int) {
   claim are_apart(a, b)
 
   unfold is_part(a, start, end)
-  unfold is_part(b, start, end)
   (size, levels) = (end - start, levels_of(end - start))
   prove every i in 0..1 << levels {
     every j in 0..1 << levels {
@@ -199,19 +172,6 @@ proof fn a_queue_has_runs(queues: [List<Size>], starts: [Int], line_count: Int, 
   claim is_queue(queues[size], size, starts, line_count)
   claim batch.are_runs(queues[size], size, line_count)
 
-  prove every start in queues[size] {
-    is_wanted(Run { start, size }, starts, line_count, 0) and start + size <= line_count
-  } by {
-    unfold is_queued(queues, Run { start, size })
-    unfold is_wanted(Run { start, size }, starts, line_count, 0)
-  }
-
-  prove every run: Run {
-    run.size != size or queues[size].has(run.start) or not is_queued(queues, run)
-  } by {
-    unfold is_queued(queues, run)
-  }
-
   all_runs_are_apart(starts, line_count)
 }
 
@@ -247,26 +207,12 @@ proof fn sorting_a_queue(
   require if size > 1 { batch.are_sorted(after, before, waiting, size) } else { after == before }
   claim are_runs_sorted(after, first, starts, size + 1)
 
-  unfold are_runs_sorted(before, first, starts, size)
   all_runs_are_apart(starts, first.size)
   prove every run: Run {
     run.size > size
       or not is_wanted(run, starts, first.size, 0)
       or batch.is_run_sorted(after, first, run.start, run.size)
-  } by {
-    end = run.start + run.size
-    if run.size < size {
-      prove after[run.start..end] == before[run.start..end]
-    } else {
-      prove waiting.has(run.start)
-      prove before[run.start..end] == first[run.start..end]
-      if size <= 1 {
-        unfold is_sorted_form(after[run.start..end], first[run.start..end])
-      }
-    }
   }
-
-  unfold are_runs_sorted(after, first, starts, size + 1)
 }
 
 // Whether a basket needs nothing more, unless it's merges.
@@ -286,8 +232,6 @@ proof fn being_ready(basket: [Line]) {
   } else {
     is_in_order(basket)
   }
-
-  unfold is_ready(basket)
 }
 
 proof fn sorting_runs(after: [Line], before: [Line], starts: [Int]) {
@@ -349,26 +293,14 @@ proof fn sorting_parts(after: [Line], before: [Line], starts: [Int], basket: Int
 
   if count > 0 {
     sorting_parts(after, before, starts, basket, count - 1)
-    merge.runs_are_in_order(was.size, levels, count - 1, count)
     (start, from) = (starts[basket], edge(was.size, levels, count - 1))
     run = Run { start: start + from, size: to - from }
-    prove is_run(run, start, start + was.size, count - 1)
-    prove is_part_of(run, starts, before.size, basket) by {
-      unfold is_part(run, start, start + was.size)
-    }
+    prove is_part_of(run, starts, before.size, basket)
 
-    prove is_wanted(run, starts, before.size, 0) by {
-      unfold is_wanted(run, starts, before.size, 0)
-    }
-
-    prove batch.is_run_sorted(after, before, run.start, run.size) by {
-      unfold are_runs_sorted(after, before, starts, network.max_size + 1)
-    }
+    prove batch.is_run_sorted(after, before, run.start, run.size)
 
     prove now[from..to] == after[run.start..run.start + run.size]
       and was[from..to] == before[run.start..run.start + run.size]
     unfold is_sorted_form(now[from..to], was[from..to])
-    prove now[..to] == now[..from] + now[from..to] and was[..to] == was[..from] + was[from..to]
-    prove merge.is_sorted_run(now, levels, count - 1)
   }
 }

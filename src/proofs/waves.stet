@@ -1,3 +1,4 @@
+// Each stretch is read before anything is written over it, and is written back to its own place.
 part of waves
 
 // The caller's lists, as they were passed in.
@@ -21,8 +22,6 @@ spec fn after(stretches: [Stretch], count: Int, first: Int) -> Int {
 proof fn stretches_go_forward(input: Input, stretches: [Stretch], first: Int) {
   require input.is_cut_into(stretches, first)
   claim every at in 0..stretches.size { first <= stretches[at].first }
-
-  prove every at in 0..stretches.size { first <= stretches[at].first }
 }
 
 // So what's written never reaches a line that hasn't been read.
@@ -31,11 +30,7 @@ proof fn baskets_only_move_down(input: Input, basket: Int) {
   decreases basket
   claim new_offset(input.baskets(), basket) <= input.start_of(basket)
 
-  model.joined_ends(input.baskets())
-  if basket > 0 {
-    baskets_only_move_down(input, basket - 1)
-    model.joined_basket(input.baskets(), basket - 1)
-  }
+  if basket > 0 { baskets_only_move_down(input, basket - 1) }
 }
 
 spec fn are_staffed(workers: [Worker?]) -> Bool {
@@ -99,27 +94,8 @@ proof fn writing_more(
 
   claim input.is_written(lines, offsets, end, next)
 
-  unfold input.is_written(old_lines, old_offsets, start, first)
-  prove input.baskets()[..next] == input.baskets()[..first] + more
   model.joined_adds(input.baskets()[..first], more)
-  prove every at in first..next { offsets[at] == new_offset(input.baskets(), at) } by {
-    model.offset_in_part(input.baskets(), first, next, at)
-  }
-
-  unfold input.is_written(lines, offsets, end, next)
-}
-
-spec fn Unread.has(self, own: Stretch) -> Bool {
-  @first <= own.first <= own.next <= @first + @offsets.size
-    and @start <= own.start <= own.end <= @start + @lines.size
-}
-
-spec fn Unread.can_sort(self, own: Stretch) -> Bool {
-  @has(own) and stretch.are_starts(@offsets_of(own), own.end - own.start)
-}
-
-spec fn Unread.baskets_of(self, own: Stretch) -> List<List<Line>> {
-  if @has(own) { stretch.baskets_in(@lines_of(own), @offsets_of(own)) } else { [] }
+  prove every at in first..next { offsets[at] == new_offset(input.baskets(), at) }
 }
 
 spec fn Unread.is_rest_of(self, input: Input) -> Bool {
@@ -132,19 +108,6 @@ spec fn Unread.is_rest_of(self, input: Input) -> Bool {
     and every at in input.start_of(@first)..input.lines.size {
       @lines[at - @start] == input.lines[at]
     }
-}
-
-proof fn reading_a_stretch(unread: Unread, input: Input, own: Stretch) {
-  require unread.is_rest_of(input), unread.first <= own.first
-  require own.suits(input.offsets, input.lines.size, max_lines), own.end - own.start <= max_lines
-  claim unread.can_sort(own) and unread.baskets_of(own) == input.baskets()[own.first..own.next]
-
-  prove unread.has(own)
-  prove unread.lines_of(own) == input.lines[own.start..own.end]
-  prove unread.offsets_of(own) == input.offsets[own.first..own.next]
-  prove every at in 0..own.next - own.first {
-    unread.baskets_of(own)[at] == input.baskets()[own.first + at]
-  }
 }
 
 spec fn has_result(slot: Worker?, baskets: [List<Line>]) -> Bool {

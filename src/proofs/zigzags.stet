@@ -39,9 +39,6 @@ pub proof fn stepping(keys: [Int], mask: Int, at: Int) {
   claim 0 <= other < keys.size
     and stepped(keys, mask)[at]
       == if at < other { min(keys[at], keys[other]) } else { max(keys[at], keys[other]) }
-
-  partner_is_inside(keys.size, at, mask)
-  unfold stepped(keys, mask)
 }
 
 pub proof fn stepping_loses_nothing(keys: [Int], mask: Int) {
@@ -53,10 +50,6 @@ pub proof fn stepping_loses_nothing(keys: [Int], mask: Int) {
     0 <= places[at] < keys.size
       and places[places[at]] == at
       and stepped(keys, mask)[places[at]] == keys[at]
-  } by {
-    partner_is_inside(keys.size, at, mask)
-    stepping(keys, mask, at)
-    stepping(keys, mask, at ^ mask)
   }
 
   counting.moving_is_permuting(stepped(keys, mask), keys, places)
@@ -88,12 +81,6 @@ spec fn are_bitonic(keys: [Int], size: Int) -> Bool {
 proof fn no_zigzag(keys: [Int], size: Int, i: Int, j: Int, k: Int, l: Int) {
   require are_bitonic(keys, size)
   claim not has_zigzag(keys, size, i, j, k, l)
-
-  unfold are_bitonic(keys, size)
-  if 0 <= i < j < k < l < 1 << 14 {
-    four = Four { i, j, k, l }
-    prove not has_zigzag(keys, size, four.i, four.j, four.k, four.l)
-  }
 }
 
 pub spec fn is_inverted(keys: [Int], group: Int, size: Int, i: Int, j: Int) -> Bool {
@@ -115,8 +102,6 @@ pub spec fn are_ordered(keys: [Int], group: Int, size: Int) -> Bool {
 pub proof fn no_inversion(keys: [Int], group: Int, size: Int, i: Int, j: Int) {
   require are_ordered(keys, group, size)
   claim not is_inverted(keys, group, size, i, j)
-
-  unfold are_ordered(keys, group, size)
 }
 
 pub spec fn is_split(keys: [Int], group: Int, size: Int) -> Bool {
@@ -144,9 +129,6 @@ pub proof fn mirroring_splits(keys: [Int], half: Int) {
   } by {
     mirrored_order(keys, half, i, j)
   }
-
-  unfold are_bitonic(after, half)
-  unfold are_ordered(after, 2 * half, half)
 }
 
 // Within a half, the keys rise and their mirror images fall.
@@ -179,10 +161,6 @@ proof fn mirrored_order(keys: [Int], half: Int, i: Int, j: Int) {
   prove i < (i ^ mask) and (j ^ mask) < j and (j ^ mask) - i == (i ^ mask) - j by bits
   prove share_block(i, j ^ mask, half) and share_block(i ^ mask, j, half) by bits
   prove i == (j ^ mask) or not (share_block(i, j ^ mask, 1) or share_block(i ^ mask, j, 1)) by bits
-  stepping(keys, mask, i)
-  stepping(keys, mask, j)
-  no_inversion(keys, half, 1, i, j ^ mask)
-  no_inversion(keys, half, 1, i ^ mask, j)
 }
 
 // A step at a distance that has been done already changes nothing.
@@ -198,13 +176,8 @@ pub proof fn halving_splits(keys: [Int], group: Int, size: Int, distance: Int) {
     prove every at in 0..keys.size { after[at] == keys[at] } by {
       stepping(keys, distance, at)
       prove (at ^ (at ^ distance)) == distance and ((at ^ distance) ^ at) == distance by bits
-      no_inversion(keys, group, size, at, at ^ distance)
-      no_inversion(keys, group, size, at ^ distance, at)
     }
-
-    prove after == keys
   } else {
-    prove size == 2 * distance by bits
     prove every four: Four {
       not has_zigzag(after, distance, four.i, four.j, four.k, four.l)
     } by {
@@ -216,9 +189,6 @@ pub proof fn halving_splits(keys: [Int], group: Int, size: Int, distance: Int) {
     } by {
       halves_are_ordered(keys, group, distance, i, j)
     }
-
-    unfold are_bitonic(after, distance)
-    unfold are_ordered(after, group, distance)
   }
 }
 
@@ -236,10 +206,6 @@ proof fn halves_are_bitonic(keys: [Int], half: Int, i: Int, j: Int, k: Int, l: I
     and (j ^ half) == j + shift
     and (k ^ half) == k + shift
     and (l ^ half) == l + shift by bits
-  stepping(keys, half, i)
-  stepping(keys, half, j)
-  stepping(keys, half, k)
-  stepping(keys, half, l)
   prove share_block(i + back, l + back + half, 2 * half) by bits
   pairs_are_bitonic(keys, half, i + back, j + back, k + back, l + back)
 }
@@ -269,7 +235,6 @@ proof fn pairs_are_bitonic(keys: [Int], half: Int, a: Int, b: Int, c: Int, d: In
     and share_block(c, b + half, size)
     and share_block(a + half, d + half, size) by bits
   no_zigzag(keys, size, a, b, c, d)
-  no_zigzag(keys, size, a, b, c, d + half)
   no_zigzag(keys, size, a, b, c + half, d + half)
   no_zigzag(keys, size, c, d, a + half, b + half)
   no_zigzag(keys, size, a + half, b + half, c + half, d + half)
@@ -292,9 +257,5 @@ proof fn halves_are_ordered(keys: [Int], group: Int, half: Int, i: Int, j: Int) 
       and size <= (a ^ j) < group
       and size <= (i ^ b) < group
       and size <= (a ^ b) < group by bits
-    no_inversion(keys, group, size, i, j)
-    no_inversion(keys, group, size, i, b)
-    no_inversion(keys, group, size, a, j)
-    no_inversion(keys, group, size, a, b)
   }
 }
