@@ -143,18 +143,12 @@ inline fn Batch.store(
       invariant @is_stored(lines, old lines, starts, row, lane)
 
       lines.prefetch(starts[lane] + row + lookahead)
-      lines[starts[lane] + row] = @line(row, lane)
+      lines[starts[lane] + row] = Line {
+        product: @products[row][lane],
+        price: @prices[row][lane],
+        quantity: @quantities[row][lane],
+      }
     }
-  }
-}
-
-inline fn Batch.line(self, row: Int, lane: Int) -> Line {
-  require 0 <= row < max_size, 0 <= lane < lanes
-
-  Line {
-    product: @products[row][lane],
-    price: @prices[row][lane],
-    quantity: @quantities[row][lane],
   }
 }
 

@@ -1,4 +1,15 @@
+// Each lane follows the network, and is stored over just its own run.
 part of batch
+
+spec fn Batch.line(self, row: Int, lane: Int) -> Line {
+  require 0 <= row < max_size, 0 <= lane < lanes
+
+  Line {
+    product: @products[row][lane],
+    price: @prices[row][lane],
+    quantity: @quantities[row][lane],
+  }
+}
 
 spec fn Batch.lines_in(self, lane: Int, size: Int) -> List<Line> {
   opaque

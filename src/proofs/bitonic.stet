@@ -493,7 +493,7 @@ proof fn skipping_padding(after: [Row], before: [Row], size: Int, half: Int, don
   prove every j in 0..after.size {
     every i in 0..j { (i ^ j) >= size or is_above(after[i], after[j]) }
   } by {
-    if j >= done + half {} else if j >= done { prove done <= i and (i ^ j) < half by bits }
+    if done <= j < done + half { prove done <= i and (i ^ j) < half by bits }
   }
 }
 
@@ -558,6 +558,8 @@ proof fn grouping(groups: [Group], lines: [Line], at: Int) {
 }
 
 proof fn baring(packing: Packing, key: Int, other: Int) {
+  require order.is_key(key), order.is_key(other)
+
   spec bare = packing.without_quantity(key)
   spec item = sort_key(packing.line_of(key))
 

@@ -125,11 +125,12 @@ spec fn has_overflowed(packing: Packing, changes: Int) -> Bool {
 }
 
 proof fn overflows_add_up(packing: Packing, a: Int, b: Int) {
+  require order.is_key(a), order.is_key(b)
   claim has_overflowed(packing, a | b) == (has_overflowed(packing, a) or has_overflowed(packing, b))
 }
 
 proof fn flipping_changes_the_product(packing: Packing, key: Int) {
-  require Int.min_value() <= key <= Int.max_value()
+  require order.is_key(key)
   claim packing.line_of(~key).product != packing.line_of(key).product
 
   unfold packing.line_of(key)
@@ -192,6 +193,8 @@ spec fn is_passed_up(
 }
 
 proof fn stepping(packing: Packing, own: Int, previous: Int, carry: Int) {
+  require order.is_key(own), order.is_key(previous), order.is_key(carry)
+
   spec sum = own +% carry
   spec bare = packing.without_quantity(own)
   spec left = if bare == packing.without_quantity(previous) { bare } else { sum }
@@ -292,7 +295,7 @@ proof fn padding_is_spare(packing: Packing, sorted: [Int], own: [Int], padding: 
 
   sorted_keys_are_sorted_lines(packing, sorted, own + padding)
   padding_is_last(packing)
-  if sorted[..own.size].find(packing.padding()) is some(first) {} else {
+  if not sorted[..own.size].has(packing.padding()) {
     prove sorted[own.size..].count(key => key == packing.padding()) == padding.size
     prove every key in sorted[own.size..] { key == packing.padding() }
   }

@@ -100,7 +100,7 @@ proof fn pooling_a_group(
   (now, was) = (after[start..end], before[start..end])
 
   prove every at in 0..after.size + 1 { is_marked(blocks, at) or is_barrier(after, first, at) } by {
-    if at <= start {} else { prove after[..at] == before[..start] + now + before[end..at] }
+    if at > start { prove after[..at] == before[..start] + now + before[end..at] }
   }
 }
 

@@ -1,5 +1,8 @@
 // Words and lemmas about lists of keys, which the proofs of all the sorts share.
 
+// A proof's numbers have no limits. An importer's proof doesn't infer this one for a lemma.
+pub spec fn is_key(number: Int) -> Bool { Int.min_value() <= number <= Int.max_value() }
+
 pub spec fn ascends(keys: [Int], from: Int, to: Int) -> Bool {
   0 <= from and to <= keys.size and every j in from..to {
     every i in from..j { keys[i] <= keys[j] }

@@ -10,6 +10,8 @@ pub proof fn a_line_that_fits_comes_back(packing: Packing, line: Line) {
 
 // This is true of any keys at all, so it covers padding and sums too.
 pub proof fn keys_order_and_match_by_product_and_price(packing: Packing, a: Int, b: Int) {
+  require order.is_key(a), order.is_key(b)
+
   spec one = packing.line(a)
   spec other = packing.line(b)
 
@@ -21,6 +23,8 @@ pub proof fn keys_order_and_match_by_product_and_price(packing: Packing, a: Int,
 }
 
 pub proof fn a_quantity_comes_off_exactly(packing: Packing, key: Int) {
+  require order.is_key(key)
+
   spec whole = packing.line(key)
 
   claim packing.line(packing.without_quantity(key)) == Line { ..whole, quantity: 0 }
@@ -30,6 +34,8 @@ pub proof fn a_quantity_comes_off_exactly(packing: Packing, key: Int) {
 
 // A sum changes a bit outside the quantity exactly when the total doesn't fit.
 pub proof fn a_total_that_outgrows_its_key_is_noticed(packing: Packing, key: Int, more: i32) {
+  require order.is_key(key)
+
   spec before = packing.line(key)
   spec sum = key +% Int(more)
   spec after = packing.line(sum)

@@ -11,6 +11,11 @@ pub spec fn has_blocks(count: Int, size: Int) -> Bool {
 
 spec fn share_block(i: Int, j: Int, size: Int) -> Bool { (i ^ j) < size }
 
+proof fn blocks_have_no_gaps(size: Int, first: Int, i: Int, j: Int, last: Int) {
+  require is_power(size), 0 <= first <= i < j <= last < 1 << 14, share_block(first, last, size)
+  claim share_block(i, j, size) and not share_block(i, j, 1) and j - i < size by bits
+}
+
 pub proof fn partner_is_inside(count: Int, at: Int, mask: Int) {
   require is_power(count), 0 <= at < count, 0 <= mask < count
   claim 0 <= (at ^ mask) < count and ((at ^ mask) ^ mask) == at
@@ -115,13 +120,7 @@ pub proof fn mirroring_splits(keys: [Int], half: Int) {
   mask = 2 * half - 1
   after = stepped(keys, mask)
   prove every four: Four { not has_zigzag(after, half, four.i, four.j, four.k, four.l) } by {
-    mirrored_pair(keys, half, four.i, four.i, four.j, four.l)
-    mirrored_pair(keys, half, four.i, four.j, four.k, four.l)
-    mirrored_pair(keys, half, four.i, four.k, four.l, four.l)
-    stepping(keys, mask, four.i)
-    stepping(keys, mask, four.j)
-    stepping(keys, mask, four.k)
-    stepping(keys, mask, four.l)
+    mirrored_four(keys, half, four.i, four.j, four.k, four.l)
   }
 
   prove every j in 0..keys.size {
@@ -129,6 +128,33 @@ pub proof fn mirroring_splits(keys: [Int], half: Int) {
   } by {
     mirrored_order(keys, half, i, j)
   }
+}
+
+proof fn mirrored_four(keys: [Int], half: Int, i: Int, j: Int, k: Int, l: Int) {
+  require has_blocks(keys.size, 2 * half), are_ordered(keys, half, 1)
+  require 0 <= i < j < k < l < keys.size, share_block(i, l, half)
+
+  spec mask = 2 * half - 1
+  spec after = stepped(keys, mask)
+
+  claim not zigzag(after[i], after[j], after[k], after[l])
+
+  prove l < (l ^ mask) or (i ^ mask) < i by bits
+  mirrored_pair(keys, half, i, i, j, l)
+  mirrored_pair(keys, half, i, j, k, l)
+  mirrored_pair(keys, half, i, k, l, l)
+  stepping(keys, mask, i)
+  stepping(keys, mask, j)
+  stepping(keys, mask, k)
+  stepping(keys, mask, l)
+}
+
+proof fn mirroring_reverses(half: Int, i: Int, j: Int) {
+  require is_power(2 * half), 0 <= i < j < 1 << 14, share_block(i, j, half)
+
+  spec mask = 2 * half - 1
+
+  claim (j ^ mask) < (i ^ mask) and ((j ^ mask) ^ (i ^ mask)) == (i ^ j) by bits
 }
 
 // Within a half, the keys rise and their mirror images fall.
@@ -142,10 +168,10 @@ proof fn mirrored_pair(keys: [Int], half: Int, first: Int, i: Int, j: Int, last:
     and keys[i] <= keys[j]
     and keys[j ^ mask] <= keys[i ^ mask]
 
+  prove is_power(half) by bits
+  blocks_have_no_gaps(half, first, i, j, last)
+  mirroring_reverses(half, i, j)
   partner_is_inside(keys.size, i, mask)
-  prove share_block(i, j, half)
-    and share_block(j ^ mask, i ^ mask, half)
-    and (j ^ mask) < (i ^ mask) by bits
   no_inversion(keys, half, 1, i, j)
   no_inversion(keys, half, 1, j ^ mask, i ^ mask)
 }
@@ -192,6 +218,11 @@ pub proof fn halving_splits(keys: [Int], group: Int, size: Int, distance: Int) {
   }
 }
 
+proof fn a_block_moves_as_one(half: Int, first: Int, at: Int, last: Int) {
+  require is_power(2 * half), 0 <= first <= at <= last < 1 << 14, share_block(first, last, half)
+  claim (at ^ half) == if (first & half) == 0 { at + half } else { at - half } by bits
+}
+
 proof fn halves_are_bitonic(keys: [Int], half: Int, i: Int, j: Int, k: Int, l: Int) {
   require has_blocks(keys.size, 2 * half), are_bitonic(keys, 2 * half)
   require 0 <= i < j < k < l < keys.size, share_block(i, l, half)
@@ -202,10 +233,10 @@ proof fn halves_are_bitonic(keys: [Int], half: Int, i: Int, j: Int, k: Int, l: I
 
   shift = (i ^ half) - i
   back = min(shift, 0)
-  prove (shift == half or shift == -half)
-    and (j ^ half) == j + shift
-    and (k ^ half) == k + shift
-    and (l ^ half) == l + shift by bits
+  a_block_moves_as_one(half, i, i, l)
+  a_block_moves_as_one(half, i, j, l)
+  a_block_moves_as_one(half, i, k, l)
+  a_block_moves_as_one(half, i, l, l)
   prove share_block(i + back, l + back + half, 2 * half) by bits
   pairs_are_bitonic(keys, half, i + back, j + back, k + back, l + back)
 }
@@ -230,10 +261,10 @@ proof fn pairs_are_bitonic(keys: [Int], half: Int, a: Int, b: Int, c: Int, d: In
   )
 
   size = 2 * half
-  prove d < a + half
-    and share_block(a, d, size)
-    and share_block(c, b + half, size)
-    and share_block(a + half, d + half, size) by bits
+  blocks_have_no_gaps(size, a, a, d + half, d + half)
+  blocks_have_no_gaps(size, a, a, d, d + half)
+  blocks_have_no_gaps(size, a, c, b + half, d + half)
+  blocks_have_no_gaps(size, a, a + half, d + half, d + half)
   no_zigzag(keys, size, a, b, c, d)
   no_zigzag(keys, size, a, b, c + half, d + half)
   no_zigzag(keys, size, c, d, a + half, b + half)
