@@ -63,13 +63,21 @@ bench/main.stet times other shapes against calling `sort_by` on each basket and 
 | the mix, with every line too large | 3,514,025 | 3.6 | 15.6 |
 
 ## What's proved, and what's tested
-Proved:
-- A call that finishes is refused exactly when its offsets are bad, and a refusal changes nothing. Checking the offsets can't panic.
-- Where whole lines are sorted, the number that the merges compare orders them by product and then price, and adding up a group of matching lines keeps its total quantity. Finding the groups is only tested. Most baskets are sorted as packed keys instead, and nothing about those is proved.
+These are proved of `normalize` itself, for every input, whether a basket goes as packed keys or as whole lines:
+- A call ends, and doesn't panic. The build keeps some checks of indexes and sums, but none of them can fail.
+- It's refused exactly when its offsets are bad, and a refusal changes nothing.
+- Otherwise the new offsets describe the new lines, with no gaps, and every basket keeps its place. None grows, so an empty one stays empty.
+- Each basket keeps its own total quantity of each product at each price.
+- Each basket comes out in order of product and then price, with no line of quantity 0. A product and price repeat only after a line that's full.
+- Baskets with the same totals end up with equal lines, even in different calls. A line has no padding, so they're byte for byte alike.
 
-Only tested, against the plain version in tests/plain.tests and on millions of baskets in a built program:
-- Each basket comes out sorted and combined, with its own contents and nobody else's, and empty baskets keep their places.
-- Quantities stay exact, even when a total outgrows a key or a line.
-- Baskets with the same contents end up alike.
+To review that, read the claims in tinysorts.stet and proved.stet. The first file says that each basket becomes its normal form, which src/model.stet defines. The second derives the rules about a basket's lines from that, and states them without the model. The other claims, and the lemmas in src/proofs/, are steps on the way. To prove that the networks sort, the build tries each of their merges on zeros and ones.
 
-Indexes and sums that the compiler can't prove safe are checked at run time.
+The proofs stop at the source. They take the compiler and std as given, including that a parallel loop has the result of a plain one. They say nothing about time, or about running out of memory.
+
+Only tested:
+- That built code gives the same answers on real vector instructions (test/optimized.sh) and on real threads (test/millions.sh). The tests also compare the package with the plain version in tests/plain.tests, which shares nothing with the model.
+- Which fault a refusal names, and its wording.
+- That ordinary baskets take the fast way. The speeds above are only measured, and the scratch space is an estimate.
+
+A program that imports the package proves part of it again, which takes about half a minute the first time. After changing a proof, run slow/importer.sh to see that that still passes.

@@ -1,5 +1,5 @@
-// The rules in NOTES.md, in a caller's terms. These don't use the model, so they check it too.
-// Nothing calls them.
+// The rules in NOTES.md, in a caller's terms. Their claims don't use the model, so they check it
+// too. Nothing calls these functions.
 import ./tinysorts { BadOffsets, Line }
 import ./src/line { sort_key }
 import ./src/model
