@@ -67,6 +67,11 @@ test "bad offsets change nothing" {
   expect flat == before
 }
 
+test "offsets that count from 1 are refused for their first, and not for their closing one" {
+  var flat = Flat { lines: List.filled(5, line_of(1, 1, 1)), offsets: [1, 3, 6] }
+  expect normalize(edit flat.lines, edit flat.offsets) fails :lines_in_no_basket
+}
+
 test "it agrees with the plain version on generated baskets" (baskets: List<List<Line>>) {
   expect normalized(baskets) == plain.normalized(baskets)
 }
