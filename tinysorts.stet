@@ -24,6 +24,7 @@ const min_for_waves = 1500
 // A total of zero leaves no line, and one that's too large for a line takes as many as it needs.
 pub fn normalize(edit lines: List<Line>, edit offsets: [Int]) fails BadOffsets {
   claim succeeds == layout.is_valid(old offsets, old lines.size)
+  claim if fails fault { layout.is_first_fault(fault, old offsets, old lines.size) }
   claim if fails { lines == old lines and offsets == old offsets }
   claim never panics
   claim terminates

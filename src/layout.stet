@@ -21,11 +21,27 @@ pub spec fn is_valid(offsets: [Int], line_count: Int) -> Bool {
     and (line_count == 0 or offsets.first() == 0)
 }
 
+// Whether this is true of the offsets, and nothing is wrong before it.
+pub spec fn is_first_fault(fault: BadOffsets, offsets: [Int], line_count: Int) -> Bool {
+  match fault {
+    :out_of_range(at) =>
+      is_valid_before(at, offsets, line_count) and not 0 <= offsets[at] <= line_count
+    :decreasing(at) =>
+      is_valid_before(at, offsets, line_count) and at > 0 and offsets[at] < offsets[at - 1]
+    :lines_in_no_basket => line_count > 0 and offsets.first() != 0
+  }
+}
+
+spec fn is_valid_before(at: Int, offsets: [Int], line_count: Int) -> Bool {
+  0 <= at < offsets.size and (at == 0 or is_valid(offsets[..at], line_count))
+}
+
 // The offsets that one core looks over at a time.
 const part_size = 65_536
 
 pub fn check(offsets: [Int], line_count: Size) fails BadOffsets {
   claim succeeds == is_valid(offsets, line_count)
+  claim if fails fault { is_first_fault(fault, offsets, line_count) }
   claim never panics
 
   if offsets.size <= part_size or not is_valid_in_parts(offsets, line_count, part_size) {
@@ -35,6 +51,7 @@ pub fn check(offsets: [Int], line_count: Size) fails BadOffsets {
 
 fn check_in_order(offsets: [Int], line_count: Size) fails BadOffsets {
   claim succeeds == is_valid(offsets, line_count)
+  claim if fails fault { is_first_fault(fault, offsets, line_count) }
   claim never panics
 
   var previous = 0
