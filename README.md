@@ -65,7 +65,7 @@ bench/main.stet times other shapes against calling `sort_by` on each basket and 
 ## What's proved, and what's tested
 These are proved of `normalize` itself, for every input, whether a basket goes as packed keys or as whole lines:
 - A call ends, and doesn't panic. The build keeps some checks of indexes and sums, but none of them can fail.
-- It's refused exactly when its offsets are bad, and a refusal changes nothing.
+- It's refused exactly when its offsets are bad, and a refusal changes nothing. It names a real fault, and no earlier offset has one.
 - Otherwise the new offsets describe the new lines, with no gaps, and every basket keeps its place. None grows, so an empty one stays empty.
 - Each basket keeps its own total quantity of each product at each price.
 - Each basket comes out in order of product and then price, with no line of quantity 0. A product and price repeat only after a line that's full.
@@ -77,7 +77,7 @@ The proofs stop at the source. They take the compiler and std as given, includin
 
 Only tested:
 - That built code gives the same answers on real vector instructions (test/optimized.sh) and on real threads (test/millions.sh). The tests also compare the package with the plain version in tests/plain.tests, which shares nothing with the model.
-- Which fault a refusal names, and its wording.
+- A refusal's wording.
 - That ordinary baskets take the fast way. The speeds above are only measured, and the scratch space is an estimate.
 
 A program that imports the package proves part of it again, which takes about half a minute the first time. After changing a proof, run slow/importer.sh to see that that still passes.

@@ -54,14 +54,15 @@ fn check_in_order(offsets: [Int], line_count: Size) fails BadOffsets {
   claim if fails fault { is_first_fault(fault, offsets, line_count) }
   claim never panics
 
+  if offsets.is_empty() and line_count > 0 { fail :lines_in_no_basket }
+
   var previous = 0
   for basket, offset in offsets {
     if not 0 <= offset <= line_count { fail :out_of_range(basket) }
+    if basket == 0 and offset > 0 { fail :lines_in_no_basket }
     if offset < previous { fail :decreasing(basket) }
     previous = offset
   }
-
-  if line_count > 0 and offsets.first() != 0 { fail :lines_in_no_basket }
 }
 
 // This is much faster on a long list, but can't say what's wrong.
