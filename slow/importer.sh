@@ -9,5 +9,6 @@ stet new "$scratch/till" tool empty
 cd "$scratch/till"
 stet add "$package" checkout/tinysorts
 rm -f src/main.tests
-sed 's#^import tinysorts#import checkout/tinysorts#' "$package/demo/main.stet" > src/main.stet
+printf 'must terminate\n\n' > src/main.stet
+sed 's#^import tinysorts#import checkout/tinysorts#' "$package/demo/main.stet" >> src/main.stet
 stet prove
