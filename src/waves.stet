@@ -53,31 +53,27 @@ pub fn normalize(edit lines: [Line], edit offsets: [Int], max_size: Size) -> Siz
 
   stretches = stretch.cut(offsets, lines.size, max_size)
   var pipeline = Pipeline {}, wide = Wide(), next: Size = 0
-  while pipeline.baskets_written < offsets.size {
+  while next < stretches.size {
     // Each basket is written, staged or untouched, in that order.
     invariant pipeline.is_partway(input, lines, offsets)
     invariant next <= stretches.size
       and input.is_cut_into(stretches[next..], pipeline.baskets_read())
-    decreases 2 * (stretches.size - next) + min(pipeline.staged.size, 1)
+    decreases stretches.size - next
 
     // A wave stops short of a basket that's too long for a stretch.
     candidates = stretches[next..].first_items(stretches_in_wave)
     size = candidates.find_where(one => one.line_count() > max_size) else candidates.size
-    if size == 0 and pipeline.staged.is_empty() {
-      pipeline.pass_huge_basket(
-        edit lines,
-        edit offsets,
-        stretches[next],
-        edit wide,
-        proof_only(input),
-      )
-      next += 1
-    } else {
-      pipeline.advance(edit lines, edit offsets, stretches[next..], size, proof_only(input))
-      next += size
+    pipeline.advance(edit lines, edit offsets, stretches[next..], size, proof_only(input))
+    if size == 0 {
+      huge = stretches[next]
+      pipeline.pass_huge_basket(edit lines, edit offsets, huge, edit wide, proof_only(input))
     }
+
+    next += max(size, 1)
   }
 
+  // An empty wave writes back the last one.
+  pipeline.advance(edit lines, edit offsets, [], 0, proof_only(input))
   pipeline.lines_written
 }
 
@@ -116,11 +112,12 @@ fn Pipeline.advance(
   input: ProofOnly<Input>,
 ) {
   proved require @is_partway(input, lines, offsets), input.is_cut_into(left, @baskets_read())
-  proved require is_wave(left, size), size > 0 or @staged.size > 0
+  proved require is_wave(left, size)
   claim never panics
   claim @is_partway(input, lines, offsets) and @staged.size == size
   claim @baskets_read() == after(left, size, (old self).baskets_read())
 
+  if size == 0 and @staged.is_empty() { return }
   count = max(size, @staged.size) * passes_per_stretch
   while @workers.size < count {
     @workers.push(if @workers.size % passes_per_stretch == 0 { Worker {} } else { none })
