@@ -51,3 +51,23 @@ test "a total that outgrows a key stays exact" {
 
   expect odd_baskets(baskets) == [1, 3, 4]
 }
+
+// One worker takes these stretches in turn, each with a basket of that mix and then a small misfit.
+// Returns whether it sorted each first basket as keys.
+fn uses_keys(stretches: [Mix]) -> List<Bool> {
+  var rng = random.new(1), narrow = Narrow(), result = Staged {}, fetcher = Fetcher([], [], [], 0)
+  stretches.map(mix => {
+    flat = plain.flatten([samples.lines(edit rng, mix, 20), samples.lines(edit rng, :anything, 2)])
+    narrow.normalize(flat.lines, flat.offsets, edit result, edit fetcher)
+    result.has_keys and not result.odd_baskets.has(0)
+  })
+}
+
+test "a worker keeps to keys despite a few misfits" {
+  expect uses_keys([:shop, :shop, :repeats, :shop]) == [true, true, true, true]
+}
+
+test "a worker gives up keys after a stretch of misfits, but only for a while" {
+  stretches = [Mix.anything] + List.filled(stretches_to_give_up + 2, Mix.shop)
+  expect uses_keys(stretches) == List.filled(stretches_to_give_up + 1, false) + [true, true]
+}
