@@ -69,7 +69,7 @@ These are proved of `normalize` itself, for every input, whether a basket goes a
 - Otherwise the new offsets describe the new lines, with no gaps, and every basket keeps its place. None grows, so an empty one stays empty.
 - Each basket keeps its own total quantity of each product at each price.
 - Each basket comes out in order of product and then price, with no line of quantity 0. A product and price repeat only after a line that's full.
-- Baskets with the same totals end up with equal lines, even in different calls. A line has no padding, so they're byte for byte alike.
+- Baskets with the same totals end up with equal lines, even in different calls.
 
 To review that, read the claims in tinysorts.stet and proved.stet. The first file says that each basket becomes its normal form, which src/model.stet defines. The second derives the rules about a basket's lines from that, and states them without the model. The other claims, and the lemmas in src/proofs/, are steps on the way. To prove that the networks sort, the build tries each of their merges on zeros and ones.
 
@@ -77,6 +77,7 @@ The proofs stop at the source. They take the compiler and std as given, includin
 
 Only tested:
 - That built code gives the same answers on real vector instructions (test/optimized.sh) and on real threads (test/millions.sh). The tests also compare the package with the plain version in tests/plain.tests, which shares nothing with the model.
+- That a line has no padding, which is what makes equal lines byte for byte alike.
 - A refusal's wording.
 - That ordinary baskets take the fast way. The speeds above are only measured, and the scratch space is an estimate.
 
