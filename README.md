@@ -76,7 +76,7 @@ To review that, read the claims in tinysorts.stet and proved.stet. The first fil
 The proofs stop at the source. They take the compiler and std as given, including that a parallel loop has the result of a plain one. They say nothing about time, or about running out of memory.
 
 Only tested:
-- That built code gives the same answers on real vector instructions (test/optimized.sh) and on real threads (test/millions.sh). The tests also compare the package with the plain version in tests/plain.tests, which shares nothing with the model.
+- That built code gives the same answers on real vector instructions and real threads, for ordinary baskets (test/millions.sh) and extreme ones (test/edges.sh and test/optimized.sh). The tests also compare the package with the plain version in tests/plain.tests, which shares nothing with the model.
 - That a line has no padding, which is what makes equal lines byte for byte alike.
 - A refusal's wording.
 - That ordinary baskets take the fast way. The speeds above are only measured, and the scratch space is an estimate.

@@ -1,0 +1,113 @@
+// Gives a built copy of the package long calls whose sizes and values crowd around its limits, and
+// exits with 1 if an answer differs from a plain version's. test/edges.sh runs it.
+import random { Rng }
+import tinysorts { Line }
+
+const calls = 300
+
+// The sizes at which a basket takes more rows, or is sorted in another way.
+const limits = [8, 16, 24, 32, 64, 256, 512, 1024, 8192, 12_288]
+
+data Flat { lines: List<Line> = [], offsets: List<Int> = [] }
+
+type Shape = tiny | short | tall | any_size | near_a_limit | mostly_empty
+
+fn basket_size(edit rng: Rng, shape: Shape) -> Int {
+  match shape {
+    :tiny => rng.below(4)
+    :short => rng.below(33)
+    :tall => rng.between(20, 270)
+    :any_size => rng.below(1 << rng.below(16))
+    :near_a_limit => pick(edit rng, limits) + rng.between(-1, 1)
+    :mostly_empty => if rng.chance(0.0002) { rng.below(20_000) } else { 0 }
+  }
+}
+
+// What the lines of some neighboring baskets are like.
+type Style {
+  first_product: u32,
+  product_bits: Int,
+  price_bits: Int,
+  quantity_bits: Int,
+  repeat_chance: F64,
+  outlier_chance: F64,
+}
+
+fn Style.new(edit rng: Rng) -> Style {
+  quantity_bits = rng.between(1, 31)
+  Style {
+    first_product: pick(edit rng, [u32(0), 0x7fff_ffff, 0xffff_ffff]),
+    product_bits: pick(edit rng, [0, 3, 20, 32]),
+    price_bits: if rng.chance(0.5) { 32 - quantity_bits } else { rng.between(1, 32) },
+    quantity_bits,
+    repeat_chance: pick(edit rng, [0.0, 0.01, 0.3, 0.95]),
+    outlier_chance: pick(edit rng, [0.0, 0.0002, 0.01]),
+  }
+}
+
+fn Style.next_line(self, edit rng: Rng, basket: [Line]) -> Line {
+  quantity = signed(edit rng, if rng.chance(@outlier_chance) { 32 } else { @quantity_bits })
+  if rng.chance(@repeat_chance) and rng.choice(basket) is some(earlier) {
+    void = i32.wrap(-Int(earlier.quantity))
+    return Line { ..earlier, quantity: pick(edit rng, [quantity, void]) }
+  }
+
+  product = @first_product +% u32(rng.below(1 << @product_bits))
+  Line { product, price: signed(edit rng, @price_bits), quantity }
+}
+
+// A number of this many bits, which is often at an end or the middle of their range.
+fn signed(edit rng: Rng, bits: Int) -> i32 {
+  (least, most) = (-(1 << (bits - 1)), (1 << (bits - 1)) - 1)
+  if rng.chance(0.3) { return i32(pick(edit rng, [least, -1, 0, most])) }
+  i32(rng.between(least, most))
+}
+
+fn pick<T: Plain>(edit rng: Rng, choices: [T]) -> T { choices[rng.below(choices.size)] }
+
+fn Flat.add_normalized(edit self, basket: [Line]) {
+  @offsets.push(@lines.size)
+  sorted = basket.sorted_by(item)
+  for matching in sorted.chunks_by(item) {
+    var rest = matching.sum(line => Int(line.quantity))
+    while rest != 0 {
+      quantity = i32(rest.clamp(i32.min_value(), i32.max_value()))
+      @lines.push(Line { ..matching[0], quantity })
+      rest -= quantity
+    }
+  }
+}
+
+fn item(line: Line) -> (u32, i32) { (line.product, line.price) }
+
+// The shape and the style change several times in a call, so that the workers have to as well.
+fn agrees(seed: Int) -> Bool {
+  var rng = random.new(seed), flat = Flat {}, expected = Flat {}
+  for _ in 0..rng.between(1, 6) {
+    (shape, style) = (pick(edit rng, Shape.all), Style(edit rng))
+    end = flat.lines.size + flat.offsets.size + rng.below(1 << rng.between(4, 20))
+    while flat.lines.size + flat.offsets.size < end {
+      start = flat.lines.size
+      flat.offsets.push(start)
+      for _ in 0..basket_size(edit rng, shape) {
+        flat.lines.push(style.next_line(edit rng, flat.lines[start..]))
+      }
+
+      expected.add_normalized(flat.lines[start..])
+    }
+  }
+
+  tinysorts.normalize(edit flat.lines, edit flat.offsets)
+  flat == expected
+}
+
+fn main() -> u8 {
+  for seed in 0..calls {
+    if not agrees(seed) {
+      Log.line("seed {seed}: the answers differ")
+      return 1
+    }
+  }
+
+  0
+}
