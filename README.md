@@ -29,8 +29,8 @@ demo/main.stet is a longer example, which reads the baskets back.
 - Offsets that decrease, point outside the lines or leave a line in no basket fail with `BadOffsets`.
 - A product is a u32. A price and a quantity are i32s, and may be negative.
 - A total of zero leaves no line. A total that an i32 can't hold stays exact, as several lines.
-- A call uses up to four cores, and gives the same answer on any number. `STET_CORES` limits them. Pass many baskets in a call, since the speed comes from batching them.
-- Its scratch space is about 2 MB, plus a few bytes for each thousand lines or baskets. A basket of over 12,288 lines also takes a copy of itself, and is sorted on one core.
+- A call sorts on up to four cores, and may use more to check offsets and write results back. It gives the same answer on any number, and `STET_CORES` limits them. Pass many baskets in a call, since the speed comes from batching them.
+- Its scratch space is about 2 to 6 MB, depending on the baskets, plus a few bytes for each thousand lines or baskets. A basket of over 12,288 lines also takes a copy of itself, and is sorted on one core.
 - It's fastest when a line's price and quantity fit in 32 bits together, as two numbers within ±32,767 do. The split is chosen from your data. A basket that doesn't fit gets the same answer, more slowly.
 
 ## How it works
@@ -71,7 +71,7 @@ These are proved of `normalize` itself, for every input, whether a basket goes a
 - Each basket comes out in order of product and then price, with no line of quantity 0. A product and price repeat only after a line that's full.
 - Baskets with the same totals end up with equal lines, even in different calls.
 
-To review that, read the claims in tinysorts.stet and proved.stet. The first file says that each basket becomes its normal form, which src/model.stet defines. The second derives the rules about a basket's lines from that, and states them without the model. The other claims, and the lemmas in src/proofs/, are steps on the way. To prove that the networks sort, the build tries each of their merges on zeros and ones.
+To review that, read the claims in tinysorts.stet and proved.stet. The first file says that bad offsets, which src/layout.stet defines, are refused, and that each basket becomes its normal form, which src/model.stet defines. The second derives the rules about a basket's lines from that, and states them without the model. The other claims, and the lemmas in src/proofs/, are steps on the way. To prove that the networks sort, the build tries each of their merges on zeros and ones.
 
 The proofs stop at the source. They take the compiler and std as given, including that a parallel loop has the result of a plain one. They say nothing about time, or about running out of memory.
 
@@ -79,6 +79,8 @@ Only tested:
 - That built code gives the same answers on real vector instructions and real threads, for ordinary baskets (test/millions.sh) and extreme ones (test/edges.sh and test/optimized.sh). The tests also compare the package with the plain version in tests/plain.tests, which shares nothing with the model.
 - That a line has no padding, which is what makes equal lines byte for byte alike.
 - A refusal's wording.
-- That ordinary baskets take the fast way. The speeds above are only measured, and the scratch space is an estimate.
+- That ordinary baskets take the fast way. The speeds and the scratch space above are only measured.
 
-A program that imports the package proves part of it again, which takes about half a minute the first time. After changing a proof, run slow/importer.sh to see that that still passes.
+A program that imports the package proves part of it again, which takes up to a minute the first time. After changing a proof, run slow/importer.sh to see that that still passes.
+
+Such a program can say `must terminate` and `must only panic explicitly`. It can't call the package under `must not panic`, which rejects the checks that stay in the build. It can prove `claim never panics` on the function that makes the call instead.
