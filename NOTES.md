@@ -1,10 +1,7 @@
 # Notes
 
 ## Open questions about the spec
-- **How wide are a line's fields?** Here a product is a u32, and a price and a quantity are i32s, so coupons and returns can be negative. A 13-digit barcode doesn't fit, and has to be mapped to a catalog number first.
-- **What if quantities add up to zero?** The line is removed, as is a lone line with quantity 0. Otherwise a basket in which an item was scanned and voided would differ from one that never had it.
-- **What if a total doesn't fit in one line?** It's written as lines of the largest (or most negative) quantity, and then one for the rest. So it stays exact, and one odd basket doesn't fail a whole batch. This is the only time that a product and price appear twice in a basket.
-- **Do programs that say `must not panic` have to be able to call it?** Today their release is rejected, and README.md says what they can write instead. Allowing it would take reworking the inner claims so that they call no ordinary code, which means a second copy of many helpers.
+None.
 
 ## Rules that must always hold
 1. No line crosses into another basket.
@@ -13,3 +10,16 @@
 4. Every basket comes out in order, with its repeats combined and no gap before the next.
 5. Baskets with the same contents end up byte for byte alike, however they were scanned and whatever lies beside them.
 6. Offsets that don't describe the lines are refused, and then nothing has changed.
+7. No amount is lost, counted twice or moved to another basket: a basket's carried amounts and its leftover add up to exactly what its scanned lines had.
+8. A scanned line is traced only to a line of its own basket with its product and price, and is cancelled only if there is none.
+9. Asking for a trace never changes the resulting lines or offsets.
+
+## Other rules
+- A barcode that doesn't fit a product's u32 is the caller's to map to a catalog number.
+- A lone line of quantity 0 is removed, like any other total of zero.
+- A total that doesn't fit one line is written as lines of the largest (or most negative) quantity, and then one for the rest.
+- Such a total's scanned lines are all traced to its first line, so the others carry an amount of 0. Each of them carries the same value.
+- A scanned line of quantity 0 is traced like any other, and can be the first whose value is carried.
+- Every offset has a leftover, which is 0 for an empty basket or a closing offset.
+- Only a final sum or leftover has to fit an amount, so the order of scanning never decides a refusal. A basket's grand total needn't fit.
+- A list of the wrong length is refused before any of it is added up.
