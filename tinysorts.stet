@@ -6,11 +6,15 @@ import ./src/layout
 import ./src/line
 import ./src/model { baskets_of, normal_form }
 import ./src/stretch
+import ./src/tracing { Scan }
 import ./src/waves
 import ./src/wide { Wide }
 
 pub type Line = line.Line
 pub type BadOffsets = layout.BadOffsets
+pub type Trace = tracing.Trace
+pub type Destination = tracing.Destination
+pub type NoSuchLine = tracing.NoSuchLine
 
 // A call with fewer lines and baskets than this isn't worth setting up a worker for.
 const min_for_waves = 1500
@@ -39,6 +43,13 @@ pub fn normalize(edit lines: List<Line>, edit offsets: [Int]) fails BadOffsets {
   layout.check(offsets, lines.size)
   lines.truncate(normalize_checked(edit lines, edit offsets))
   proof model.reading_back(lines, offsets, baskets_of(old lines, old offsets), 0)
+}
+
+// Does just what `normalize` does, and returns a trace of where each scanned line went.
+pub fn normalize_traced(edit lines: List<Line>, edit offsets: [Int]) -> Trace fails BadOffsets {
+  scan = Scan(lines, offsets)
+  normalize(edit lines, edit offsets)
+  tracing.of(scan, lines, offsets)
 }
 
 // Returns how many lines are left at the front of `lines`.

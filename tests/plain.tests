@@ -1,5 +1,5 @@
 // A slow and obvious version of the package, which shares none of its code.
-import tinysorts { Line }
+import tinysorts { Destination, Line }
 
 pub data Flat { lines: List<Line> = [], offsets: List<Int> = [] }
 
@@ -34,6 +34,23 @@ fn normalized_basket(basket: [Line]) -> List<Line> {
 
   lines.sorted_by(line => (line.product, line.price))
 }
+
+pub fn destinations(baskets: [List<Line>]) -> List<Destination> {
+  var found = List<Destination>(), start = 0
+  for basket in baskets {
+    results = normalized_basket(basket)
+    for scanned in basket {
+      place = results.find_where(line => is_match(line, scanned))
+      found.push(if place is some(at) { :line(start + at) } else { :cancelled })
+    }
+
+    start += results.size
+  }
+
+  found
+}
+
+fn is_match(a: Line, b: Line) -> Bool { a.product == b.product and a.price == b.price }
 
 // Whether `after` is the lines of `before` in order. Lines that differ only in quantity may come
 // either way round.

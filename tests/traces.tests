@@ -1,0 +1,99 @@
+// Uses traces as a caller would.
+import random { Rng }
+import tinysorts { Destination, Line, NoSuchLine, Trace }
+import ./plain { Flat, flatten }
+import ./samples { Mix, line_of }
+
+data Sorted { flat: Flat, trace: Trace }
+
+fn traced(baskets: [List<Line>]) -> Sorted {
+  var flat = flatten(baskets)
+  trace = tinysorts.normalize_traced(edit flat.lines, edit flat.offsets)
+  Sorted { flat, trace }
+}
+
+fn basket_of(fields: [(u32, i32, i32)]) -> List<Line> {
+  fields.map(((product, price, quantity)) => line_of(product, price, quantity))
+}
+
+fn tea_and_milk() -> List<Line> { basket_of([(40, 250, 1), (12, 95, 1), (40, 250, 2)]) }
+
+fn with_an_empty_basket() -> Sorted { traced([tea_and_milk(), [], [line_of(40, 250, 5)]]) }
+
+fn with_voids() -> Sorted {
+  voided = basket_of([(7, 199, 1), (7, 199, 1), (3, 50, 0), (7, 199, -2), (7, -30, 1)])
+  traced([voided, [line_of(7, 199, 1)], []])
+}
+
+fn with_a_rescan() -> Sorted {
+  traced([basket_of([(5, 10, 0), (5, 10, 1), (5, 10, -1), (5, 10, 4), (5, 9, 1)])])
+}
+
+fn with_a_split_total() -> Sorted {
+  traced([basket_of([(9, 1, i32.max_value()), (2, 1, 1), (9, 1, 5), (10, 1, 1)])])
+}
+
+fn random_baskets(edit rng: Rng, mix: Mix) -> List<List<Line>> {
+  List.filled_by(rng.below(20), _ => samples.lines(edit rng, mix, rng.below(1 << rng.below(8))))
+}
+
+fn destinations(trace: Trace, count: Size) -> List<Destination> {
+  expect trace.destination(count) fails NoSuchLine { .. }
+  List.filled_by(count, position => trace.destination(position))
+}
+
+fn went_to(positions: [Int]) -> List<Destination> { positions.map(at => Destination.line(at)) }
+
+test "each line goes to its match in its own basket" {
+  Sorted { flat, trace } = with_an_empty_basket()
+  expect flat.lines == basket_of([(12, 95, 1), (40, 250, 3), (40, 250, 5)])
+  expect flat.offsets == [0, 2, 2]
+  expect destinations(trace, 4) == went_to([1, 0, 1, 2])
+}
+
+test "lines whose total is zero are cancelled, even if the next basket has a match" {
+  Sorted { flat, trace } = with_voids()
+  expect flat == Flat { lines: basket_of([(7, -30, 1), (7, 199, 1)]), offsets: [0, 1, 2] }
+  expect destinations(trace, 6) == List.filled(4, Destination.cancelled) + went_to([0, 1])
+}
+
+test "a void and a line of quantity 0 aren't cancelled if the total isn't zero" {
+  Sorted { flat, trace } = with_a_rescan()
+  expect flat.lines == basket_of([(5, 9, 1), (5, 10, 4)])
+  expect destinations(trace, 5) == went_to([1, 1, 1, 1, 0])
+}
+
+test "where a total takes several lines, its scanned lines go to the first" {
+  Sorted { flat, trace } = with_a_split_total()
+  expect flat.lines == basket_of([(2, 1, 1), (9, 1, i32.max_value()), (9, 1, 5), (10, 1, 1)])
+  expect destinations(trace, 4) == went_to([1, 0, 1, 3])
+}
+
+test "a position outside the scanned lines is refused" {
+  position = each(4, -1, Int.min_value(), Int.max_value())
+  expect with_an_empty_basket().trace.destination(position) fails NoSuchLine { position }
+  expect "{NoSuchLine { position: 4 }}" == "no line was scanned at position 4"
+}
+
+test "decreasing offsets give no trace, and change nothing" {
+  before = Flat { lines: tea_and_milk() + [line_of(40, 250, 5)], offsets: [0, 3, 2] }
+  var flat = copy before
+  expect tinysorts.normalize_traced(edit flat.lines, edit flat.offsets) fails :decreasing(2)
+  expect flat == before
+}
+
+test "any offsets get the same answer or refusal with a trace as without" (input: Flat) {
+  var expected = copy input, flat = copy input
+  var expected_fault: tinysorts.BadOffsets? = none, fault: tinysorts.BadOffsets? = none
+  tinysorts.normalize(edit expected.lines, edit expected.offsets) catch e { expected_fault = e }
+  _ = tinysorts.normalize_traced(edit flat.lines, edit flat.offsets) catch e { fault = e }
+  expect flat == expected and fault == expected_fault
+}
+
+test "destinations agree with the plain version" (seed: u32, mix: Mix) {
+  var rng = random.new(seed)
+  baskets = random_baskets(edit rng, mix)
+  Sorted { flat, trace } = traced(baskets)
+  expect flat == plain.normalized(baskets)
+  expect destinations(trace, flatten(baskets).lines.size) == plain.destinations(baskets)
+}
