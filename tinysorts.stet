@@ -14,7 +14,10 @@ pub type Line = line.Line
 pub type BadOffsets = layout.BadOffsets
 pub type Trace = tracing.Trace
 pub type Destination = tracing.Destination
+pub type Carried = tracing.Carried
 pub type NoSuchLine = tracing.NoSuchLine
+pub type WrongLength = tracing.WrongLength
+pub type SumTooLarge = tracing.SumTooLarge
 
 // A call with fewer lines and baskets than this isn't worth setting up a worker for.
 const min_for_waves = 1500

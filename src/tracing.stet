@@ -1,4 +1,4 @@
-// Records where a sort sent each scanned line.
+// Records where a sort sent each scanned line, and carries other lists along by that record.
 //
 // A packed key has no room for a position, so the sort knows nothing of traces. Instead each
 // scanned line's sort key is saved beforehand, and then looked up in what its basket has become.
@@ -12,6 +12,21 @@ pub data NoSuchLine { position: Int }
 
 NoSuchLine is Shown {
   fn text(self) -> Text { "no line was scanned at position {@position}" }
+}
+
+pub data WrongLength { expected: Size, given: Size }
+
+WrongLength is Shown {
+  fn text(self) -> Text {
+    "expected a list of length {@expected}, but was given one of {@given}"
+  }
+}
+
+// This is the first basket with a sum or a leftover that doesn't fit, whichever its sign.
+pub data SumTooLarge { basket: Size }
+
+SumTooLarge is Shown {
+  fn text(self) -> Text { "basket {@basket} has a sum that doesn't fit in 64 bits" }
 }
 
 // How a cancelled line's destination is stored.
@@ -58,3 +73,40 @@ pub fn Trace.destination(self, position: Int) -> Destination fails NoSuchLine {
   to = @destinations.get(position) else fail NoSuchLine { position }
   if to == nowhere { :cancelled } else { :line(to) }
 }
+
+// An amount for each resulting line, and a leftover for each offset.
+pub data Carried { amounts: List<Int>, leftovers: List<Int> }
+
+// Takes an amount for each scanned line. Each resulting line gets the exact sum of those that went
+// there, and each basket's leftover is the sum over its cancelled lines.
+pub fn Trace.carry_amounts(self, amounts: [Int]) -> Carried fails WrongLength | SumTooLarge {
+  @check_length(amounts.size)
+
+  var sums = List.filled(@resulting_count(), 0)
+  leftovers = parallel.map_parts(edit sums, @resulting_bounds, (basket, edit own) => {
+    (from, to) = (@scanned_bounds[basket], @scanned_bounds[basket + 1])
+    add_up(@destinations[from..to], amounts[from..to], @resulting_bounds[basket], edit own)
+  })
+
+  Carried {
+    amounts: sums,
+    leftovers: List.filled_by(leftovers.size, basket => leftovers[basket]
+      else fail SumTooLarge { basket }),
+  }
+}
+
+// Adds up one basket, whose resulting lines begin at `start`.
+// Returns its leftover, or none if that or any of its sums doesn't fit.
+fn add_up(destinations: [Int], amounts: [Int], start: Size, edit sums: [Int]) -> Int? {
+  // Only a final sum has to fit. The leftover comes first, so that it needs no branch.
+  var exact = List.filled(sums.size + 1, i128(0))
+  for at, to in destinations { exact[max(to - start + 1, 0)] += amounts[at] }
+  for at in 0..sums.size { sums[at] = try Int.of(exact[at + 1]) }
+  Int.of(exact[0])
+}
+
+fn Trace.check_length(self, given: Size) fails WrongLength {
+  if given != @destinations.size { fail WrongLength { expected: @destinations.size, given } }
+}
+
+fn Trace.resulting_count(self) -> Size { @resulting_bounds[@resulting_bounds.size - 1] }

@@ -1,5 +1,5 @@
 // A slow and obvious version of the package, which shares none of its code.
-import tinysorts { Destination, Line }
+import tinysorts { Carried, Destination, Line, SumTooLarge }
 
 pub data Flat { lines: List<Line> = [], offsets: List<Int> = [] }
 
@@ -48,6 +48,28 @@ pub fn destinations(baskets: [List<Line>]) -> List<Destination> {
   }
 
   found
+}
+
+pub fn carried_amounts(baskets: [List<Line>], amounts: [Int]) -> Carried {
+  var carried = Carried { amounts: [], leftovers: [] }, start = 0
+  for number, basket in baskets {
+    var unclaimed = Map<(u32, i32), i128>()
+    for at, line in basket {
+      unclaimed.get_or_insert((line.product, line.price), 0) += amounts[start + at]
+    }
+
+    for line in normalized_basket(basket) {
+      sum = unclaimed.swap_remove((line.product, line.price)) else 0
+      carried.amounts.push(Int.of(sum) else fail SumTooLarge { basket: number })
+    }
+
+    var leftover = i128(0)
+    for _, sum in unclaimed { leftover += sum }
+    carried.leftovers.push(Int.of(leftover) else fail SumTooLarge { basket: number })
+    start += basket.size
+  }
+
+  carried
 }
 
 fn is_match(a: Line, b: Line) -> Bool { a.product == b.product and a.price == b.price }
