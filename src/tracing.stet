@@ -29,7 +29,7 @@ SumTooLarge is Shown {
   fn text(self) -> Text { "basket {@basket} has a sum that doesn't fit in 64 bits" }
 }
 
-// How a cancelled line's destination is stored.
+// This stands for no position, as in a cancelled line's destination.
 const nowhere = -1
 
 // What a trace needs from the lines and offsets before they're sorted.
@@ -103,6 +103,37 @@ fn add_up(destinations: [Int], amounts: [Int], start: Size, edit sums: [Int]) ->
   for at, to in destinations { exact[max(to - start + 1, 0)] += amounts[at] }
   for at in 0..sums.size { sums[at] = try Int.of(exact[at + 1]) }
   Int.of(exact[0])
+}
+
+// Takes a value for each scanned line. Each resulting line gets a copy of that of the first line
+// that was scanned in its basket with its product and price.
+pub fn Trace.carry_values<T: Copy>(self, values: [T]) -> List<T> fails WrongLength {
+  @check_length(values.size)
+  parallel.map(@sources(), source => values[source])
+}
+
+// For each resulting line, the position of the scanned line whose value it gets.
+fn Trace.sources(self) -> List<Int> {
+  var sources = List.filled(@resulting_count(), 0)
+  parallel.parts(edit sources, @resulting_bounds, (basket, edit own) => {
+    (from, to) = (@scanned_bounds[basket], @scanned_bounds[basket + 1])
+    find_sources(@destinations[from..to], from, @resulting_bounds[basket], edit own)
+  })
+
+  sources
+}
+
+// Does that for one basket, whose scanned lines begin at `from` and resulting lines at `start`.
+fn find_sources(destinations: [Int], from: Size, start: Size, edit sources: [Int]) {
+  sources.fill(nowhere)
+  for at, to in reverse destinations {
+    if to != nowhere { sources[to - start] = from + at }
+  }
+
+  // If nothing went to a line, it holds more of the previous line's total.
+  for at in 1..sources.size {
+    if sources[at] == nowhere { sources[at] = sources[at - 1] }
+  }
 }
 
 fn Trace.check_length(self, given: Size) fails WrongLength {

@@ -72,6 +72,20 @@ pub fn carried_amounts(baskets: [List<Line>], amounts: [Int]) -> Carried {
   carried
 }
 
+pub fn carried_values<T: Copy>(baskets: [List<Line>], values: [T]) -> List<T> {
+  var carried = List<T>(), start = 0
+  for basket in baskets {
+    for line in normalized_basket(basket) {
+      first = basket.find_where(scanned => is_match(scanned, line)) else panic("it wasn't scanned")
+      carried.push(values[start + first])
+    }
+
+    start += basket.size
+  }
+
+  carried
+}
+
 fn is_match(a: Line, b: Line) -> Bool { a.product == b.product and a.price == b.price }
 
 // Whether `after` is the lines of `before` in order. Lines that differ only in quantity may come

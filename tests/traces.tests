@@ -162,3 +162,70 @@ test "carried amounts and their refusals agree with the plain version" (seed: u3
 
   expect trace.carry_amounts(amounts) == expected
 }
+
+test "each resulting line gets the value of its first scanned match" {
+  names: List<Text> = ["a", "b", "c", "d", "e", "f"]
+  expect with_an_empty_basket().trace.carry_values(names[..4]) == ["b", "a", "d"]
+  expect with_voids().trace.carry_values(names) == ["e", "f"]
+  expect with_a_rescan().trace.carry_values(names[..5]) == ["e", "a"]
+  expect with_a_split_total().trace.carry_values(names[..4]) == ["b", "a", "a", "d"]
+  expect traced(List.filled(each(0, 2), [])).trace.carry_values(names[..0]).is_empty()
+}
+
+test "a value may be a time, an optional, a borrow or a shared list" {
+  trace = traced([tea_and_milk()]).trace
+  times = [1, 2, 3].map(ms => Moment.from_ms(ms))
+  expect trace.carry_values(times) == [times[1], times[0]]
+
+  coupons: List<Int?> = [none, 5, 6]
+  expect trace.carry_values(coupons) == [5, none]
+  expect trace.carry_values("a b c".words().list()) == ["b", "a"]
+
+  tags = [1, 2, 3].map(size => Frozen.of(List.filled(size, 0)))
+  expect trace.carry_values(tags).map(tag => tag.size) == [2, 1]
+}
+
+test "a trace outlasts its refusals, and the lines and offsets" {
+  var sorted = with_an_empty_basket()
+  expect sorted.trace.carry_amounts([20, 8, 40]) fails WrongLength { expected: 4, given: 3 }
+  expect sorted.trace.carry_values(["a", "b", "c", "d", "e"]) fails WrongLength {
+    expected: 4,
+    given: 5,
+  }
+
+  expect sorted.trace.destination(4) fails NoSuchLine { position: 4 }
+  expect sorted.trace.destination(-1) fails NoSuchLine { position: -1 }
+
+  sorted.flat.lines.clear()
+  sorted.flat.offsets.clear()
+  expect destinations(sorted.trace, 4) == went_to([1, 0, 1, 2])
+  expect sorted.trace.carry_amounts([20, 8, 40, 100])
+    == Carried { amounts: [8, 60, 100], leftovers: [0, 0, 0] }
+  expect sorted.trace.carry_values(["a", "b", "c", "d"]) == ["b", "a", "d"]
+}
+
+test "a huge basket is traced along with 100,000 small ones" {
+  set_time_limit(120s)
+
+  huge = List.filled_by(20_000, at => line_of(u32(99 - at % 100), 5, 1))
+  trace = traced([huge] + List.filled(100_000, tea_and_milk())).trace
+  var positions = List.filled_by(20_000, at => 99 - at % 100)
+  var amounts = List.filled(100, 200), sources = List.filled_by(100, at => 99 - at)
+  for k in 0..100_000 {
+    positions.extend([101 + 2 * k, 100 + 2 * k, 101 + 2 * k])
+    amounts.extend([1, 2])
+    sources.extend([20_001 + 3 * k, 20_000 + 3 * k])
+  }
+
+  expect destinations(trace, 320_000) == went_to(positions)
+  expect trace.carry_amounts(List.filled(320_000, 1))
+    == Carried { amounts, leftovers: List.filled(100_001, 0) }
+  expect trace.carry_values(List.filled_by(320_000, at => at)) == sources
+}
+
+test "carried values agree with the plain version" (seed: u32, mix: Mix) {
+  var rng = random.new(seed)
+  baskets = random_baskets(edit rng, mix)
+  names = List.filled_by(flatten(baskets).lines.size, at => "line {at}")
+  expect traced(baskets).trace.carry_values(names) == plain.carried_values(baskets, names)
+}
