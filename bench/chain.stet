@@ -3,6 +3,7 @@ import random { Rng }
 import tinysorts { Line }
 
 const catalog_size = 200_000
+const baskets_in_a_day = 5_000_000
 
 pub data Baskets { lines: List<Line> = [], offsets: List<Int> = [] }
 
@@ -17,6 +18,19 @@ pub fn Catalog.new(edit rng: Rng) -> Catalog {
   })
 
   Catalog { items }
+}
+
+// Replaces the baskets with another day's.
+pub fn Catalog.fill_day(self, edit rng: Rng, edit baskets: Baskets) {
+  baskets.lines.clear()
+  baskets.offsets.clear()
+  for _ in 0..baskets_in_a_day {
+    start = baskets.lines.size
+    baskets.offsets.push(start)
+    for _ in 0..basket_size(edit rng) {
+      baskets.lines.push(@next_line(edit rng, baskets.lines[start..]))
+    }
+  }
 }
 
 pub fn basket_size(edit rng: Rng) -> Int {
@@ -56,3 +70,5 @@ fn Catalog.any_item(self, edit rng: Rng) -> Line {
   rank = (rng.float() * F64(catalog_size + 1).ln()).exp()
   @items[rank.to_int_clamped(1, catalog_size) - 1]
 }
+
+pub fn key(line: Line) -> u64 { (u64(line.product) << 32) | u64(Int(line.price) + (1 << 31)) }

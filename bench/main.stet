@@ -2,7 +2,7 @@
 // Its one optional argument is how many lines each workload has.
 import random { Rng }
 import tinysorts { Line }
-import ./chain { Baskets, Catalog }
+import ./chain { Baskets, Catalog, key }
 
 const default_line_count = 40_000_000
 const rounds = 5
@@ -94,8 +94,6 @@ fn normalize_with_general_sort(edit lines: List<Line>, edit offsets: [Int]) {
 
   lines.truncate(kept)
 }
-
-fn key(line: Line) -> u64 { (u64(line.product) << 32) | u64(Int(line.price) + (1 << 31)) }
 
 data Timing { ours: Duration, general: Duration }
 

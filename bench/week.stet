@@ -4,8 +4,6 @@ import random
 import tinysorts
 import ./chain { Baskets, Catalog }
 
-const baskets_in_a_day = 5_000_000
-
 fn checksum(baskets: Baskets) -> u64 {
   var sum: u64 = 0
   for line in baskets.lines {
@@ -24,16 +22,7 @@ fn main() {
   var rng = random.new(1), baskets = Baskets {}, total = 0s
   catalog = Catalog(edit rng)
   for day in 1..=7 {
-    baskets.lines.clear()
-    baskets.offsets.clear()
-    for _ in 0..baskets_in_a_day {
-      start = baskets.lines.size
-      baskets.offsets.push(start)
-      for _ in 0..chain.basket_size(edit rng) {
-        baskets.lines.push(catalog.next_line(edit rng, baskets.lines[start..]))
-      }
-    }
-
+    catalog.fill_day(edit rng, edit baskets)
     scanned = baskets.lines.size
     start = Clock.monotonic()
     tinysorts.normalize(edit baskets.lines, edit baskets.offsets)
