@@ -1,9 +1,10 @@
 // Gives a built copy of the package long calls whose sizes and values crowd around its limits, and
 // exits with 1 if an answer differs from a plain version's. test/edges.sh runs it.
 import random { Rng }
-import tinysorts { Line }
+import tinysorts { Carried, Destination, Line }
 
 const calls = 300
+const calls_per_trace = 3  // Checking a trace is several times slower than checking a sort.
 
 // The sizes at which a basket takes more rows, or is sorted in another way.
 const limits = [8, 16, 24, 32, 64, 256, 512, 1024, 8192, 12_288]
@@ -80,6 +81,49 @@ fn Flat.add_normalized(edit self, basket: [Line]) {
 
 fn item(line: Line) -> (u32, i32) { (line.product, line.price) }
 
+// Whether a trace leaves the same answer, and agrees with one that's worked out from a Map.
+fn trace_agrees(edit rng: Rng, scanned: Flat, expected: Flat) -> Bool {
+  amounts = scanned.lines.map(_ => rng.between(-(1 << 47), 1 << 47))
+  names = List.filled_by(scanned.lines.size, at => "the line that was scanned at {at}")
+  var destinations = List<Destination>(), carried_names = List<Text>()
+  var carried = Carried {
+    amounts: List.filled(expected.lines.size, 0),
+    leftovers: List.filled(expected.offsets.size, 0),
+  }
+
+  for basket in 0..scanned.offsets.size {
+    (sources, places) = (scanned.first_positions(basket), expected.first_positions(basket))
+    for at in scanned.offsets[basket]..scanned.end_of(basket) {
+      if places.get(item(scanned.lines[at])) is some(place) {
+        destinations.push(:line(place))
+        carried.amounts[place] += amounts[at]
+      } else {
+        destinations.push(:cancelled)
+        carried.leftovers[basket] += amounts[at]
+      }
+    }
+
+    for line in expected.lines[expected.offsets[basket]..expected.end_of(basket)] {
+      carried_names.push(names[sources.get(item(line)) else panic("it wasn't scanned")])
+    }
+  }
+
+  var flat = copy scanned
+  trace = tinysorts.normalize_traced(edit flat.lines, edit flat.offsets)
+  flat == expected
+    and List.filled_by(scanned.lines.size, at => trace.destination(at)) == destinations
+    and trace.carry_amounts(amounts) == carried
+    and trace.carry_values(names) == carried_names
+}
+
+fn Flat.end_of(self, basket: Size) -> Int { @offsets.get(basket + 1) else @lines.size }
+
+fn Flat.first_positions(self, basket: Size) -> Map<(u32, i32), Int> {
+  var positions = Map<(u32, i32), Int>()
+  for at in reverse @offsets[basket]..@end_of(basket) { positions[item(@lines[at])] = at }
+  positions
+}
+
 // The shape and the style change several times in a call, so that the workers have to as well.
 fn agrees(seed: Int) -> Bool {
   var rng = random.new(seed), flat = Flat {}, expected = Flat {}
@@ -97,6 +141,7 @@ fn agrees(seed: Int) -> Bool {
     }
   }
 
+  if seed % calls_per_trace == 0 and not trace_agrees(edit rng, flat, expected) { return false }
   tinysorts.normalize(edit flat.lines, edit flat.offsets)
   flat == expected
 }
