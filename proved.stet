@@ -1,6 +1,6 @@
 // The rules in NOTES.md, in a caller's terms. Their claims don't use the model, so they check it
 // too. Nothing calls these functions.
-import ./tinysorts { BadOffsets, Line }
+import ./tinysorts { BadOffsets, Destination, Line, NoSuchLine }
 import ./src/line { sort_key }
 import ./src/model
 
@@ -74,6 +74,48 @@ pub fn two_calls(edit a: Day, edit b: Day, in_a: Size, in_b: Size) fails BadOffs
   tinysorts.normalize(edit a.lines, edit a.offsets)
   tinysorts.normalize(edit b.lines, edit b.offsets)
   proof if has_same_contents(one, other) { contents_decide_the_normal_form(one, other) }
+}
+
+// Asking for a trace never changes the resulting lines or offsets.
+pub fn with_and_without_a_trace(edit a: Day, edit b: Day) fails BadOffsets {
+  require a == b
+  claim a == b
+
+  _ = tinysorts.normalize_traced(edit a.lines, edit a.offsets)
+  tinysorts.normalize(edit b.lines, edit b.offsets)
+}
+
+spec fn Day.start(self, number: Int) -> Int { @offsets.get(number) else @lines.size }
+
+// Whether the line at this position is in this basket, and has this product and price.
+spec fn Day.has_match(self, at: Int, number: Int, wanted: Line) -> Bool {
+  0 <= number < @offsets.size
+    and @start(number) <= at < @start(number + 1)
+    and 0 <= at < @lines.size
+    and is_match(@lines[at], wanted)
+}
+
+spec fn Day.has_first_match(self, at: Int, number: Int, wanted: Line) -> Bool {
+  @has_match(at, number, wanted)
+    and every earlier in 0..at { not @has_match(earlier, number, wanted) }
+}
+
+// A scanned line goes to its first match in its own basket, and is cancelled only if it has none.
+// Since a line matches itself, the condition only says that `number` is its basket.
+pub fn tracing_a_line(edit day: Day, number: Size, at: Size) -> Destination
+    fails BadOffsets | NoSuchLine {
+  require at < day.lines.size
+
+  spec scanned = (old day.lines)[at]
+
+  claim if succeeds and (old day).has_match(at, number, scanned) {
+    match result {
+      :line(to) => day.has_first_match(to, number, scanned)
+      :cancelled => every to in 0..day.lines.size { not day.has_match(to, number, scanned) }
+    }
+  }
+
+  tinysorts.normalize_traced(edit day.lines, edit day.offsets).destination(at)
 }
 
 proof fn normal_form_keeps_the_rules(lines: [Line]) {

@@ -50,8 +50,29 @@ pub fn normalize(edit lines: List<Line>, edit offsets: [Int]) fails BadOffsets {
 
 // Does just what `normalize` does, and returns a trace of where each scanned line went.
 pub fn normalize_traced(edit lines: List<Line>, edit offsets: [Int]) -> Trace fails BadOffsets {
+  claim succeeds == layout.is_valid(old offsets, old lines.size)
+  claim if fails fault { layout.is_first_fault(fault, old offsets, old lines.size) }
+  claim if fails { lines == old lines and offsets == old offsets }
+  claim never panics
+  claim terminates
+  claim if succeeds { layout.is_valid(offsets, lines.size) }
+  claim if succeeds {
+    baskets_of(lines, offsets)
+      == baskets_of(old lines, old offsets).map(basket => normal_form(basket))
+  }
+
+  claim if succeeds {
+    result.records(
+      (old lines).map(one => line.sort_key(one)),
+      old offsets + [old lines.size],
+      lines,
+      offsets + [lines.size],
+    )
+  }
+
   scan = Scan(lines, offsets)
   normalize(edit lines, edit offsets)
+  proof tracing.normalizing_sorts(old lines, old offsets, lines, offsets)
   tracing.of(scan, lines, offsets)
 }
 
