@@ -1,6 +1,6 @@
 // The rules in NOTES.md, in a caller's terms. Their claims don't use the model, so they check it
 // too. Nothing calls these functions.
-import ./tinysorts { BadOffsets, Destination, Line, NoSuchLine }
+import ./tinysorts { BadOffsets, Carried, Destination, Line, NoSuchLine, SumTooLarge, WrongLength }
 import ./src/line { sort_key }
 import ./src/model
 
@@ -116,6 +116,30 @@ pub fn tracing_a_line(edit day: Day, number: Size, at: Size) -> Destination
   }
 
   tinysorts.normalize_traced(edit day.lines, edit day.offsets).destination(at)
+}
+
+spec fn Day.sum_in(self, number: Int, amounts: [Int]) -> Int {
+  (start, end) = (@start(number), @start(number + 1))
+  if 0 <= start <= end <= amounts.size { amounts[start..end].sum() } else { 0 }
+}
+
+// A basket's carried amounts and its leftover add up to exactly what its scanned lines had.
+pub fn carrying_amounts(edit day: Day, amounts: [Int]) -> Carried
+    fails BadOffsets | WrongLength | SumTooLarge {
+  claim if succeeds {
+    amounts.size == old day.lines.size
+      and result.amounts.size == day.lines.size
+      and result.leftovers.size == day.offsets.size
+  }
+
+  claim if succeeds {
+    every number in 0..day.offsets.size {
+      day.sum_in(number, result.amounts) + result.leftovers[number]
+        == (old day).sum_in(number, amounts)
+    }
+  }
+
+  tinysorts.normalize_traced(edit day.lines, edit day.offsets).carry_amounts(amounts)
 }
 
 proof fn normal_form_keeps_the_rules(lines: [Line]) {

@@ -65,6 +65,18 @@ pub type Trace { destinations: List<Int>, scanned_bounds: List<Int>, resulting_b
   claim @resulting_bounds.size == @scanned_bounds.size
   claim cut_up(@scanned_bounds, @destinations.size)
   claim cut_up(@resulting_bounds, @resulting_bounds.last() else 0)
+  claim every bound in @resulting_bounds { bound <= 1 << 48 }  // No list is longer.
+  claim every basket in 0..@scanned_bounds.size - 1 {
+    stay_within(
+      @destinations[@scanned_bounds[basket]..@scanned_bounds[basket + 1]],
+      @resulting_bounds[basket],
+      @resulting_bounds[basket + 1],
+    )
+  }
+
+spec fn stay_within(destinations: [Int], start: Int, end: Int) -> Bool {
+  every to in destinations { to == nowhere or start <= to < end }
+}
 
 // `lines` and `offsets` are what the scan was sorted into.
 pub fn of(take scan: Scan, lines: [Line], offsets: [Int]) -> Trace {
@@ -161,13 +173,73 @@ pub data Carried { amounts: List<Int>, leftovers: List<Int> }
 // Takes an amount for each scanned line. Each resulting line gets the exact sum of those that went
 // there, and each basket's leftover is the sum over its cancelled lines.
 pub fn Trace.carry_amounts(self, amounts: [Int]) -> Carried fails WrongLength | SumTooLarge {
+  spec basket_count = @scanned_bounds.size - 1
+
+  claim (fails WrongLength) == (amounts.size != @destinations.size)
+  claim if fails WrongLength(refusal) {
+    refusal.expected == @destinations.size and refusal.given == amounts.size
+  }
+
+  claim if fails SumTooLarge(refusal) {
+    refusal.basket < basket_count
+      and not @fits(amounts, refusal.basket)
+      and every basket in 0..refusal.basket { @fits(amounts, basket) }
+  }
+
+  claim never panics
+  claim terminates
+  claim if succeeds {
+    result.amounts.size == @resulting_bounds[basket_count] and result.leftovers.size == basket_count
+  }
+
+  claim if succeeds {
+    every basket in 0..basket_count {
+      @has_sums(result.amounts, amounts, basket)
+        and result.leftovers[basket] == @total(amounts, basket, nowhere)
+    }
+  }
+
+  // Nothing is lost, counted twice or moved to another basket.
+  claim if succeeds {
+    every basket in 0..basket_count {
+      part_of(result.amounts, @resulting_bounds, basket).sum() + result.leftovers[basket]
+        == part_of(amounts, @scanned_bounds, basket).sum()
+    }
+  }
+
   @check_length(amounts.size)
 
   var sums = List.filled(@resulting_count(), 0)
   leftovers = parallel.map_parts(edit sums, @resulting_bounds, (basket, edit own) => {
+    invariant every done in 0..basket { not @fits(amounts, done) or @has_sums(sums, amounts, done) }
+
     (from, to) = (@scanned_bounds[basket], @scanned_bounds[basket + 1])
     add_up(@destinations[from..to], amounts[from..to], @resulting_bounds[basket], edit own)
   })
+
+  prove leftovers.size == basket_count
+  prove every basket in 0..basket_count {
+    if leftovers[basket] is some(sum) {
+      @fits(amounts, basket) and sum == @total(amounts, basket, nowhere)
+    } else {
+      not @fits(amounts, basket)
+    }
+  }
+
+  prove every basket in 0..basket_count {
+    not @has_sums(sums, amounts, basket)
+      or part_of(sums, @resulting_bounds, basket).sum() + @total(amounts, basket, nowhere)
+        == part_of(amounts, @scanned_bounds, basket).sum()
+  } by {
+    if @has_sums(sums, amounts, basket) {
+      sums_add_up(
+        part_of(@destinations, @scanned_bounds, basket),
+        part_of(amounts, @scanned_bounds, basket),
+        @resulting_bounds[basket],
+        part_of(sums, @resulting_bounds, basket),
+      )
+    }
+  }
 
   Carried {
     amounts: sums,
@@ -176,12 +248,71 @@ pub fn Trace.carry_amounts(self, amounts: [Int]) -> Carried fails WrongLength | 
   }
 }
 
+// One basket's part of a list.
+pub spec fn part_of(list: [Int], bounds: [Int], basket: Int) -> List<Int> {
+  (from, to) = (bounds.get(basket) else 0, bounds.get(basket + 1) else 0)
+  if 0 <= from <= to <= list.size { list[from..to] } else { [] }
+}
+
+// The exact sum of the amounts that have this destination.
+spec fn sum_at(to: Int, destinations: [Int], amounts: [Int]) -> Int {
+  range_list(0, destinations.size)
+    .sum(at => if destinations[at] == to { amounts.get(at) else 0 } else { 0 })
+}
+
+pub spec fn Trace.total(self, amounts: [Int], basket: Int, to: Int) -> Int {
+  sum_at(
+    to,
+    part_of(@destinations, @scanned_bounds, basket),
+    part_of(amounts, @scanned_bounds, basket),
+  )
+}
+
+spec fn is_amount(sum: Int) -> Bool { Int.min_value() <= sum <= Int.max_value() }
+
+pub spec fn Trace.fits(self, amounts: [Int], basket: Int) -> Bool {
+  0 <= basket < @resulting_bounds.size - 1
+    and is_amount(@total(amounts, basket, nowhere))
+    and every to in @resulting_bounds[basket]..@resulting_bounds[basket + 1] {
+      is_amount(@total(amounts, basket, to))
+    }
+}
+
+pub spec fn Trace.has_sums(self, sums: [Int], amounts: [Int], basket: Int) -> Bool {
+  0 <= basket < @resulting_bounds.size - 1
+    and every to in @resulting_bounds[basket]..@resulting_bounds[basket + 1] {
+      0 <= to < sums.size and sums[to] == @total(amounts, basket, to)
+    }
+}
+
 // Adds up one basket, whose resulting lines begin at `start`.
 // Returns its leftover, or none if that or any of its sums doesn't fit.
 fn add_up(destinations: [Int], amounts: [Int], start: Size, edit sums: [Int]) -> Int? {
+  require destinations.size == amounts.size
+  proved require stay_within(destinations, start, start + sums.size)
+  claim never panics
+  claim (result is not none)
+    == (is_amount(sum_at(nowhere, destinations, amounts))
+      and every to in start..start + sums.size { is_amount(sum_at(to, destinations, amounts)) })
+  claim if result is some(leftover) {
+    leftover == sum_at(nowhere, destinations, amounts) and every to in start..start + sums.size {
+      sums[to - start] == sum_at(to, destinations, amounts)
+    }
+  }
+
   // Only a final sum has to fit. The leftover comes first, so that it needs no branch.
   var exact = List.filled(sums.size + 1, i128(0))
-  for at, to in destinations { exact[max(to - start + 1, 0)] += amounts[at] }
+  for at, to in destinations {
+    invariant exact[0] == sum_at(nowhere, destinations[..at], amounts)
+    invariant every one in start..start + sums.size {
+      exact[one - start + 1] == sum_at(one, destinations[..at], amounts)
+    }
+
+    invariant every sum in exact { at * Int.min_value() <= sum <= at * Int.max_value() }
+
+    exact[max(to - start + 1, 0)] += amounts[at]
+  }
+
   for at in 0..sums.size { sums[at] = try Int.of(exact[at + 1]) }
   Int.of(exact[0])
 }

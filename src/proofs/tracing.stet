@@ -30,3 +30,23 @@ proof fn closing_valid_offsets(offsets: [Int], line_count: Int) {
   require line_count >= 0, layout.is_valid(offsets, line_count)
   claim cut_up(offsets + [line_count], line_count)
 }
+
+proof fn sums_add_up(destinations: [Int], amounts: [Int], start: Int, sums: [Int]) {
+  require start >= 0,
+    destinations.size <= amounts.size,
+    stay_within(destinations, start, start + sums.size)
+  require every at in 0..sums.size { sums[at] == sum_at(start + at, destinations, amounts) }
+  decreases destinations.size
+  claim sums.sum() + sum_at(nowhere, destinations, amounts) == amounts[..destinations.size].sum()
+
+  if destinations.last() is some(to) {
+    last = destinations.size - 1
+    before = if to == nowhere {
+      sums
+    } else {
+      sums.with_item_at(to - start, sums[to - start] - amounts[last])
+    }
+
+    sums_add_up(destinations[..last], amounts, start, before)
+  }
+}
