@@ -3,6 +3,7 @@
 import ./tinysorts { BadOffsets, Carried, Destination, Line, NoSuchLine, SumTooLarge, WrongLength }
 import ./src/line { sort_key }
 import ./src/model
+import ./src/tracing
 
 spec fn basket(lines: [Line], offsets: [Int], number: Int) -> List<Line> {
   start = offsets.get(number) else lines.size
@@ -140,6 +141,38 @@ pub fn carrying_amounts(edit day: Day, amounts: [Int]) -> Carried
   }
 
   tinysorts.normalize_traced(edit day.lines, edit day.offsets).carry_amounts(amounts)
+}
+
+// A resulting line gets the value of the first line in its basket that was scanned like it.
+pub fn carrying_values(edit day: Day, names: [Text], number: Size, to: Size) -> List<Text>
+    fails BadOffsets | WrongLength {
+  claim if succeeds {
+    names.size == old day.lines.size and result.size == day.lines.size
+  }
+
+  claim if succeeds and to < day.lines.size and day.has_match(to, number, day.lines[to]) {
+    any at in 0..names.size {
+      (old day).has_first_match(at, number, day.lines[to]) and result[to] == names[at]
+    }
+  }
+
+  trace = tinysorts.normalize_traced(edit day.lines, edit day.offsets)
+  prove if to < day.lines.size and day.has_match(to, number, day.lines[to]) {
+    (old day).has_first_match(trace.source(number, to), number, day.lines[to])
+  } by {
+    tracing.normalizing_sorts(old day.lines, old day.offsets, day.lines, day.offsets)
+    tracing.a_source_is_the_first_match(
+      trace,
+      (old day.lines).map(one => sort_key(one)),
+      old day.offsets + [old day.lines.size],
+      day.lines,
+      day.offsets + [day.lines.size],
+      number,
+      to,
+    )
+  }
+
+  trace.carry_values(names)
 }
 
 proof fn normal_form_keeps_the_rules(lines: [Line]) {

@@ -74,6 +74,12 @@ pub type Trace { destinations: List<Int>, scanned_bounds: List<Int>, resulting_b
     )
   }
 
+  // Something went to each basket's first resulting line.
+  claim every basket in 0..@scanned_bounds.size - 1 {
+    @resulting_bounds[basket] == @resulting_bounds[basket + 1]
+      or part_of(@destinations, @scanned_bounds, basket).has(@resulting_bounds[basket])
+  }
+
 spec fn stay_within(destinations: [Int], start: Int, end: Int) -> Bool {
   every to in destinations { to == nowhere or start <= to < end }
 }
@@ -100,6 +106,17 @@ pub fn of(take scan: Scan, lines: [Line], offsets: [Int]) -> Trace {
     look_up(edit own, lines[bounds[basket]..bounds[basket + 1]], bounds[basket])
   })
 
+  prove every basket in 0..offsets.size {
+    bounds[basket] == bounds[basket + 1]
+      or part_of(scan.keys, scan.bounds, basket).has(bounds[basket])
+  } by {
+    if bounds[basket] < bounds[basket + 1]
+        and part_of(old scan.keys, scan.bounds, basket).find(sort_key(lines[bounds[basket]]))
+          is some(at) {
+      prove part_of(scan.keys, scan.bounds, basket)[at] == bounds[basket]
+    }
+  }
+
   Trace { destinations: take scan.keys, scanned_bounds: take scan.bounds, resulting_bounds: bounds }
 }
 
@@ -109,6 +126,9 @@ pub spec fn is_sorted_into(keys: [Int], key_bounds: [Int], lines: [Line], bounds
     and bounds.size == key_bounds.size
     and every basket in 0..bounds.size - 1 {
       is_in_order(lines[bounds[basket]..bounds[basket + 1]])
+        and every at in bounds[basket]..bounds[basket + 1] {
+          part_of(keys, key_bounds, basket).has(sort_key(lines[at]))
+        }
     }
 }
 
@@ -320,14 +340,56 @@ fn add_up(destinations: [Int], amounts: [Int], start: Size, edit sums: [Int]) ->
 // Takes a value for each scanned line. Each resulting line gets a copy of that of the first line
 // that was scanned in its basket with its product and price.
 pub fn Trace.carry_values<T: Copy>(self, values: [T]) -> List<T> fails WrongLength {
+  claim succeeds == (values.size == @destinations.size)
+  claim if fails refusal {
+    refusal.expected == @destinations.size and refusal.given == values.size
+  }
+
+  claim never panics
+  claim terminates
+  claim if succeeds { result.size == @resulting_bounds.last() }
+  claim if succeeds {
+    every basket in 0..@resulting_bounds.size - 1 {
+      every to in @resulting_bounds[basket]..@resulting_bounds[basket + 1] {
+        identical(result[to], values[@source(basket, to)])
+      }
+    }
+  }
+
   @check_length(values.size)
   parallel.map(@sources(), source => values[source])
 }
 
+// The first line that went to this destination, or else to the nearest one before it.
+spec fn first_at(to: Int, destinations: [Int]) -> Int {
+  if destinations.find(to) is some(at) { return at }
+  if to > 0 { first_at(to - 1, destinations) } else { 0 }
+}
+
+pub spec fn Trace.source(self, basket: Int, to: Int) -> Int {
+  (@scanned_bounds.get(basket) else 0)
+    + first_at(to, part_of(@destinations, @scanned_bounds, basket))
+}
+
+spec fn Trace.has_sources(self, sources: [Int], basket: Int) -> Bool {
+  0 <= basket < @resulting_bounds.size - 1
+    and every to in @resulting_bounds[basket]..@resulting_bounds[basket + 1] {
+      0 <= to < sources.size and sources[to] == @source(basket, to)
+    }
+}
+
 // For each resulting line, the position of the scanned line whose value it gets.
 fn Trace.sources(self) -> List<Int> {
+  claim never panics
+  claim result.size == @resulting_bounds.last()
+  claim every source in result { 0 <= source < @destinations.size }
+  claim every basket in 0..@resulting_bounds.size - 1 { @has_sources(result, basket) }
+
   var sources = List.filled(@resulting_count(), 0)
   parallel.parts(edit sources, @resulting_bounds, (basket, edit own) => {
+    invariant every to in 0..@resulting_bounds[basket] { 0 <= sources[to] < @destinations.size }
+    invariant every done in 0..basket { @has_sources(sources, done) }
+
     (from, to) = (@scanned_bounds[basket], @scanned_bounds[basket + 1])
     find_sources(@destinations[from..to], from, @resulting_bounds[basket], edit own)
   })
@@ -337,13 +399,38 @@ fn Trace.sources(self) -> List<Int> {
 
 // Does that for one basket, whose scanned lines begin at `from` and resulting lines at `start`.
 fn find_sources(destinations: [Int], from: Size, start: Size, edit sources: [Int]) {
+  proved require stay_within(destinations, start, start + sources.size)
+  proved require sources.is_empty() or destinations.has(start)
+  claim never panics
+  claim every source in sources { from <= source < from + destinations.size }
+  claim every rank in 0..sources.size {
+    sources[rank] == from + first_at(start + rank, destinations)
+  }
+
   sources.fill(nowhere)
   for at, to in reverse destinations {
+    invariant every rank in 0..sources.size {
+      sources[rank]
+        == if destinations[at..].find(start + rank) is some(first) {
+          from + at + first
+        } else {
+          nowhere
+        }
+    }
+
     if to != nowhere { sources[to - start] = from + at }
   }
 
   // If nothing went to a line, it holds more of the previous line's total.
+  spec direct = sources
   for at in 1..sources.size {
+    invariant every rank in 0..min(at, sources.size) {
+      from <= sources[rank] < from + destinations.size
+        and sources[rank] == from + first_at(start + rank, destinations)
+    }
+
+    invariant every rank in at..sources.size { sources[rank] == direct[rank] }
+
     if sources[at] == nowhere { sources[at] = sources[at - 1] }
   }
 }

@@ -45,6 +45,34 @@ pub proof fn normal_form_is_right(basket: [Line]) {
   }
 }
 
+proof fn adding_invents_nothing(basket: [Line], line: Line, item: Int) {
+  require sort_key(line) != item, every one in basket { sort_key(one) != item }
+  decreases basket.size
+  claim every one in with_line(basket, line) { sort_key(one) != item }
+
+  if basket.last() is some(last) {
+    rest = basket[..basket.size - 1]
+    adding_invents_nothing(rest, line, item)
+    adding_invents_nothing(
+      rest,
+      Line { ..line, quantity: capped(last.quantity + line.quantity) },
+      item,
+    )
+  }
+}
+
+pub proof fn normal_form_invents_nothing(basket: [Line], item: Int) {
+  claim if (every one in basket { sort_key(one) != item }) {
+    every one in normal_form(basket) { sort_key(one) != item }
+  }
+
+  if basket.last() is some(last) and every one in basket { sort_key(one) != item } {
+    rest = basket[..basket.size - 1]
+    normal_form_invents_nothing(rest, item)
+    adding_invents_nothing(normal_form(rest), last, item)
+  }
+}
+
 // So the totals decide the first line.
 proof fn first_line_is_capped(lines: [Line]) {
   require is_tidy(lines), lines.size > 0

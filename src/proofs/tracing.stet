@@ -24,6 +24,19 @@ pub proof fn normalizing_sorts(
     prove lines[bounds[at]..bounds[at + 1]] == baskets_of(lines, offsets)[at]
     model.normal_form_is_right(basket_at(scanned, scanned_offsets, at))
   }
+
+  (keys, key_bounds) = (scanned.map(one => sort_key(one)), scanned_offsets + [scanned.size])
+  prove every basket in 0..offsets.size {
+    every at in bounds[basket]..bounds[basket + 1] {
+      part_of(keys, key_bounds, basket).has(sort_key(lines[at]))
+    }
+  } by {
+    prove lines[at] == baskets_of(lines, offsets)[basket][at - bounds[basket]]
+    model.normal_form_invents_nothing(
+      basket_at(scanned, scanned_offsets, basket),
+      sort_key(lines[at]),
+    )
+  }
 }
 
 proof fn closing_valid_offsets(offsets: [Int], line_count: Int) {
@@ -49,4 +62,45 @@ proof fn sums_add_up(destinations: [Int], amounts: [Int], start: Int, sums: [Int
 
     sums_add_up(destinations[..last], amounts, start, before)
   }
+}
+
+// The nearest line that anything went to has the same key, so the source is that key's first.
+proof fn sources_match(keys: [Int], basket: [Line], start: Int, destinations: [Int], rank: Int) {
+  require start >= 0, 0 <= rank < basket.size, is_in_order(basket), keys.has(sort_key(basket[rank]))
+  require destinations.size == keys.size
+  require every at in 0..keys.size { destinations[at] == place(keys[at], basket, start) }
+  decreases rank
+  claim keys.find(sort_key(basket[rank])) == first_at(start + rank, destinations)
+
+  if rank > 0 and sort_key(basket[rank - 1]) == sort_key(basket[rank]) {
+    sources_match(keys, basket, start, destinations, rank - 1)
+  }
+}
+
+pub proof fn a_source_is_the_first_match(
+  trace: Trace,
+  keys: [Int],
+  key_bounds: [Int],
+  lines: [Line],
+  bounds: [Int],
+  basket: Int,
+  to: Int,
+) {
+  require is_sorted_into(keys, key_bounds, lines, bounds),
+    trace.records(keys, key_bounds, lines, bounds)
+  require 0 <= basket < bounds.size - 1, bounds[basket] <= to < bounds[basket + 1]
+
+  spec source = trace.source(basket, to)
+
+  claim key_bounds[basket] <= source < key_bounds[basket + 1]
+    and keys[source] == sort_key(lines[to])
+  claim every at in key_bounds[basket]..source { keys[at] != sort_key(lines[to]) }
+
+  sources_match(
+    part_of(keys, key_bounds, basket),
+    lines[bounds[basket]..bounds[basket + 1]],
+    bounds[basket],
+    part_of(trace.destinations, key_bounds, basket),
+    to - bounds[basket],
+  )
 }
