@@ -9,6 +9,8 @@ stet new "$scratch/till" tool empty
 cd "$scratch/till"
 stet add "$package" checkout/tinysorts
 rm -f src/main.tests
-printf 'must terminate\n\n' > src/main.stet
-sed 's#^import tinysorts#import checkout/tinysorts#' "$package/demo/main.stet" >> src/main.stet
-stet prove
+for demo in main taxes; do
+  printf 'must terminate\n\n' > src/main.stet
+  sed 's#^import tinysorts#import checkout/tinysorts#' "$package/demo/$demo.stet" >> src/main.stet
+  stet prove
+done
