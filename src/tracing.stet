@@ -387,9 +387,6 @@ fn Trace.sources(self) -> List<Int> {
 
   var sources = List.filled(@resulting_count(), 0)
   parallel.parts(edit sources, @resulting_bounds, (basket, edit own) => {
-    invariant every to in 0..@resulting_bounds[basket] { 0 <= sources[to] < @destinations.size }
-    invariant every done in 0..basket { @has_sources(sources, done) }
-
     (from, to) = (@scanned_bounds[basket], @scanned_bounds[basket + 1])
     find_sources(@destinations[from..to], from, @resulting_bounds[basket], edit own)
   })

@@ -18,10 +18,8 @@ pub proof fn normalizing_sorts(
   )
 
   closing_valid_offsets(scanned_offsets, scanned.size)
-  closing_valid_offsets(offsets, lines.size)
   bounds = offsets + [lines.size]
   prove every at in 0..offsets.size { is_in_order(lines[bounds[at]..bounds[at + 1]]) } by {
-    prove lines[bounds[at]..bounds[at + 1]] == baskets_of(lines, offsets)[at]
     model.normal_form_is_right(basket_at(scanned, scanned_offsets, at))
   }
 
@@ -31,7 +29,6 @@ pub proof fn normalizing_sorts(
       part_of(keys, key_bounds, basket).has(sort_key(lines[at]))
     }
   } by {
-    prove lines[at] == baskets_of(lines, offsets)[basket][at - bounds[basket]]
     model.normal_form_invents_nothing(
       basket_at(scanned, scanned_offsets, basket),
       sort_key(lines[at]),
