@@ -61,6 +61,7 @@ pub fn normalize_traced(edit lines: List<Line>, edit offsets: [Int]) -> Trace fa
       == baskets_of(old lines, old offsets).map(basket => normal_form(basket))
   }
 
+  // proved.stet says what this means for a caller.
   claim if succeeds {
     result.records(
       (old lines).map(one => line.sort_key(one)),

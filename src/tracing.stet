@@ -52,14 +52,6 @@ fn bounds_of(offsets: [Int], line_count: Size) -> List<Int> {
   parallel.filled_by(offsets.size + 1, basket => offsets.get(basket) else line_count)
 }
 
-// Whether the bounds cut this many lines into baskets.
-pub spec fn cut_up(bounds: [Int], line_count: Int) -> Bool {
-  bounds.size > 0
-    and bounds[0] == 0
-    and bounds[bounds.size - 1] == line_count
-    and are_bounds(bounds, line_count)
-}
-
 // Where each scanned line went in one sort. It keeps nothing of the lines themselves.
 pub type Trace { destinations: List<Int>, scanned_bounds: List<Int>, resulting_bounds: List<Int> }
   claim @resulting_bounds.size == @scanned_bounds.size
@@ -79,10 +71,6 @@ pub type Trace { destinations: List<Int>, scanned_bounds: List<Int>, resulting_b
     @resulting_bounds[basket] == @resulting_bounds[basket + 1]
       or part_of(@destinations, @scanned_bounds, basket).has(@resulting_bounds[basket])
   }
-
-spec fn stay_within(destinations: [Int], start: Int, end: Int) -> Bool {
-  every to in destinations { to == nowhere or start <= to < end }
-}
 
 // `lines` and `offsets` are what the scan was sorted into.
 pub fn of(take scan: Scan, lines: [Line], offsets: [Int]) -> Trace {
@@ -118,18 +106,6 @@ pub fn of(take scan: Scan, lines: [Line], offsets: [Int]) -> Trace {
   }
 
   Trace { destinations: take scan.keys, scanned_bounds: take scan.bounds, resulting_bounds: bounds }
-}
-
-pub spec fn is_sorted_into(keys: [Int], key_bounds: [Int], lines: [Line], bounds: [Int]) -> Bool {
-  cut_up(key_bounds, keys.size)
-    and cut_up(bounds, lines.size)
-    and bounds.size == key_bounds.size
-    and every basket in 0..bounds.size - 1 {
-      is_in_order(lines[bounds[basket]..bounds[basket + 1]])
-        and every at in bounds[basket]..bounds[basket + 1] {
-          part_of(keys, key_bounds, basket).has(sort_key(lines[at]))
-        }
-    }
 }
 
 // Whether it has each of these keys' places in its own basket of `lines`.
@@ -246,32 +222,12 @@ pub fn Trace.carry_amounts(self, amounts: [Int]) -> Carried fails WrongLength | 
     }
   }
 
-  prove every basket in 0..basket_count {
-    not @has_sums(sums, amounts, basket)
-      or part_of(sums, @resulting_bounds, basket).sum() + @total(amounts, basket, nowhere)
-        == part_of(amounts, @scanned_bounds, basket).sum()
-  } by {
-    if @has_sums(sums, amounts, basket) {
-      sums_add_up(
-        part_of(@destinations, @scanned_bounds, basket),
-        part_of(amounts, @scanned_bounds, basket),
-        @resulting_bounds[basket],
-        part_of(sums, @resulting_bounds, basket),
-      )
-    }
-  }
-
+  proof baskets_add_up(self, sums, amounts)
   Carried {
     amounts: sums,
     leftovers: List.filled_by(leftovers.size, basket => leftovers[basket]
       else fail SumTooLarge { basket }),
   }
-}
-
-// One basket's part of a list.
-pub spec fn part_of(list: [Int], bounds: [Int], basket: Int) -> List<Int> {
-  (from, to) = (bounds.get(basket) else 0, bounds.get(basket + 1) else 0)
-  if 0 <= from <= to <= list.size { list[from..to] } else { [] }
 }
 
 // The exact sum of the amounts that have this destination.
@@ -369,13 +325,6 @@ spec fn first_at(to: Int, destinations: [Int]) -> Int {
 pub spec fn Trace.source(self, basket: Int, to: Int) -> Int {
   (@scanned_bounds.get(basket) else 0)
     + first_at(to, part_of(@destinations, @scanned_bounds, basket))
-}
-
-spec fn Trace.has_sources(self, sources: [Int], basket: Int) -> Bool {
-  0 <= basket < @resulting_bounds.size - 1
-    and every to in @resulting_bounds[basket]..@resulting_bounds[basket + 1] {
-      0 <= to < sources.size and sources[to] == @source(basket, to)
-    }
 }
 
 // For each resulting line, the position of the scanned line whose value it gets.

@@ -1,6 +1,44 @@
 // A trace can be made of any sort, and carrying by it loses nothing.
 part of tracing
 
+// Whether the bounds cut this many lines into baskets.
+pub spec fn cut_up(bounds: [Int], line_count: Int) -> Bool {
+  bounds.size > 0
+    and bounds[0] == 0
+    and bounds[bounds.size - 1] == line_count
+    and are_bounds(bounds, line_count)
+}
+
+// One basket's part of a list.
+pub spec fn part_of(list: [Int], bounds: [Int], basket: Int) -> List<Int> {
+  (from, to) = (bounds.get(basket) else 0, bounds.get(basket + 1) else 0)
+  if 0 <= from <= to <= list.size { list[from..to] } else { [] }
+}
+
+spec fn stay_within(destinations: [Int], start: Int, end: Int) -> Bool {
+  every to in destinations { to == nowhere or start <= to < end }
+}
+
+// Whether each basket of `lines` is in order, and has only keys that were scanned in it.
+pub spec fn is_sorted_into(keys: [Int], key_bounds: [Int], lines: [Line], bounds: [Int]) -> Bool {
+  cut_up(key_bounds, keys.size)
+    and cut_up(bounds, lines.size)
+    and bounds.size == key_bounds.size
+    and every basket in 0..bounds.size - 1 {
+      is_in_order(lines[bounds[basket]..bounds[basket + 1]])
+        and every at in bounds[basket]..bounds[basket + 1] {
+          part_of(keys, key_bounds, basket).has(sort_key(lines[at]))
+        }
+    }
+}
+
+spec fn Trace.has_sources(self, sources: [Int], basket: Int) -> Bool {
+  0 <= basket < @resulting_bounds.size - 1
+    and every to in @resulting_bounds[basket]..@resulting_bounds[basket + 1] {
+      0 <= to < sources.size and sources[to] == @source(basket, to)
+    }
+}
+
 pub proof fn normalizing_sorts(
   scanned: [Line],
   scanned_offsets: [Int],
@@ -58,6 +96,24 @@ proof fn sums_add_up(destinations: [Int], amounts: [Int], start: Int, sums: [Int
     }
 
     sums_add_up(destinations[..last], amounts, start, before)
+  }
+}
+
+proof fn baskets_add_up(trace: Trace, sums: [Int], amounts: [Int]) {
+  require amounts.size == trace.destinations.size, sums.size == trace.resulting_bounds.last()
+  claim every basket in 0..trace.scanned_bounds.size - 1 {
+    not trace.has_sums(sums, amounts, basket)
+      or part_of(sums, trace.resulting_bounds, basket).sum() + trace.total(amounts, basket, nowhere)
+        == part_of(amounts, trace.scanned_bounds, basket).sum()
+  } by {
+    if trace.has_sums(sums, amounts, basket) {
+      sums_add_up(
+        part_of(trace.destinations, trace.scanned_bounds, basket),
+        part_of(amounts, trace.scanned_bounds, basket),
+        trace.resulting_bounds[basket],
+        part_of(sums, trace.resulting_bounds, basket),
+      )
+    }
   }
 }
 
