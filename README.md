@@ -33,6 +33,59 @@ demo/main.stet is a longer example, which reads the baskets back.
 - Its scratch space is about 2 to 6 MB, depending on the baskets, plus a few bytes for each thousand lines or baskets. A basket of over 12,288 lines also takes a copy of itself, and is sorted on one core.
 - It's fastest when a line's price and quantity fit in 32 bits together, as two numbers within ±32,767 do. The split is chosen from your data. A basket that doesn't fit gets the same answer, more slowly.
 
+## Carrying other lists along
+If you keep taxes, discounts or scan times in lists beside the lines, sort with `normalize_traced`. It does just what `normalize` does, and also returns a `Trace`.
+
+```stet
+import checkout/tinysorts { Line }
+
+fn main() {
+  var lines: List<Line> = [
+    Line { product: 40, price: 250, quantity: 1 },
+    Line { product: 12, price: 95, quantity: 1 },
+    Line { product: 40, price: 250, quantity: 2 },
+    Line { product: 7, price: 199, quantity: 1 },
+    Line { product: 7, price: 199, quantity: -1 },  // A void.
+  ]
+
+  var offsets = [0, 3]
+  taxes = [20, 8, 40, 16, -17]
+  times = ["9:01", "9:02", "9:03", "9:10", "9:11"]
+
+  trace = tinysorts.normalize_traced(edit lines, edit offsets)
+  Console.print("{trace.destination(0)}, {trace.destination(3)}")  // line(1), cancelled
+
+  tax = trace.carry_amounts(taxes)
+  Console.print("{tax.amounts}, with {tax.leftovers} left over")  // [8, 60], with [0, -1] left over
+  Console.print(trace.carry_values(times).join(", "))             // 9:02, 9:01
+}
+```
+
+- `destination(position)` says where a scanned line went: to the first resulting line in its basket with its product and price, or `:cancelled` if their total was zero. Positions count from 0 over the whole flat list.
+- `carry_amounts` gives each resulting line the exact sum of the amounts that went there, or 0 if none did. It also gives each offset a leftover, the sum over that basket's cancelled lines.
+- `carry_values` takes values of any type that can be copied. Each resulting line gets that of the first line scanned in its basket with its product and price.
+- One trace serves any number of lists, and only reads them. It stays good whatever you do with the lines and offsets.
+
+| Failure | When |
+|-|-|
+| `WrongLength { expected, given }` | A list doesn't have one item for each scanned line. |
+| `SumTooLarge { basket }` | A final sum or leftover doesn't fit an Int. It names the first such basket. |
+| `NoSuchLine { position }` | A position is outside the scanned lines. |
+
+A trace takes 8 bytes for each scanned line and 16 for each offset, which is **536 MB** for a day of 57 million lines in 5 million baskets. While a call runs, it takes this too, beyond its result and the sort's own scratch space:
+- `normalize_traced`: 8 bytes for each resulting line of the baskets that it's working on.
+- `carry_amounts`: 16 for each of those, and about 16 to 32 for each offset.
+- `carry_values`: 8 for every resulting line, or 356 MB on that day.
+
+`stet build bench/traces.stet -o tmp/traces && tmp/traces` times that day. These are from a shared 2.1 GHz Xeon, where a busy run took up to half as long again.
+
+| Sorting, and carrying one list of amounts | Four cores | Two | One |
+|-|-:|-:|-:|
+| with a trace | **0.45 s** | 0.73 s | 1.4 s |
+| by hand, with a binary search for each line of a copy | **1.1 s** | 1.1 s | 1.3 s |
+
+By hand with `find_where` instead took 3.7 s in a busy run. On four cores, each further list takes 0.15 s for amounts, or 0.22 s for times. The first list's gain over a binary search comes from sharing the baskets among the cores. Each basket is traced on one core, and slowly if it's far larger than the cache: a single one of 40 million different lines took 26 s.
+
 ## How it works
 Each core takes a stretch of about 12,000 lines, and finishes with it while it's in the cache. It packs each line into one 64-bit key, sorts and combines the keys, and closes the gaps. Those results are written back while the next stretches are being sorted, since only then are their places known. src/waves.stet shares out the stretches, and src/narrow.stet handles one.
 
@@ -44,6 +97,8 @@ Each core takes a stretch of about 12,000 lines, and finishes with it while it's
 | more | radix passes, over only the bits that its ranges need | radix |
 
 src/wide.stet sorts whole lines instead of keys, by networks, merges or radix passes. It takes those longest baskets, any whose values or totals don't fit a key, and all of a small call.
+
+The sort knows nothing of traces. src/tracing.stet saves each line's product and price beforehand, and then looks them up in the sorted basket.
 
 ## Speed
 `stet build bench/week.stet -o tmp/week && tmp/week` times a week of a chain's checkouts, with 5 million baskets and 57 million lines in each day's call. On a shared 2.7 GHz Xeon with four cores, a day takes about 65 ms. It takes 200 ms on one core, or 150 ms on four without AVX-512.
@@ -71,16 +126,24 @@ These are proved of `normalize` itself, for every input, whether a basket goes a
 - Each basket comes out in order of product and then price, with no line of quantity 0. A product and price repeat only after a line that's full.
 - Baskets with the same totals end up with equal lines, even in different calls.
 
-To review that, read the claims in tinysorts.stet and proved.stet. The first file says that bad offsets, which src/layout.stet defines, are refused, and that each basket becomes its normal form, which src/model.stet defines. The second derives the rules about a basket's lines from that, and states them without the model. The other claims, and the lemmas in src/proofs/, are steps on the way. To prove that the networks sort, the build tries each of their merges on zeros and ones.
+These are proved of `normalize_traced` and its trace:
+- It leaves the same lines and offsets as `normalize`. It refuses the same offsets, names a first fault, and then changes nothing.
+- A scanned line is traced to the first line of its own basket with its product and price, and is cancelled only if there's none.
+- Each carried amount and leftover is the exact sum of what went there. A basket's carried amounts and its leftover add up to what its scanned lines had.
+- Each carried value is that of the first line scanned in its basket with its product and price. This is proved for texts, and other types use the same code.
+- A position or a list is refused exactly when the table of failures says, and with the right numbers.
+- None of these calls panics, and sorting and carrying always end.
+
+To review that, read the claims in tinysorts.stet and proved.stet, and those on a trace's three methods in src/tracing.stet. The first file says that bad offsets, which src/layout.stet defines, are refused, and that each basket becomes its normal form, which src/model.stet defines. The second derives the rules about a basket's lines and their trace, and states them without the model. The other claims, and the lemmas in src/proofs/, are steps on the way. To prove that the networks sort, the build tries each of their merges on zeros and ones.
 
 The proofs stop at the source. They take the compiler and std as given, including that a parallel loop has the result of a plain one. They say nothing about time, or about running out of memory.
 
 Only tested:
-- That built code gives the same answers on real vector instructions and real threads, for ordinary baskets (test/millions.sh) and extreme ones (test/edges.sh and test/optimized.sh). The tests also compare the package with the plain version in tests/plain.tests, which shares nothing with the model.
+- That built code gives the same answers on real vector instructions and real threads, for ordinary baskets (test/millions.sh and test/traces.sh) and extreme ones (test/edges.sh and test/optimized.sh). The tests also compare the package with the plain version in tests/plain.tests, which shares nothing with the model.
 - That a line has no padding, which is what makes equal lines byte for byte alike.
-- A refusal's wording.
-- That ordinary baskets take the fast way. The speeds and the scratch space above are only measured.
+- A refusal's wording, and that both sorts give the same reason for an offset that's wrong in two ways.
+- That ordinary baskets take the fast way. The speeds and the memory above are only measured.
 
-A program that imports the package proves part of it again, which takes up to a minute the first time. After changing a proof, run slow/importer.sh to see that that still passes.
+A program that imports the package proves part of it again, which takes up to a minute the first time, or two if it uses a trace. After changing a proof, run slow/importer.sh to see that that still passes.
 
 Such a program can say `must terminate` and `must only panic explicitly`. It can't call the package under `must not panic`, which rejects the checks that stay in the build. It can prove `claim never panics` on the function that makes the call instead.
