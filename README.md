@@ -74,7 +74,7 @@ fn main() {
 
 A trace takes 8 bytes for each scanned line and 16 for each offset, which is **536 MB** for a day of 57 million lines in 5 million baskets. While a call runs, it takes this too, beyond its result and the sort's own scratch space:
 - `normalize_traced`: 8 bytes for each resulting line of the baskets that it's working on.
-- `carry_amounts`: 16 for each of those, and about 16 to 32 for each offset.
+- `carry_amounts`: 16 for each of those lines, and for each offset.
 - `carry_values`: 8 for every resulting line, or 356 MB on that day.
 
 `stet build bench/traces.stet -o tmp/traces && tmp/traces` times that day. These are from a shared 2.1 GHz Xeon, where a busy run took up to half as long again.
