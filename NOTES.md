@@ -1,7 +1,7 @@
 # Notes
 
 ## Open questions about the spec
-None.
+- Should a leftover include what rounding added or took away? The ticket on steps doesn't say where that goes, and in each of its cases it comes to 0. Dropping it would break rule 7, so it goes into the basket's leftover: a lone 149 with a step of 100 carries 100, and leaves 49. Carrying without a step still gives the sum over the cancelled lines alone.
 
 ## Rules that must always hold
 1. No line crosses into another basket.
@@ -10,9 +10,12 @@ None.
 4. Every basket comes out in order, with its repeats combined and no gap before the next.
 5. Baskets with the same contents end up byte for byte alike, however they were scanned and whatever lies beside them.
 6. Offsets that don't describe the lines are refused, and then nothing has changed.
-7. No amount is lost, counted twice or moved to another basket: a basket's carried amounts and its leftover add up to exactly what its scanned lines had.
+7. No amount is lost, counted twice or moved to another basket: a basket's carried amounts and its leftover add up to exactly what its scanned lines had, with or without a step.
 8. A scanned line is traced only to a line of its own basket with its product and price, and is cancelled only if there is none.
 9. Asking for a trace never changes the resulting lines or offsets.
+10. With a step, each resulting line's amount is a multiple of it, and no multiple is nearer to the line's exact sum.
+11. A return is rounded by the same size as its sale, with the opposite sign.
+12. The order of scanning never changes a carried amount, a leftover or their refusal.
 
 ## Other rules
 - A barcode that doesn't fit a product's u32 is the caller's to map to a catalog number.
@@ -21,5 +24,6 @@ None.
 - Such a total's scanned lines are all traced to its first line, so the others carry an amount of 0. Each of them carries the same value.
 - A scanned line of quantity 0 is traced like any other, and can be the first whose value is carried.
 - Every offset has a leftover, which is 0 for an empty basket or a closing offset.
-- Only a final sum or leftover has to fit an amount, so the order of scanning never decides a refusal. A basket's grand total needn't fit.
+- Only a final sum or leftover has to fit an amount, and a basket's grand total needn't. With a step, a line's sum has to fit both before and after rounding, and a leftover only once it has taken up the difference.
+- An amount can be -2^63 but not 2^63, so a return that rounds to the first is carried, though its sale is refused.
 - A list of the wrong length is refused before any of it is added up.
