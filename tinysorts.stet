@@ -18,6 +18,7 @@ pub type Carried = tracing.Carried
 pub type NoSuchLine = tracing.NoSuchLine
 pub type WrongLength = tracing.WrongLength
 pub type SumTooLarge = tracing.SumTooLarge
+pub type StepTooSmall = tracing.StepTooSmall
 
 // A call with fewer lines and baskets than this isn't worth setting up a worker for.
 const min_for_waves = 1500

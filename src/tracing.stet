@@ -6,6 +6,7 @@ import parallel
 import ./layout
 import ./line { Line, sort_key }
 import ./model { are_bounds, basket_at, baskets_of, is_in_order, normal_form }
+import ./rounding { Step }
 
 part proofs/tracing
 
@@ -31,6 +32,12 @@ pub data SumTooLarge { basket: Size }
 
 SumTooLarge is Shown {
   fn text(self) -> Text { "basket {@basket} has a sum that doesn't fit in 64 bits" }
+}
+
+pub data StepTooSmall { step: Int }
+
+StepTooSmall is Shown {
+  fn text(self) -> Text { "expected a step of 1 or more, but was given {@step}" }
 }
 
 // This stands for no position, as in a cancelled line's destination.
@@ -203,6 +210,22 @@ pub fn Trace.carry_amounts(self, amounts: [Int]) -> Carried fails WrongLength | 
     }
   }
 
+  @carry(amounts, 1)
+}
+
+// Does the same, but rounds each resulting line's sum to the nearest multiple of `step`, or away
+// from zero if it's halfway. The basket's leftover takes up the difference, so nothing is lost.
+//
+// This isn't a parameter of `carry_amounts`, whose callers would then have a new failure to handle.
+pub fn Trace.carry_rounded(self, amounts: [Int], step: Int) -> Carried
+    fails StepTooSmall | WrongLength | SumTooLarge {
+  @carry(amounts, Step.of(step) else fail StepTooSmall { step })
+}
+
+// This and `add_up` are inline so that a constant step of 1 costs nothing.
+inline fn Trace.carry(self, amounts: [Int], step: Step) -> Carried fails WrongLength | SumTooLarge {
+  spec basket_count = @scanned_bounds.size - 1
+
   @check_length(amounts.size)
 
   var sums = List.filled(@resulting_count(), 0)
@@ -210,7 +233,7 @@ pub fn Trace.carry_amounts(self, amounts: [Int]) -> Carried fails WrongLength | 
     invariant every done in 0..basket { not @fits(amounts, done) or @has_sums(sums, amounts, done) }
 
     (from, to) = (@scanned_bounds[basket], @scanned_bounds[basket + 1])
-    add_up(@destinations[from..to], amounts[from..to], @resulting_bounds[basket], edit own)
+    add_up(@destinations[from..to], amounts[from..to], @resulting_bounds[basket], step, edit own)
   })
 
   prove leftovers.size == basket_count
@@ -261,9 +284,15 @@ pub spec fn Trace.has_sums(self, sums: [Int], amounts: [Int], basket: Int) -> Bo
     }
 }
 
-// Adds up one basket, whose resulting lines begin at `start`.
+// Adds up and rounds one basket, whose resulting lines begin at `start`.
 // Returns its leftover, or none if that or any of its sums doesn't fit.
-fn add_up(destinations: [Int], amounts: [Int], start: Size, edit sums: [Int]) -> Int? {
+inline fn add_up(
+  destinations: [Int],
+  amounts: [Int],
+  start: Size,
+  step: Step,
+  edit sums: [Int],
+) -> Int? {
   require destinations.size == amounts.size
   proved require stay_within(destinations, start, start + sums.size)
   claim never panics
@@ -289,8 +318,14 @@ fn add_up(destinations: [Int], amounts: [Int], start: Size, edit sums: [Int]) ->
     exact[max(to - start + 1, 0)] += amounts[at]
   }
 
-  for at in 0..sums.size { sums[at] = try Int.of(exact[at + 1]) }
-  Int.of(exact[0])
+  var leftover = exact[0]
+  for at in 0..sums.size {
+    sum = try Int.of(exact[at + 1])
+    sums[at] = try rounding.to_step(sum, step)
+    leftover += sum - sums[at]
+  }
+
+  Int.of(leftover)
 }
 
 // Takes a value for each scanned line. Each resulting line gets a copy of that of the first line

@@ -50,7 +50,7 @@ pub fn destinations(baskets: [List<Line>]) -> List<Destination> {
   found
 }
 
-pub fn carried_amounts(baskets: [List<Line>], amounts: [Int]) -> Carried {
+pub fn carried_amounts(baskets: [List<Line>], amounts: [Int], step: Int = 1) -> Carried {
   var carried = Carried { amounts: [], leftovers: [] }, start = 0
   for number, basket in baskets {
     var unclaimed = Map<(u32, i32), i128>()
@@ -58,18 +58,32 @@ pub fn carried_amounts(baskets: [List<Line>], amounts: [Int]) -> Carried {
       unclaimed.get_or_insert((line.product, line.price), 0) += amounts[start + at]
     }
 
-    for line in normalized_basket(basket) {
-      sum = unclaimed.swap_remove((line.product, line.price)) else 0
-      carried.amounts.push(Int.of(sum) else fail SumTooLarge { basket: number })
-    }
-
+    // The leftover is whatever was scanned and isn't on a line.
     var leftover = i128(0)
     for _, sum in unclaimed { leftover += sum }
+    for line in normalized_basket(basket) {
+      sum = unclaimed.swap_remove((line.product, line.price)) else 0
+      if Int.of(sum) is none { fail SumTooLarge { basket: number } }
+      amount = Int.of(nearest_multiple(sum, step)) else fail SumTooLarge { basket: number }
+      carried.amounts.push(amount)
+      leftover -= amount
+    }
+
     carried.leftovers.push(Int.of(leftover) else fail SumTooLarge { basket: number })
     start += basket.size
   }
 
   carried
+}
+
+fn nearest_multiple(sum: i128, step: i128) -> i128 {
+  below = sum - sum.floor_mod(step)
+  above = below + step
+  if sum - below == above - sum {
+    return if sum > 0 { above } else { below }
+  }
+
+  if sum - below < above - sum { below } else { above }
 }
 
 pub fn carried_values<T: Copy>(baskets: [List<Line>], values: [T]) -> List<T> {
