@@ -5,6 +5,7 @@ import tinysorts { Carried, Line }
 import ./chain { Baskets, Catalog, key }
 
 const rounds = 3
+const cent = 100  // The taxes are rounded as if they were in hundredths of a cent.
 
 // What a caller would write without a trace: keep a copy, and search for each of its lines.
 // No sum here is too large for an amount.
@@ -28,6 +29,17 @@ fn sort_and_carry_by_hand(edit day: Baskets, taxes: [Int]) -> Carried {
   Carried { amounts, leftovers }
 }
 
+// Rounds each amount to a whole cent, and leaves the difference over.
+fn round_by_hand(edit carried: Carried, day: Baskets) {
+  for basket, start in day.offsets {
+    for edit amount in carried.amounts[start..end_of(day, basket)] {
+      rounded = amount.sign() * (amount.abs() + cent / 2).round_down(cent)
+      carried.leftovers[basket] += amount - rounded
+      amount = rounded
+    }
+  }
+}
+
 fn end_of(day: Baskets, basket: Size) -> Int { day.offsets.get(basket + 1) else day.lines.size }
 
 fn main() -> u8 {
@@ -44,17 +56,27 @@ fn main() -> u8 {
     after_taxes = Clock.monotonic()
     first_scans = trace.carry_values(scan_times)
     after_times = Clock.monotonic()
-    expected = sort_and_carry_by_hand(edit by_hand, taxes)
+    var expected = sort_and_carry_by_hand(edit by_hand, taxes)
     hand_time = Clock.monotonic() - after_times
     if day != by_hand or carried != expected or first_scans.size != day.lines.size {
       Log.line("the answers differ")
       return 1
     }
 
+    round_by_hand(edit expected, day)
+    before_rounding = Clock.monotonic()
+    rounded = trace.carry_rounded(taxes, cent)
+    rounding_time = Clock.monotonic() - before_rounding
+    if rounded != expected {
+      Log.line("the rounded answers differ")
+      return 1
+    }
+
     Console.print(
       "{(after_taxes - start).ms()} ms with a trace, of which the taxes took "
         + "{(after_taxes - after_sort).ms()}, against {hand_time.ms()} by hand; "
-        + "scan times took {(after_times - after_taxes).ms()} more"
+        + "scan times took {(after_times - after_taxes).ms()} more, "
+        + "and rounded taxes {rounding_time.ms()}"
     )
   }
 

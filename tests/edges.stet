@@ -109,11 +109,25 @@ fn trace_agrees(edit rng: Rng, scanned: Flat, expected: Flat) -> Bool {
   }
 
   var flat = copy scanned
+  step = rng.between(1, 1 << rng.between(1, 50))
   trace = tinysorts.normalize_traced(edit flat.lines, edit flat.offsets)
   flat == expected
     and List.filled_by(scanned.lines.size, at => trace.destination(at)) == destinations
     and trace.carry_amounts(amounts) == carried
+    and trace.carry_rounded(amounts, step) == expected.rounded(carried, step)
     and trace.carry_values(names) == carried_names
+}
+
+fn Flat.rounded(self, take carried: Carried, step: Int) -> Carried {
+  for basket, start in @offsets {
+    for edit amount in carried.amounts[start..@end_of(basket)] {
+      rounded = amount.sign() * (amount.abs() + step / 2).round_down(step)
+      carried.leftovers[basket] += amount - rounded
+      amount = rounded
+    }
+  }
+
+  carried
 }
 
 fn Flat.end_of(self, basket: Size) -> Int { @offsets.get(basket + 1) else @lines.size }
