@@ -6,7 +6,7 @@ import parallel
 import ./layout
 import ./line { Line, sort_key }
 import ./model { are_bounds, basket_at, baskets_of, is_in_order, normal_form }
-import ./rounding { Step }
+import ./rounding { Step, rounded }
 
 part proofs/tracing
 
@@ -185,8 +185,8 @@ pub fn Trace.carry_amounts(self, amounts: [Int]) -> Carried fails WrongLength | 
 
   claim if fails SumTooLarge(refusal) {
     refusal.basket < basket_count
-      and not @fits(amounts, refusal.basket)
-      and every basket in 0..refusal.basket { @fits(amounts, basket) }
+      and not @fits(amounts, refusal.basket, 1)
+      and every basket in 0..refusal.basket { @fits(amounts, basket, 1) }
   }
 
   claim never panics
@@ -197,7 +197,7 @@ pub fn Trace.carry_amounts(self, amounts: [Int]) -> Carried fails WrongLength | 
 
   claim if succeeds {
     every basket in 0..basket_count {
-      @has_sums(result.amounts, amounts, basket)
+      @has_sums(result.amounts, amounts, basket, 1)
         and result.leftovers[basket] == @total(amounts, basket, nowhere)
     }
   }
@@ -219,6 +219,18 @@ pub fn Trace.carry_amounts(self, amounts: [Int]) -> Carried fails WrongLength | 
 // This isn't a parameter of `carry_amounts`, whose callers would then have a new failure to handle.
 pub fn Trace.carry_rounded(self, amounts: [Int], step: Int) -> Carried
     fails StepTooSmall | WrongLength | SumTooLarge {
+  claim (fails StepTooSmall) == (step < 1)
+  claim if fails StepTooSmall(refusal) { refusal.step == step }
+  claim (fails WrongLength) == (step >= 1 and amounts.size != @destinations.size)
+  claim if fails WrongLength(refusal) {
+    refusal.expected == @destinations.size and refusal.given == amounts.size
+  }
+
+  claim if fails SumTooLarge(refusal) { @is_first_too_large(refusal.basket, amounts, step) }
+  claim if succeeds { @is_carried(result, amounts, step) }
+  claim never panics
+  claim terminates
+
   @carry(amounts, Step.of(step) else fail StepTooSmall { step })
 }
 
@@ -226,11 +238,23 @@ pub fn Trace.carry_rounded(self, amounts: [Int], step: Int) -> Carried
 inline fn Trace.carry(self, amounts: [Int], step: Step) -> Carried fails WrongLength | SumTooLarge {
   spec basket_count = @scanned_bounds.size - 1
 
+  claim (fails WrongLength) == (amounts.size != @destinations.size)
+  claim if fails WrongLength(refusal) {
+    refusal.expected == @destinations.size and refusal.given == amounts.size
+  }
+
+  claim if fails SumTooLarge(refusal) { @is_first_too_large(refusal.basket, amounts, step) }
+  claim if succeeds { @is_carried(result, amounts, step) }
+  claim never panics
+  claim terminates
+
   @check_length(amounts.size)
 
   var sums = List.filled(@resulting_count(), 0)
   leftovers = parallel.map_parts(edit sums, @resulting_bounds, (basket, edit own) => {
-    invariant every done in 0..basket { not @fits(amounts, done) or @has_sums(sums, amounts, done) }
+    invariant every done in 0..basket {
+      not @fits(amounts, done, step) or @has_sums(sums, amounts, done, step)
+    }
 
     (from, to) = (@scanned_bounds[basket], @scanned_bounds[basket + 1])
     add_up(@destinations[from..to], amounts[from..to], @resulting_bounds[basket], step, edit own)
@@ -239,13 +263,13 @@ inline fn Trace.carry(self, amounts: [Int], step: Step) -> Carried fails WrongLe
   prove leftovers.size == basket_count
   prove every basket in 0..basket_count {
     if leftovers[basket] is some(sum) {
-      @fits(amounts, basket) and sum == @total(amounts, basket, nowhere)
+      @fits(amounts, basket, step) and sum == @leftover(amounts, basket, step)
     } else {
-      not @fits(amounts, basket)
+      not @fits(amounts, basket, step)
     }
   }
 
-  proof baskets_add_up(self, sums, amounts)
+  proof baskets_add_up(self, sums, amounts, step)
   Carried {
     amounts: sums,
     leftovers: List.filled_by(leftovers.size, basket => leftovers[basket]
@@ -267,20 +291,63 @@ pub spec fn Trace.total(self, amounts: [Int], basket: Int, to: Int) -> Int {
   )
 }
 
+// What was cancelled, and what rounding took from the resulting lines from `start` to `end`.
+spec fn left_over(destinations: [Int], amounts: [Int], start: Int, end: Int, step: Int) -> Int {
+  decreases end - start
+  claim step != 1 or result == sum_at(nowhere, destinations, amounts)
+
+  if end <= start { return sum_at(nowhere, destinations, amounts) }
+  last = sum_at(end - 1, destinations, amounts)
+  left_over(destinations, amounts, start, end - 1, step) + last - rounded(last, step)
+}
+
+pub spec fn Trace.leftover(self, amounts: [Int], basket: Int, step: Int) -> Int {
+  left_over(
+    part_of(@destinations, @scanned_bounds, basket),
+    part_of(amounts, @scanned_bounds, basket),
+    @resulting_bounds.get(basket) else 0,
+    @resulting_bounds.get(basket + 1) else 0,
+    step,
+  )
+}
+
 spec fn is_amount(sum: Int) -> Bool { Int.min_value() <= sum <= Int.max_value() }
 
-pub spec fn Trace.fits(self, amounts: [Int], basket: Int) -> Bool {
+spec fn fits_a_line(sum: Int, step: Int) -> Bool {
+  is_amount(sum) and is_amount(rounded(sum, step))
+}
+
+pub spec fn Trace.fits(self, amounts: [Int], basket: Int, step: Int) -> Bool {
   0 <= basket < @resulting_bounds.size - 1
-    and is_amount(@total(amounts, basket, nowhere))
+    and is_amount(@leftover(amounts, basket, step))
     and every to in @resulting_bounds[basket]..@resulting_bounds[basket + 1] {
-      is_amount(@total(amounts, basket, to))
+      fits_a_line(@total(amounts, basket, to), step)
     }
 }
 
-pub spec fn Trace.has_sums(self, sums: [Int], amounts: [Int], basket: Int) -> Bool {
+pub spec fn Trace.has_sums(self, sums: [Int], amounts: [Int], basket: Int, step: Int) -> Bool {
   0 <= basket < @resulting_bounds.size - 1
     and every to in @resulting_bounds[basket]..@resulting_bounds[basket + 1] {
-      0 <= to < sums.size and sums[to] == @total(amounts, basket, to)
+      0 <= to < sums.size and sums[to] == rounded(@total(amounts, basket, to), step)
+    }
+}
+
+pub spec fn Trace.is_first_too_large(self, basket: Int, amounts: [Int], step: Int) -> Bool {
+  0 <= basket < @scanned_bounds.size - 1
+    and not @fits(amounts, basket, step)
+    and every earlier in 0..basket { @fits(amounts, earlier, step) }
+}
+
+// Whether every basket fits, has the right amounts and leftover, and has lost nothing.
+pub spec fn Trace.is_carried(self, carried: Carried, amounts: [Int], step: Int) -> Bool {
+  carried.amounts.size == @resulting_bounds.last()
+    and carried.leftovers.size == @scanned_bounds.size - 1
+    and every basket in 0..carried.leftovers.size {
+      @fits(amounts, basket, step)
+        and @has_sums(carried.amounts, amounts, basket, step)
+        and carried.leftovers[basket] == @leftover(amounts, basket, step)
+        and part_of(carried.amounts, @resulting_bounds, basket).sum() + carried.leftovers[basket]
+          == part_of(amounts, @scanned_bounds, basket).sum()
     }
 }
 
@@ -293,15 +360,17 @@ inline fn add_up(
   step: Step,
   edit sums: [Int],
 ) -> Int? {
+  spec end = start + sums.size
+
   require destinations.size == amounts.size
   proved require stay_within(destinations, start, start + sums.size)
   claim never panics
   claim (result is not none)
-    == (is_amount(sum_at(nowhere, destinations, amounts))
-      and every to in start..start + sums.size { is_amount(sum_at(to, destinations, amounts)) })
+    == (is_amount(left_over(destinations, amounts, start, end, step))
+      and every to in start..end { fits_a_line(sum_at(to, destinations, amounts), step) })
   claim if result is some(leftover) {
-    leftover == sum_at(nowhere, destinations, amounts) and every to in start..start + sums.size {
-      sums[to - start] == sum_at(to, destinations, amounts)
+    leftover == left_over(destinations, amounts, start, end, step) and every to in start..end {
+      sums[to - start] == rounded(sum_at(to, destinations, amounts), step)
     }
   }
 
@@ -320,6 +389,15 @@ inline fn add_up(
 
   var leftover = exact[0]
   for at in 0..sums.size {
+    invariant leftover == left_over(destinations, amounts, start, start + at, step)
+    invariant (amounts.size + at) * Int.min_value()
+      <= leftover
+      <= (amounts.size + at) * Int.max_value()
+    invariant every to in start..start + at {
+      fits_a_line(sum_at(to, destinations, amounts), step)
+        and sums[to - start] == rounded(sum_at(to, destinations, amounts), step)
+    }
+
     sum = try Int.of(exact[at + 1])
     sums[at] = try rounding.to_step(sum, step)
     leftover += sum - sums[at]

@@ -99,18 +99,48 @@ proof fn sums_add_up(destinations: [Int], amounts: [Int], start: Int, sums: [Int
   }
 }
 
-proof fn baskets_add_up(trace: Trace, sums: [Int], amounts: [Int]) {
+proof fn rounding_loses_nothing(
+  destinations: [Int],
+  amounts: [Int],
+  start: Int,
+  step: Int,
+  exact: [Int],
+  sums: [Int],
+) {
+  require exact.size == sums.size
+  require every at in 0..sums.size {
+    exact[at] == sum_at(start + at, destinations, amounts) and sums[at] == rounded(exact[at], step)
+  }
+
+  decreases sums.size
+  claim sums.sum() + left_over(destinations, amounts, start, start + sums.size, step)
+    == exact.sum() + sum_at(nowhere, destinations, amounts)
+
+  if sums.size > 0 {
+    last = sums.size - 1
+    rounding_loses_nothing(destinations, amounts, start, step, exact[..last], sums[..last])
+  }
+}
+
+proof fn baskets_add_up(trace: Trace, sums: [Int], amounts: [Int], step: Int) {
   require amounts.size == trace.destinations.size, sums.size == trace.resulting_bounds.last()
   claim every basket in 0..trace.scanned_bounds.size - 1 {
-    not trace.has_sums(sums, amounts, basket)
-      or part_of(sums, trace.resulting_bounds, basket).sum() + trace.total(amounts, basket, nowhere)
+    not trace.has_sums(sums, amounts, basket, step)
+      or part_of(sums, trace.resulting_bounds, basket).sum() + trace.leftover(amounts, basket, step)
         == part_of(amounts, trace.scanned_bounds, basket).sum()
   } by {
-    if trace.has_sums(sums, amounts, basket) {
-      sums_add_up(
-        part_of(trace.destinations, trace.scanned_bounds, basket),
-        part_of(amounts, trace.scanned_bounds, basket),
-        trace.resulting_bounds[basket],
+    if trace.has_sums(sums, amounts, basket, step) {
+      destinations = part_of(trace.destinations, trace.scanned_bounds, basket)
+      scanned = part_of(amounts, trace.scanned_bounds, basket)
+      (start, end) = (trace.resulting_bounds[basket], trace.resulting_bounds[basket + 1])
+      exact = range_list(start, end).map(to => sum_at(to, destinations, scanned))
+      sums_add_up(destinations, scanned, start, exact)
+      rounding_loses_nothing(
+        destinations,
+        scanned,
+        start,
+        step,
+        exact,
         part_of(sums, trace.resulting_bounds, basket),
       )
     }
