@@ -1,8 +1,11 @@
 // The rules in NOTES.md, in a caller's terms. Their claims don't use the model, so they check it
 // too. Nothing calls these functions.
-import ./tinysorts { BadOffsets, Carried, Destination, Line, NoSuchLine, SumTooLarge, WrongLength }
+import ./tinysorts {
+  BadOffsets, Carried, Destination, Line, NoSuchLine, StepTooSmall, SumTooLarge, Trace, WrongLength,
+}
 import ./src/line { sort_key }
 import ./src/model
+import ./src/rounding
 import ./src/tracing
 
 spec fn basket(lines: [Line], offsets: [Int], number: Int) -> List<Line> {
@@ -143,6 +146,74 @@ pub fn carrying_amounts(edit day: Day, amounts: [Int]) -> Carried
   tinysorts.normalize_traced(edit day.lines, edit day.offsets).carry_amounts(amounts)
 }
 
+spec fn distance(a: Int, b: Int) -> Int { max(a - b, b - a) }
+
+// Whether it's a multiple of the step, no multiple is nearer to the sum, and any that's as near is
+// closer to zero.
+spec fn is_nearest_multiple(amount: Int, sum: Int, step: Int) -> Bool {
+  step >= 1 and amount % step == 0 and every times: Int {
+    other = times * step
+    other == amount
+      or distance(amount, sum) < distance(other, sum)
+      or (distance(amount, sum) == distance(other, sum)
+        and distance(other, 0) < distance(amount, 0))
+  }
+}
+
+// The exact sum of a basket's amounts that were scanned with this product and price.
+spec fn Day.amount_like(self, wanted: Line, number: Int, amounts: [Int]) -> Int {
+  @scans(number, amounts).sum(scan => if is_match(scan.line, wanted) { scan.amount } else { 0 })
+}
+
+spec data Scan { line: Line, amount: Int }
+
+// A basket's lines, each with its amount.
+spec fn Day.scans(self, number: Int, amounts: [Int]) -> List<Scan> {
+  (start, end) = (@start(number), @start(number + 1))
+  if not (0 <= start <= end <= @lines.size and amounts.size == @lines.size) { return [] }
+  range_list(start, end).map(at => Scan { line: @lines[at], amount: amounts[at] })
+}
+
+// With a step, a basket still loses nothing. The first resulting line with a product and price
+// gets the multiple that's nearest to their exact sum, and any later one gets 0.
+pub fn carrying_rounded(edit day: Day, amounts: [Int], step: Int, number: Size, to: Size) -> Carried
+    fails BadOffsets | StepTooSmall | WrongLength | SumTooLarge {
+  claim if succeeds {
+    result.amounts.size == day.lines.size and result.leftovers.size == day.offsets.size
+  }
+
+  claim if succeeds and number < day.offsets.size {
+    day.sum_in(number, result.amounts) + result.leftovers[number]
+      == (old day).sum_in(number, amounts)
+  }
+
+  claim if succeeds and to < day.lines.size and day.has_match(to, number, day.lines[to]) {
+    if day.has_first_match(to, number, day.lines[to]) {
+      is_nearest_multiple(
+        result.amounts[to],
+        (old day).amount_like(day.lines[to], number, amounts),
+        step,
+      )
+    } else {
+      result.amounts[to] == 0
+    }
+  }
+
+  trace = tinysorts.normalize_traced(edit day.lines, edit day.offsets)
+  carried = trace.carry_rounded(amounts, step)
+  proof if to < day.lines.size and day.has_match(to, number, day.lines[to]) {
+    a_total_is_of_the_matches(trace, old day, day, amounts, number, to)
+    rounding_finds_the_nearest(trace.total(amounts, number, to), step)
+  }
+
+  carried
+}
+
+// A return is rounded by the same size as its sale, with the opposite sign.
+pub proof fn a_return_mirrors_its_sale(sum: Int, step: Int) {
+  claim rounding.rounded(-sum, step) == -rounding.rounded(sum, step)
+}
+
 // A resulting line gets the value of the first line in its basket that was scanned like it.
 pub fn carrying_values(edit day: Day, names: [Text], number: Size, to: Size) -> List<Text>
     fails BadOffsets | WrongLength {
@@ -204,4 +275,66 @@ proof fn contents_decide_the_normal_form(a: [Line], b: [Line]) {
 
 proof fn totals_agree(wanted: Line, lines: [Line]) {
   claim quantity_like(wanted, lines) == model.total(lines, sort_key(wanted))
+}
+
+proof fn rounding_finds_the_nearest(sum: Int, step: Int) {
+  require step >= 1
+  claim is_nearest_multiple(rounding.rounded(sum, step), sum, step)
+  claim sum != 0 or rounding.rounded(sum, step) == 0
+
+  rounding.is_within_half_a_step(sum, step)
+}
+
+spec fn is_trace_of(trace: Trace, scanned: Day, day: Day) -> Bool {
+  trace.records(
+    scanned.lines.map(one => sort_key(one)),
+    scanned.offsets + [scanned.lines.size],
+    day.lines,
+    day.offsets + [day.lines.size],
+  )
+}
+
+// Where a line like this one goes in a basket of the result, or -1 if it's cancelled.
+spec fn Day.place_of(self, wanted: Line, number: Int) -> Int {
+  tracing.place(sort_key(wanted), basket(@lines, @offsets, number), @start(number))
+}
+
+proof fn a_total_is_of_the_scans(
+  trace: Trace,
+  scanned: Day,
+  day: Day,
+  amounts: [Int],
+  number: Int,
+  to: Int,
+) {
+  require is_trace_of(trace, scanned, day),
+    amounts.size == scanned.lines.size,
+    0 <= number < day.offsets.size
+  claim trace.total(amounts, number, to)
+    == scanned.scans(number, amounts)
+      .sum(scan => if day.place_of(scan.line, number) == to { scan.amount } else { 0 })
+}
+
+proof fn a_total_is_of_the_matches(
+  trace: Trace,
+  scanned: Day,
+  day: Day,
+  amounts: [Int],
+  number: Int,
+  to: Int,
+) {
+  require is_trace_of(trace, scanned, day), amounts.size == scanned.lines.size
+  require 0 <= to < day.lines.size, day.has_match(to, number, day.lines[to])
+  claim trace.total(amounts, number, to)
+    == if day.has_first_match(to, number, day.lines[to]) {
+      scanned.amount_like(day.lines[to], number, amounts)
+    } else {
+      0
+    }
+
+  a_total_is_of_the_scans(trace, scanned, day, amounts, number, to)
+  prove every one: Line {
+    (day.place_of(one, number) == to)
+      == (day.has_first_match(to, number, day.lines[to]) and is_match(one, day.lines[to]))
+  }
 }

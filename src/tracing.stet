@@ -136,7 +136,7 @@ pub spec fn Trace.records(
 }
 
 // Where the first line with this key is, in a basket that begins at `start`.
-spec fn place(key: Int, basket: [Line], start: Int) -> Int {
+pub spec fn place(key: Int, basket: [Line], start: Int) -> Int {
   if basket.find_where(one => sort_key(one) == key) is some(rank) { start + rank } else { nowhere }
 }
 
