@@ -3,6 +3,7 @@
 import ./tinysorts {
   BadOffsets, Carried, Destination, Line, NoSuchLine, StepTooSmall, SumTooLarge, Trace, WrongLength,
 }
+import ./src/layout
 import ./src/line { sort_key }
 import ./src/model
 import ./src/rounding
@@ -214,6 +215,79 @@ pub proof fn a_return_mirrors_its_sale(sum: Int, step: Int) {
   claim rounding.rounded(-sum, step) == -rounding.rounded(sum, step)
 }
 
+// Whether each basket has the same lines with the same amounts in both, in any order.
+spec fn are_reordered(a: Day, a_amounts: [Int], b: Day, b_amounts: [Int]) -> Bool {
+  a.offsets == b.offsets
+    and a.lines.size == b.lines.size == a_amounts.size == b_amounts.size
+    and every number in 0..a.offsets.size {
+      is_permutation(a.scans(number, a_amounts), b.scans(number, b_amounts))
+    }
+}
+
+type Outcome = carried(Carried) | too_large(Size)
+
+fn outcome(trace: Trace, amounts: [Int], step: Int) -> Outcome {
+  claim if succeeds { is_outcome(result, trace, amounts, step) }
+
+  carried = trace.carry_rounded(amounts, step) catch SumTooLarge { basket: number } {
+    return :too_large(number)
+  }
+
+  :carried(carried)
+}
+
+spec fn is_outcome(answer: Outcome, trace: Trace, amounts: [Int], step: Int) -> Bool {
+  match answer {
+    :carried(carried) => trace.is_carried(carried, amounts, step)
+    :too_large(number) => trace.is_first_too_large(number, amounts, step)
+  }
+}
+
+// The order of scanning never changes an answer, or which basket is too large. The other refusals
+// depend only on the offsets, the step and the lengths.
+pub fn scanning_in_two_orders(
+  edit a: Day,
+  a_amounts: [Int],
+  edit b: Day,
+  b_amounts: [Int],
+  step: Int,
+) -> Bool fails BadOffsets | StepTooSmall | WrongLength {
+  claim if succeeds and are_reordered(old a, a_amounts, old b, b_amounts) { result }
+
+  a_trace = tinysorts.normalize_traced(edit a.lines, edit a.offsets)
+  b_trace = tinysorts.normalize_traced(edit b.lines, edit b.offsets)
+  (one, other) = (outcome(a_trace, a_amounts, step), outcome(b_trace, b_amounts, step))
+  proof if are_reordered(old a, a_amounts, old b, b_amounts) {
+    prove every number in 0..a.offsets.size {
+      basket(a.lines, a.offsets, number) == basket(b.lines, b.offsets, number)
+    } by {
+      reordering_keeps_the_normal_form(old a, a_amounts, old b, b_amounts, number)
+    }
+
+    baskets_decide_the_offsets(a, b, a.offsets.size)
+    prove every number in 0..a.offsets.size {
+      every to in -1..a.lines.size {
+        a_trace.total(a_amounts, number, to) == b_trace.total(b_amounts, number, to)
+      }
+    } by {
+      a_total_is_of_the_scans(a_trace, old a, a, a_amounts, number, to)
+      a_total_is_of_the_scans(b_trace, old b, b, b_amounts, number, to)
+      permutation_sum(
+        (old a).scans(number, a_amounts),
+        (old b).scans(number, b_amounts),
+        scan => if a.place_of(scan.line, number) == to { scan.amount } else { 0 },
+      )
+    }
+
+    tracing.totals_decide_what_fits(a_trace, a_amounts, b_trace, b_amounts, step)
+    if one is :carried(x) and other is :carried(y) {
+      tracing.totals_decide_what_is_carried(a_trace, a_amounts, x, b_trace, b_amounts, y, step)
+    }
+  }
+
+  one == other
+}
+
 // A resulting line gets the value of the first line in its basket that was scanned like it.
 pub fn carrying_values(edit day: Day, names: [Text], number: Size, to: Size) -> List<Text>
     fails BadOffsets | WrongLength {
@@ -337,4 +411,38 @@ proof fn a_total_is_of_the_matches(
     (day.place_of(one, number) == to)
       == (day.has_first_match(to, number, day.lines[to]) and is_match(one, day.lines[to]))
   }
+}
+
+proof fn reordering_keeps_the_normal_form(
+  a: Day,
+  a_amounts: [Int],
+  b: Day,
+  b_amounts: [Int],
+  number: Int,
+) {
+  require are_reordered(a, a_amounts, b, b_amounts), 0 <= number < a.offsets.size
+  claim model.normal_form(basket(a.lines, a.offsets, number))
+    == model.normal_form(basket(b.lines, b.offsets, number))
+
+  prove basket(a.lines, a.offsets, number) == a.scans(number, a_amounts).map(scan => scan.line)
+  prove basket(b.lines, b.offsets, number) == b.scans(number, b_amounts).map(scan => scan.line)
+
+  permutation_map(a.scans(number, a_amounts), b.scans(number, b_amounts), scan => scan.line)
+  contents_decide_the_normal_form(
+    basket(a.lines, a.offsets, number),
+    basket(b.lines, b.offsets, number),
+  )
+}
+
+proof fn baskets_decide_the_offsets(a: Day, b: Day, count: Int) {
+  require layout.is_valid(a.offsets, a.lines.size), layout.is_valid(b.offsets, b.lines.size)
+  require 0 <= count <= a.offsets.size == b.offsets.size
+  require every number in 0..a.offsets.size {
+    basket(a.lines, a.offsets, number) == basket(b.lines, b.offsets, number)
+  }
+
+  decreases count
+  claim every number in 0..=count { a.start(number) == b.start(number) }
+
+  if count > 0 { baskets_decide_the_offsets(a, b, count - 1) }
 }

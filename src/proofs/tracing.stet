@@ -147,6 +147,91 @@ proof fn baskets_add_up(trace: Trace, sums: [Int], amounts: [Int], step: Int) {
   }
 }
 
+spec fn have_same_totals(a: Trace, a_amounts: [Int], b: Trace, b_amounts: [Int]) -> Bool {
+  a.resulting_bounds == b.resulting_bounds and every basket in 0..a.resulting_bounds.size - 1 {
+    every to in nowhere..(a.resulting_bounds.last() else 0) {
+      a.total(a_amounts, basket, to) == b.total(b_amounts, basket, to)
+    }
+  }
+}
+
+pub proof fn totals_decide_what_is_carried(
+  a: Trace,
+  a_amounts: [Int],
+  one: Carried,
+  b: Trace,
+  b_amounts: [Int],
+  other: Carried,
+  step: Int,
+) {
+  require have_same_totals(a, a_amounts, b, b_amounts)
+  require a.is_carried(one, a_amounts, step), b.is_carried(other, b_amounts, step)
+  claim one == other
+
+  totals_decide_what_fits(a, a_amounts, b, b_amounts, step)
+  parts_decide_the_whole(
+    one.amounts,
+    other.amounts,
+    a.resulting_bounds,
+    a.resulting_bounds.size - 1,
+  )
+}
+
+proof fn parts_decide_the_whole(a: [Int], b: [Int], bounds: [Int], count: Int) {
+  require cut_up(bounds, a.size), a.size == b.size, 0 <= count < bounds.size
+  require every basket in 0..count {
+    every at in bounds[basket]..bounds[basket + 1] { a[at] == b[at] }
+  }
+
+  decreases count
+  claim every at in 0..bounds[count] { a[at] == b[at] }
+
+  if count > 0 { parts_decide_the_whole(a, b, bounds, count - 1) }
+}
+
+pub proof fn totals_decide_what_fits(
+  a: Trace,
+  a_amounts: [Int],
+  b: Trace,
+  b_amounts: [Int],
+  step: Int,
+) {
+  require have_same_totals(a, a_amounts, b, b_amounts)
+  claim every basket in 0..a.resulting_bounds.size - 1 {
+    a.leftover(a_amounts, basket, step) == b.leftover(b_amounts, basket, step)
+      and a.fits(a_amounts, basket, step) == b.fits(b_amounts, basket, step)
+  } by {
+    totals_decide_the_leftover(
+      part_of(a.destinations, a.scanned_bounds, basket),
+      part_of(a_amounts, a.scanned_bounds, basket),
+      part_of(b.destinations, b.scanned_bounds, basket),
+      part_of(b_amounts, b.scanned_bounds, basket),
+      a.resulting_bounds[basket],
+      a.resulting_bounds[basket + 1],
+      step,
+    )
+  }
+}
+
+proof fn totals_decide_the_leftover(
+  a: [Int],
+  a_amounts: [Int],
+  b: [Int],
+  b_amounts: [Int],
+  start: Int,
+  end: Int,
+  step: Int,
+) {
+  require 0 <= start <= end,
+    every to in nowhere..end { sum_at(to, a, a_amounts) == sum_at(to, b, b_amounts) }
+  decreases end
+  claim left_over(a, a_amounts, start, end, step) == left_over(b, b_amounts, start, end, step)
+
+  if start < end {
+    totals_decide_the_leftover(a, a_amounts, b, b_amounts, start, end - 1, step)
+  }
+}
+
 // The nearest line that anything went to has the same key, so the source is that key's first.
 proof fn sources_match(keys: [Int], basket: [Line], start: Int, destinations: [Int], rank: Int) {
   require start >= 0, 0 <= rank < basket.size, is_in_order(basket), keys.has(sort_key(basket[rank]))
