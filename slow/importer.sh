@@ -9,7 +9,7 @@ stet new "$scratch/till" tool empty
 cd "$scratch/till"
 stet add "$package" checkout/tinysorts
 rm -f src/main.tests
-for demo in main taxes; do
+for demo in main taxes cents; do
   printf 'must terminate\n\n' > src/main.stet
   sed 's#^import tinysorts#import checkout/tinysorts#' "$package/demo/$demo.stet" >> src/main.stet
   stet prove
