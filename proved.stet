@@ -355,8 +355,6 @@ proof fn rounding_finds_the_nearest(sum: Int, step: Int) {
   require step >= 1
   claim is_nearest_multiple(rounding.rounded(sum, step), sum, step)
   claim sum != 0 or rounding.rounded(sum, step) == 0
-
-  rounding.is_within_half_a_step(sum, step)
 }
 
 spec fn is_trace_of(trace: Trace, scanned: Day, day: Day) -> Bool {

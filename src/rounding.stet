@@ -22,12 +22,3 @@ pub inline fn to_step(amount: Int, step: Step) -> Int? {
   if step == 1 { return amount }  // Carrying without a step shouldn't pay for a division.
   (try amount.mul_div(1, step, :half_up)).checked_mul(step)
 }
-
-pub proof fn is_within_half_a_step(sum: Int, step: Int) {
-  require step >= 1
-
-  spec added = rounded(sum, step) - sum
-
-  claim rounded(sum, step) % step == 0
-  claim if sum >= 0 { -step < 2 * added <= step } else { -step <= 2 * added < step }
-}
