@@ -63,18 +63,22 @@ fn main() {
 
 - `destination(position)` says where a scanned line went: to the first resulting line in its basket with its product and price, or `:cancelled` if their total was zero. Positions count from 0 over the whole flat list.
 - `carry_amounts` gives each resulting line the exact sum of the amounts that went there, or 0 if none did. It also gives each offset a leftover, the sum over that basket's cancelled lines.
+- `carry_rounded` also rounds those sums, as [shown below](#rounding-to-a-step).
 - `carry_values` takes values of any type that can be copied. Each resulting line gets that of the first line scanned in its basket with its product and price.
 - One trace serves any number of lists, and only reads them. It stays good whatever you do with the lines and offsets.
 
 | Failure | When |
 |-|-|
+| `StepTooSmall { step }` | The step given to `carry_rounded` is below 1. |
 | `WrongLength { expected, given }` | A list doesn't have one item for each scanned line. |
-| `SumTooLarge { basket }` | A final sum or leftover doesn't fit an Int. It names the first such basket. |
+| `SumTooLarge { basket }` | A final sum or leftover doesn't fit an Int. With a step, a line's sum has to fit both before and after rounding. It names the first such basket. |
 | `NoSuchLine { position }` | A position is outside the scanned lines. |
+
+A call looks for its failures in that order.
 
 A trace takes 8 bytes for each scanned line and 16 for each offset, which is **536 MB** for a day of 57 million lines in 5 million baskets. While a call runs, it takes this too, beyond its result and the sort's own scratch space:
 - `normalize_traced`: 8 bytes for each resulting line of the baskets that it's working on.
-- `carry_amounts`: 16 for each of those lines, and for each offset.
+- `carry_amounts` or `carry_rounded`: 16 for each of those lines, and for each offset.
 - `carry_values`: 8 for every resulting line, or 356 MB on that day.
 
 `stet build bench/traces.stet -o tmp/traces && tmp/traces` times that day. These are from a shared 2.1 GHz Xeon, where a busy run took up to half as long again.
@@ -84,7 +88,33 @@ A trace takes 8 bytes for each scanned line and 16 for each offset, which is **5
 | with a trace | **0.45 s** | 0.73 s | 1.4 s |
 | by hand, with a binary search for each line of a copy | **1.1 s** | 1.1 s | 1.3 s |
 
-By hand with `find_where` instead took 3.7 s in a busy run. On four cores, each further list takes 0.15 s for amounts, or 0.22 s for times. The first list's gain over a binary search comes from sharing the baskets among the cores. Each basket is traced on one core, and slowly if it's far larger than the cache: a single one of 40 million different lines took 26 s.
+By hand with `find_where` instead took 3.7 s in a busy run. On four cores, each further list takes 0.15 s for amounts, 0.19 s for rounded ones, or 0.22 s for times. The first list's gain over a binary search comes from sharing the baskets among the cores. Each basket is traced on one core, and slowly if it's far larger than the cache: a single one of 40 million different lines took 26 s.
+
+## Rounding to a step
+`carry_rounded` adds amounts up as `carry_amounts` does, and then rounds each resulting line's sum once, to the nearest multiple of a step. A sum that's exactly halfway goes away from zero.
+
+```stet
+import checkout/tinysorts { Line }
+
+fn main() {
+  var lines: List<Line> = [
+    Line { product: 40, price: 250, quantity: 1 },
+    Line { product: 12, price: 95, quantity: 1 },
+    Line { product: 40, price: 250, quantity: 1 },
+  ]
+
+  var offsets = [0]
+  taxes = [2040, 745, 2040]  // In hundredths of a cent.
+
+  trace = tinysorts.normalize_traced(edit lines, edit offsets)
+  tax = trace.carry_rounded(taxes, step: 100)
+  Console.print("{tax.amounts}")    // [700, 4100], from 745 and 4080
+  Console.print("{tax.leftovers}")  // [25], since 4825 was scanned and 4800 is on the lines
+}
+```
+
+- The step can be any Int of 1 or more, and amounts keep their unit. A step of 1 gives the same answers as `carry_amounts`.
+- A leftover isn't rounded. It's the sum over the basket's cancelled lines, **plus whatever rounding took from its lines, less whatever it added**. So a basket's amounts and its leftover still add up to exactly what was scanned. For the cancelled lines alone, use `carry_amounts`.
 
 ## How it works
 Each core takes a stretch of about 12,000 lines, and finishes with it while it's in the cache. It packs each line into one 64-bit key, sorts and combines the keys, and closes the gaps. Those results are written back while the next stretches are being sorted, since only then are their places known. src/waves.stet shares out the stretches, and src/narrow.stet handles one.
@@ -129,12 +159,15 @@ These are proved of `normalize` itself, for every input, whether a basket goes a
 These are proved of `normalize_traced` and its trace:
 - It leaves the same lines and offsets as `normalize`. It refuses the same offsets, names a first fault, and then changes nothing.
 - A scanned line is traced to the first line of its own basket with its product and price, and is cancelled only if there's none.
-- Each carried amount and leftover is the exact sum of what went there. A basket's carried amounts and its leftover add up to what its scanned lines had.
+- Without a step, each carried amount and leftover is the exact sum of what went there.
+- With a step, each amount is the multiple that's nearest to that sum, or the further from zero of two that are as near. Opposite sums, such as a sale's and its return's, are rounded to opposite amounts.
+- Either way, a basket's carried amounts and its leftover add up to what its scanned lines had.
+- The order in which a basket was scanned never changes what `carry_rounded` returns, or why it refuses.
 - Each carried value is that of the first line scanned in its basket with its product and price. This is proved for texts, and other types use the same code.
-- A position or a list is refused exactly when the table of failures says, and with the right numbers.
+- A position, a step or a list is refused exactly when the table of failures says, and with the right numbers.
 - None of these calls panics, and sorting and carrying always end.
 
-To review that, read the claims in tinysorts.stet and proved.stet, and those on a trace's three methods in src/tracing.stet. The first file says that bad offsets, which src/layout.stet defines, are refused, and that each basket becomes its normal form, which src/model.stet defines. The second derives the rules about a basket's lines and their trace, and states them without the model. The other claims, and the lemmas in src/proofs/, are steps on the way. To prove that the networks sort, the build tries each of their merges on zeros and ones.
+To review that, read the claims in tinysorts.stet and proved.stet, and those on a trace's four public methods in src/tracing.stet. The first file says that bad offsets, which src/layout.stet defines, are refused, and that each basket becomes its normal form, which src/model.stet defines. The second derives the rules about a basket's lines and their trace, and states them without the model. The other claims, and the lemmas in src/proofs/, are steps on the way. To prove that the networks sort, the build tries each of their merges on zeros and ones.
 
 The proofs stop at the source. They take the compiler and std as given, including that a parallel loop has the result of a plain one. They say nothing about time, or about running out of memory.
 
