@@ -1,0 +1,18 @@
+# Reviews
+
+## 2027-01-08, of 75a942d (rounding to a step)
+**No bug found.** Lines below are (product, price, quantity), and M is 9223372036854775807.
+
+### What I tried
+- About 106,000 random calls, of 26 million lines in all, from a built program that imports the package, against a separate model with unbounded integers. Each ran with and without AVX-512, on 1, 3 and 4 cores. Every line, offset, destination, carried value, amount, leftover and refusal agreed.
+- Those had baskets on both sides of the size limits (24, 256, 512 and 12,288), empty ones, voids, totals too large for a line, values at the edge of a key, and bad offsets. They also had steps from 1 to M, sums at and beside halfway, huge amounts that cancel, bad steps and wrong lengths.
+- 57 million lines in 1 to 57 million baskets: nearly all different, all alike, cancelling, and all of the largest quantity. Also 57 million empty baskets, and a million tiny calls. Rounding took under 2 s on any of them. Only the case in question 3 was slow.
+- Several calls at once from a parallel loop, one trace shared among threads, and carrying texts, bytes, Bools, floats, large arrays, empty records and shared lists.
+- The README's three examples, in an importer that says `must terminate` and `must only panic explicitly`, and its advice on `claim never panics`. All hold.
+- Peak memory for a trace and for carrying matches the README. Carrying without a step is within this machine's noise of its speed before the ticket.
+
+### For the owner to decide
+README.md or NOTES.md already names each of these.
+1. **Should a leftover include the difference from rounding?** It does, so a basket still adds up, but that can hide the tax left by a void. Lines (7, 199, 1), (7, 199, -1), (3, 50, 2) with amounts 1642, -1675, 833 leave -33 with step 1, and 0 with step 100. A basket with no void can have a leftover too: a lone 149 with step 100 leaves 49. `carry_amounts` still gives the cancelled lines alone.
+2. **May a sale be refused when its return isn't?** With step 2, a lone amount of M is refused, while -M carries -2^63 and leaves 1. That follows the ticket's rule on what fits, and only happens when a sum rounds to exactly 2^63 in size.
+3. **Does one huge basket need a faster trace?** On a single basket of random products, `normalize_traced` took 29 s for 40 million lines, and 45 s for 57 million. The same 57 million took 1.9 s in 4,600 baskets, and 0.3 s in baskets of ten.
