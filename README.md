@@ -150,22 +150,25 @@ bench/main.stet times other shapes against calling `sort_by` on each basket and 
 ## What's proved, and what's tested
 These are proved of `normalize` itself, for every input, whether a basket goes as packed keys or as whole lines:
 - A call ends, and doesn't panic. The build keeps some checks of indexes and sums, but none of them can fail.
-- It's refused exactly when its offsets are bad, and a refusal changes nothing. It names a real fault, and no earlier offset has one.
+- It's refused exactly when its offsets are bad, and a refusal changes nothing. It reports the first fault in them.
 - Otherwise the new offsets describe the new lines, with no gaps, and every basket keeps its place. None grows, so an empty one stays empty.
 - Each basket keeps its own total quantity of each product at each price.
-- Each basket comes out in order of product and then price, with no line of quantity 0. A product and price repeat only after a line that's full.
-- Baskets with the same totals end up with equal lines, even in different calls.
+- Each basket comes out in order of product and then price, with no line of quantity 0. A product and price repeat only if their total is too large for one line.
+- Baskets with the same quantity of each product at each price end up with equal lines, even in different calls.
 
 These are proved of `normalize_traced` and its trace:
-- It leaves the same lines and offsets as `normalize`. It refuses the same offsets, names a first fault, and then changes nothing.
+- It leaves the same lines and offsets as `normalize`. It refuses the same offsets, reporting their first fault and changing nothing.
 - A scanned line is traced to the first line of its own basket with its product and price, and is cancelled only if there's none.
 - Without a step, each carried amount and leftover is the exact sum of what went there.
-- With a step, each amount is the multiple that's nearest to that sum, or the further from zero of two that are as near. Opposite sums, such as a sale's and its return's, are rounded to opposite amounts.
-- Either way, a basket's carried amounts and its leftover add up to what its scanned lines had.
+- With a step, each amount is the multiple that's nearest to that sum, or the further from zero of two that are as near.
+- Opposite sums, such as a sale's and its return's, are rounded to opposite amounts, as long as neither is refused. A sum that rounds to 2^63 is refused, though its opposite fits.
+- With or without a step, a basket's carried amounts and its leftover add up to what its scanned lines had. The leftover takes up any rounding.
 - The order in which a basket was scanned never changes what `carry_rounded` returns, or why it refuses.
-- Each carried value is that of the first line scanned in its basket with its product and price. This is proved for texts, and other types use the same code.
-- A position, a step or a list is refused exactly when the table of failures says, and with the right numbers.
+- Each carried value is that of the first line scanned in its basket with its product and price.
+- A position, a step or a list is refused exactly when the table of failures says, and the failure gives the right position, step, lengths or basket.
 - None of these calls panics, and sorting and carrying always end.
+
+For `carry_values`, these rules are proved for texts. Other types use the same code.
 
 To review that, read the claims in tinysorts.stet and proved.stet, and those on a trace's four public methods in src/tracing.stet. The first file says that bad offsets, which src/layout.stet defines, are refused, and that each basket becomes its normal form, which src/model.stet defines. The second derives the rules about a basket's lines and their trace, and states them without the model. The other claims, and the lemmas in src/proofs/, are steps on the way. To prove that the networks sort, the build tries each of their merges on zeros and ones.
 
