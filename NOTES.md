@@ -1,7 +1,7 @@
 # Notes
 
 ## Open questions about the spec
-- Should a leftover include what rounding added or took away? The ticket on steps doesn't say where that goes, and in each of its cases it comes to 0. Dropping it would break rule 7, so it goes into the basket's leftover: a lone 149 with a step of 100 carries 100, and leaves 49. Carrying without a step still gives the sum over the cancelled lines alone.
+None.
 
 ## Rules that must always hold
 1. No line crosses into another basket.

@@ -208,6 +208,19 @@ test "what rounding adds or takes away goes into its own basket's leftover" {
     == Carried { amounts: [0, 15], leftovers: [-3, 1, 0] }
 }
 
+test "rounding can use up what a void left over, and carrying without a step still shows it" {
+  trace = traced([basket_of([(7, 199, 1), (7, 199, -1), (3, 50, 2)])]).trace
+  taxes = [1642, -1675, 833]
+  expect trace.carry_amounts(taxes) == Carried { amounts: [833], leftovers: [-33] }
+  expect trace.carry_rounded(taxes, 100) == Carried { amounts: [800], leftovers: [0] }
+}
+
+test "a sum that rounds to 2^63 is refused, though its opposite is carried" {
+  trace = traced([[line_of(1, 1, 1)]]).trace
+  expect trace.carry_rounded([most], 2) fails SumTooLarge { basket: 0 }
+  expect trace.carry_rounded([-most], 2) == Carried { amounts: [least], leftovers: [1] }
+}
+
 test "a total that takes several lines is rounded on the first" {
   Sorted { flat, trace } = traced([basket_of([(9, 1, i32.max_value()), (2, 1, 1), (9, 1, 5)])])
   expect flat.lines == basket_of([(2, 1, 1), (9, 1, i32.max_value()), (9, 1, 5)])
