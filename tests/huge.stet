@@ -1,0 +1,111 @@
+// Traces huge baskets in a built copy of the package. It exits with 1 if an answer is wrong, or if
+// a traced sort takes over four times as long as a plain one. test/huge.sh runs it.
+import tinysorts { Carried, Line, Trace }
+
+const max_slowdown = 4
+
+// Other scripts share the machine, so one round's times can be far off.
+const max_rounds = 4
+
+data Flat { lines: List<Line>, offsets: List<Int> }
+data Wrong { what: Text }
+
+Wrong is Shown {
+  fn text(self) -> Text { @what }
+}
+
+fn check(what: Str, is_right: Bool) {
+  if not is_right { fail Wrong { what: "wrong {what}" } }
+}
+
+fn line_of(product: Int, price: Int, quantity: Int) -> Line {
+  Line { product: u32(product), price: i32(price), quantity: i32(quantity) }
+}
+
+// Sorts with a trace, and fails unless that keeps up with a plain sort and has its answer.
+fn sort_in_time(name: Str, scanned: Flat) -> (Flat, Trace) {
+  for _ in 0..max_rounds {
+    var plain = copy scanned, traced = copy scanned
+    start = Clock.monotonic()
+    tinysorts.normalize(edit plain.lines, edit plain.offsets)
+    between = Clock.monotonic()
+    trace = tinysorts.normalize_traced(edit traced.lines, edit traced.offsets)
+    (plain_time, traced_time) = (between - start, Clock.monotonic() - between)
+    Console.print("{name}: {plain_time.ms()} ms plain, {traced_time.ms()} ms traced")
+    check("lines or offsets for {name}", traced == plain)
+    if traced_time <= plain_time * max_slowdown { return (traced, trace) }
+  }
+
+  fail Wrong { what: "tracing {name} is too slow" }
+}
+
+fn check_destinations(trace: Trace, count: Size, expected: fn(Int) -> tinysorts.Destination) {
+  for at in 0..count {
+    if trace.destination(at) != expected(at) { fail Wrong { what: "line {at} went astray" } }
+  }
+}
+
+const ten_million = 10_000_000
+
+fn shuffled(at: Int) -> Int { at * 6_180_339 % ten_million }
+
+fn spread_products() {
+  lines = List.filled_by(ten_million, at => line_of(400 * shuffled(at), 100, 1))
+  (sorted, trace) = sort_in_time("spread products", Flat { lines, offsets: [0] })
+  check("lines", sorted.lines == List.filled_by(ten_million, at => line_of(400 * at, 100, 1)))
+  check_destinations(trace, ten_million, at => :line(shuffled(at)))
+}
+
+fn bunched_products() {
+  var lines = List.filled_by(ten_million, at => line_of(7, shuffled(at), 1))
+  lines.push(line_of(4_294_967_295, 0, 1))
+  (_, trace) = sort_in_time("bunched products", Flat { lines, offsets: [0] })
+  check_destinations(trace, ten_million + 1, at => {
+    :line(if at < ten_million { shuffled(at) } else { at })
+  })
+}
+
+// After a small basket, a million products are each scanned three times. The even ones cancel, and
+// each odd one's total takes two lines.
+fn voids_and_split_totals() {
+  million = 1_000_000
+  var lines: List<Line> = [line_of(40, 250, 1), line_of(12, 95, 1), line_of(40, 250, 2)]
+  for at in 0..3 * million {
+    product = at * 618_033 % million
+    last_quantity = if product % 2 == 0 { -2 } else { 2_147_483_647 }
+    lines.push(line_of(product, 5, if at < 2 * million { 1 } else { last_quantity }))
+  }
+
+  var expected: List<Line> = [line_of(12, 95, 1), line_of(40, 250, 3)]
+  for product in 1..million by 2 {
+    expected.extend([line_of(product, 5, 2_147_483_647), line_of(product, 5, 2)])
+  }
+
+  (sorted, trace) = sort_in_time("voids", Flat { lines: copy lines, offsets: [0, 3, lines.size] })
+  check("lines", sorted == Flat { lines: expected, offsets: [0, 2, 1_000_002] })
+  check_destinations(trace, lines.size, at => {
+    if at < 3 { return :line([1, 0, 1][at]) }
+    if lines[at].product % 2 == 0 { :cancelled } else { :line(lines[at].product + 1) }
+  })
+
+  ones = List.filled(lines.size, 1)
+  sums = [1, 2] + List.filled_by(million, at => [3, 0][at % 2])
+  rounded = [2, 2] + List.filled_by(million, at => [4, 0][at % 2])
+  check(
+    "sums",
+    trace.carry_amounts(ones) == Carried { amounts: sums, leftovers: [0, 1_500_000, 0] },
+  )
+  check(
+    "rounded sums",
+    trace.carry_rounded(ones, 2) == Carried { amounts: rounded, leftovers: [-1, million, 0] },
+  )
+
+  positions = trace.carry_values(List.filled_by(lines.size, at => at))
+  check("values", positions[618_034] == 4 and positions[618_035] == 4)
+}
+
+fn main() {
+  voids_and_split_totals()
+  spread_products()
+  bunched_products()
+}
