@@ -1,5 +1,6 @@
 // Traces huge baskets in a built copy of the package. It exits with 1 if an answer is wrong, or if
 // a traced sort takes over four times as long as a plain one. test/huge.sh runs it.
+import random { Rng }
 import tinysorts { Carried, Line, Trace }
 
 const max_slowdown = 4
@@ -104,7 +105,50 @@ fn voids_and_split_totals() {
   check("values", positions[618_034] == 4 and positions[618_035] == 4)
 }
 
+// How a huge basket's products and prices are spread over their ranges.
+type Spread = evenly | in_clumps | over_magnitudes | by_price | few_products
+
+fn any_line(edit rng: Rng, spread: Spread) -> Line {
+  quantity = rng.between(-1, 2)
+  match spread {
+    :evenly => line_of(rng.below(1 << 22), 100, quantity)
+    :in_clumps => line_of((rng.below(4) << 30) + rng.below(1 << 20), 100, quantity)
+    :over_magnitudes => line_of(rng.below(1 << rng.between(16, 32)), 100, quantity)
+    :by_price => line_of(7, rng.between(-(1 << 21), 1 << 21), quantity)
+    :few_products => line_of(rng.below(2000), 100, quantity)
+  }
+}
+
+// Whatever is in a huge basket, and whatever lies around it, its trace has to keep up.
+fn drawn_basket(edit rng: Rng, spread: Spread, neighbors: Size) {
+  var scanned = Flat { lines: [], offsets: [] }
+  huge = rng.below(neighbors + 1)
+  for basket in 0..=neighbors {
+    scanned.offsets.push(scanned.lines.size)
+    size = if basket == huge { rng.between(3_000_000, 5_000_000) } else { rng.below(20) }
+    for _ in 0..size { scanned.lines.push(any_line(edit rng, spread)) }
+  }
+
+  (sorted, trace) = sort_in_time("{spread} among {neighbors} baskets", scanned)
+
+  // No total here takes two lines, so each line gets its own total, and what's cancelled adds to 0.
+  expected = Carried {
+    amounts: sorted.lines.map(line => Int(line.quantity)),
+    leftovers: List.filled(neighbors + 1, 0),
+  }
+
+  check("totals", trace.carry_amounts(scanned.lines.map(line => Int(line.quantity))) == expected)
+  check("items", trace.carry_values(scanned.lines.map(item)) == sorted.lines.map(item))
+}
+
+fn item(line: Line) -> (u32, i32) { (line.product, line.price) }
+
 fn main() {
+  var rng = random.new(1)
+  for spread in Spread.all {
+    for neighbors in [0, 100_000] { drawn_basket(edit rng, spread, neighbors) }
+  }
+
   voids_and_split_totals()
   spread_products()
   bunched_products()
