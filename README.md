@@ -88,7 +88,9 @@ A trace takes 8 bytes for each scanned line and 16 for each offset, which is **5
 | with a trace | **0.45 s** | 0.73 s | 1.4 s |
 | by hand, with a binary search for each line of a copy | **1.1 s** | 1.1 s | 1.3 s |
 
-By hand with `find_where` instead took 3.7 s in a busy run. On four cores, each further list takes 0.15 s for amounts, 0.19 s for rounded ones, or 0.22 s for times. The first list's gain over a binary search comes from sharing the baskets among the cores. Each basket is traced on one core, and slowly if it's far larger than the cache: a single one of 40 million different lines took 26 s.
+By hand with `find_where` instead took 3.7 s in a busy run. On four cores, each further list takes 0.15 s for amounts, 0.19 s for rounded ones, or 0.22 s for times. The first list's gain over a binary search comes from sharing the baskets among the cores.
+
+A basket of over 12,288 lines is sorted on one core, but traced on all of them. With a trace, a single basket of 10 or 40 million lines took up to twice as long as without, whether its products were spread out or bunched together.
 
 ## Rounding to a step
 `carry_rounded` adds amounts up as `carry_amounts` does, and then rounds each resulting line's sum once, to the nearest multiple of a step. A sum that's exactly halfway goes away from zero.
@@ -128,7 +130,7 @@ Each core takes a stretch of about 12,000 lines, and finishes with it while it's
 
 src/wide.stet sorts whole lines instead of keys, by networks, merges or radix passes. It takes those longest baskets, any whose values or totals don't fit a key, and all of a small call.
 
-The sort knows nothing of traces. src/tracing.stet saves each line's product and price beforehand, and then looks them up in the sorted basket.
+The sort knows nothing of traces. src/tracing.stet saves each line's product and price beforehand, and then looks them up in the sorted basket. In a basket of over 12,288 lines, each core runs 64 binary searches in step, so that their waits for memory overlap.
 
 ## Speed
 `stet build bench/week.stet -o tmp/week && tmp/week` times a week of a chain's checkouts, with 5 million baskets and 57 million lines in each day's call. On a shared 2.7 GHz Xeon with four cores, a day takes about 65 ms. It takes 200 ms on one core, or 150 ms on four without AVX-512.

@@ -32,6 +32,13 @@ pub spec fn is_sorted_into(keys: [Int], key_bounds: [Int], lines: [Line], bounds
     }
 }
 
+// Whether the key's first match, if it has one, is among the `width` items from `rank` on.
+spec fn brackets(rank: Int, width: Int, key: Int, sorted: [Int]) -> Bool {
+  0 <= rank < rank + width <= sorted.size
+    and (rank == 0 or sorted[rank - 1] < key)
+    and (rank + width == sorted.size or key <= sorted[rank + width - 1])
+}
+
 spec fn Trace.has_sources(self, sources: [Int], basket: Int) -> Bool {
   0 <= basket < @resulting_bounds.size - 1
     and every to in @resulting_bounds[basket]..@resulting_bounds[basket + 1] {
