@@ -79,7 +79,7 @@ A call looks for its failures in that order.
 A trace takes 8 bytes for each scanned line and 16 for each offset, which is **536 MB** for a day of 57 million lines in 5 million baskets. While a call runs, it takes this too, beyond its result and the sort's own scratch space:
 - `normalize_traced`: 8 bytes for each resulting line of the baskets that it's working on.
 - `carry_amounts` or `carry_rounded`: 16 for each of those lines, and for each offset.
-- `carry_values`: 8 for every resulting line, or 356 MB on that day.
+- `carry_values`: 8 for each resulting line of a basket that had over 12,288 lines, and none for other baskets. It also takes about 3 MB, and room for up to 800,000 values, whatever their type. That comes to **10 MB** on that day for Ints or Moments, or 83 MB for records of 100 bytes. What a value owns, such as a text's characters, is only copied once, into the result.
 
 `stet build bench/traces.stet -o tmp/traces && tmp/traces` times that day. These are from a shared 2.1 GHz Xeon, where a busy run took up to half as long again.
 
@@ -88,7 +88,7 @@ A trace takes 8 bytes for each scanned line and 16 for each offset, which is **5
 | with a trace | **0.45 s** | 0.73 s | 1.4 s |
 | by hand, with a binary search for each line of a copy | **1.1 s** | 1.1 s | 1.3 s |
 
-By hand with `find_where` instead took 3.7 s in a busy run. On four cores, each further list takes 0.15 s for amounts, 0.19 s for rounded ones, or 0.22 s for times. The first list's gain over a binary search comes from sharing the baskets among the cores.
+By hand with `find_where` instead took 3.7 s in a busy run. On four cores, each further list takes 0.15 s for amounts, 0.19 s for rounded ones, or 0.18 s for times. The first list's gain over a binary search comes from sharing the baskets among the cores.
 
 A basket of over 12,288 lines is sorted on one core, but traced on all of them. With a trace, a single basket of 10 or 40 million lines took up to twice as long as without, whether its products were spread out or bunched together.
 
@@ -130,7 +130,7 @@ Each core takes a stretch of about 12,000 lines, and finishes with it while it's
 
 src/wide.stet sorts whole lines instead of keys, by networks, merges or radix passes. It takes those longest baskets, any whose values or totals don't fit a key, and all of a small call.
 
-The sort knows nothing of traces. src/tracing.stet saves each line's product and price beforehand, and then looks them up in the sorted basket. In a basket of over 12,288 lines, each core runs 64 binary searches in step, so that their waits for memory overlap.
+The sort knows nothing of traces. src/tracing.stet saves each line's product and price beforehand, and then looks them up in the sorted basket. In a basket of over 12,288 lines, each core runs 64 binary searches in step, so that their waits for memory overlap. Values are carried a wave of stretches at a time, and one core moves each wave to the result while the others copy the next.
 
 ## Speed
 `stet build bench/week.stet -o tmp/week && tmp/week` times a week of a chain's checkouts, with 5 million baskets and 57 million lines in each day's call. On a shared 2.7 GHz Xeon with four cores, a day takes about 65 ms. It takes 200 ms on one core, or 150 ms on four without AVX-512.
@@ -177,10 +177,11 @@ To review that, read the claims in tinysorts.stet and proved.stet, and those on 
 The proofs stop at the source. They take the compiler and std as given, including that a parallel loop has the result of a plain one. They say nothing about time, or about running out of memory.
 
 Only tested:
-- That built code gives the same answers on real vector instructions and real threads, for ordinary baskets (test/millions.sh and test/traces.sh) and extreme ones (test/edges.sh and test/optimized.sh). The tests also compare the package with the plain version in tests/plain.tests, which shares nothing with the model.
+- That built code gives the same answers on real vector instructions and real threads, for ordinary baskets (test/millions.sh and test/traces.sh) and extreme ones (test/edges.sh, test/huge.sh and test/optimized.sh). The tests also compare the package with the plain version in tests/plain.tests, which shares nothing with the model.
 - That a line has no padding, which is what makes equal lines byte for byte alike.
 - A refusal's wording, and that both sorts give the same reason for an offset that's wrong in two ways.
-- That ordinary baskets take the fast way. The speeds and the memory above are only measured.
+- That a huge basket's traced sort takes at most four times as long as its plain one (test/huge.sh), and that carrying keeps to its memory figures (test/memory.sh).
+- That ordinary baskets take the fast way. The other speeds and memory figures above are only measured.
 
 A program that imports the package proves part of it again, which takes up to a minute the first time, or two if it uses a trace. After changing a proof, run slow/importer.sh to see that that still passes.
 

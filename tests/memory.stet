@@ -6,7 +6,7 @@ import unix { Process }
 const megabyte = 1_000_000
 
 // The system hands out memory in huge pages, and each thread keeps some that it has freed.
-const slack = 16 * megabyte
+const slack = 12 * megabyte
 
 type Kind = amounts | ints | moments | optionals | records | borrows | shared_lists | texts
 
@@ -32,7 +32,10 @@ fn Day.values_fit<T: Copy + Equal>(self, value_at: fn(Int) -> T) -> Bool {
   values = List.filled_by(@line_count, value_at)
   before = peak()
   carried = @trace.carry_values(values)
-  is_within(peak() - before - (before - start), 8 * @line_count)
+  list_bytes = before - start
+  lines_in_long_baskets = if @basket_size > 12_288 { @line_count } else { 0 }
+  promised = 8 * lines_in_long_baskets + 3 * megabyte + list_bytes * 800_000 / @line_count
+  is_within(peak() - before - list_bytes, promised)
     and carried == List.filled_by(@line_count, to => values[@source(to)])
 }
 

@@ -357,6 +357,21 @@ test "a huge basket is traced along with 100,000 small ones" {
   expect trace.carry_values(List.filled_by(320_000, at => at)) == sources
 }
 
+test "long baskets are traced and carried, even if all of one is cancelled" {
+  set_time_limit(120s)
+
+  voided = List.filled_by(14_000, at => line_of(u32(at / 2), 5, i32([1, -1][at % 2])))
+  backward = List.filled_by(26_000, at => line_of(u32(25_999 - at), 5, 1))
+  trace = traced([voided, tea_and_milk(), backward, []]).trace
+  expect destinations(trace, 40_003)
+    == List.filled(14_000, Destination.cancelled)
+      + went_to([1, 0, 1] + List.filled_by(26_000, at => 26_001 - at))
+
+  sources = [14_001, 14_000] + List.filled_by(26_000, at => 40_002 - at)
+  expect trace.carry_values(List.filled_by(40_003, at => Moment.from_ms(at)))
+    == sources.map(at => Moment.from_ms(at))
+}
+
 test "carried values agree with the plain version" (seed: u32, mix: Mix) {
   var rng = random.new(seed)
   baskets = random_baskets(edit rng, mix)
