@@ -30,6 +30,7 @@ demo/main.stet is a longer example, which reads the baskets back.
 - A product is a u32. A price and a quantity are i32s, and may be negative.
 - A total of zero leaves no line. A total that an i32 can't hold stays exact, as several lines.
 - A call sorts on up to four cores, and may use more to check offsets and write results back. It gives the same answer on any number, and `STET_CORES` limits them. Pass many baskets in a call, since the speed comes from batching them.
+- **In some places a call gets only one core,** such as a server's request or `tasks.isolated`. See [Where a call gets one core](#where-a-call-gets-one-core).
 - Its scratch space is about 2 to 6 MB, depending on the baskets, plus a few bytes for each thousand lines or baskets. A basket of over 12,288 lines also takes a copy of itself, and is sorted on one core.
 - It's fastest when a line's price and quantity fit in 32 bits together, as two numbers within ±32,767 do. The split is chosen from your data. A basket that doesn't fit gets the same answer, more slowly.
 
@@ -148,6 +149,18 @@ bench/main.stet times other shapes against calling `sort_by` on each basket and 
 | all of them | 1 | 30.5 | 65.2 |
 | the mix, with 1 line in 1,000 too large for a key | 3,513,348 | 2.3 | 17.9 |
 | the mix, with every line too large | 3,514,025 | 3.6 | 15.6 |
+
+### Where a call gets one core
+Stet runs a parallel loop on one core in these places, so that's all that a sort, a trace or a carry gets there:
+- a server's request or background work, or an item of `tasks.workers`
+- `tasks.isolated` or `cores.compute`
+- `stet test`, a build for JavaScript or Wasm, and whenever no other core is idle
+
+The answers are the same. Sorting 20 million lines in baskets of ten took 30 to 36 ms from `main`, but 108 to 119 ms inside `tasks.isolated`.
+
+No option changes that. To get all the cores, make the call from `main` or one of its ordinary tasks, before or after the isolated part. A server can leave a large job to a separate program.
+
+If the work has to stay in a request or an isolated task, cut it into batches of whole baskets, and give those to `cores.map`, with one call for each. Its function can't use a port there, and its results are copied. So have it build and use its own lines, and return only a summary. That made one job about three times as fast, but copying sorted batches in and out cost more than it saved. `stet doc CORES` has Stet's rules.
 
 ## What's proved, and what's tested
 These are proved of `normalize` itself, for every input, whether a basket goes as packed keys or as whole lines:
