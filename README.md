@@ -31,6 +31,7 @@ demo/main.stet is a longer example, which reads the baskets back.
 - A total of zero leaves no line. A total that an i32 can't hold stays exact, as several lines.
 - A call sorts on up to four cores, and may use more to check offsets and write results back. It gives the same answer on any number, and `STET_CORES` limits them. Pass many baskets in a call, since the speed comes from batching them.
 - **In some places a call gets only one core,** such as a server's request or `tasks.isolated`. See [Where a call gets one core](#where-a-call-gets-one-core).
+- It's made for machine code, and is [slower than a general sort](#speed) if your program is built as a script.
 - Its scratch space is about 2 to 6 MB, depending on the baskets, plus a few bytes for each thousand lines or baskets. A basket of over 12,288 lines also takes a copy of itself, and is sorted on one core.
 - It's fastest when a line's price and quantity fit in 32 bits together, as two numbers within ±32,767 do. The split is chosen from your data. A basket that doesn't fit gets the same answer, more slowly.
 
@@ -134,6 +135,8 @@ src/wide.stet sorts whole lines instead of keys, by networks, merges or radix pa
 The sort knows nothing of traces. src/tracing.stet saves each line's product and price beforehand, and then looks them up in the sorted basket. In a basket of over 12,288 lines, each core runs 64 binary searches in step, so that their waits for memory overlap. Values are carried a wave of stretches at a time, and one core moves each wave to the result while the others copy the next.
 
 ## Speed
+Every speed in this file is for machine code, from `stet build` or `stet release`. **Built as a script (`--js`), the package is slower than a general sort.** There, a million lines in baskets of ten take 2.3 to 3.0 s, where calling `sort_by` on each basket takes 0.2 to 0.7 s. It isn't tuned for that build.
+
 `stet build bench/week.stet -o tmp/week && tmp/week` times a week of a chain's checkouts, with 5 million baskets and 57 million lines in each day's call. On a shared 2.7 GHz Xeon with four cores, a day takes about 65 ms. It takes 200 ms on one core, or 150 ms on four without AVX-512.
 
 bench/main.stet times other shapes against calling `sort_by` on each basket and combining in a plain loop, on one core. These are typical for 40 million lines. A busy run took up to half as long again.
