@@ -518,8 +518,8 @@ fn Trace.divide_work(self) -> Work {
   offsets = @scanned_bounds[..@scanned_bounds.size - 1]
   stretches = stretch.cut(offsets, @destinations.size, max_lines)
   pieces = @cut_into_pieces(stretches)
-  found = parallel.map(stretches, own => {
-    if own.line_count() > max_lines { @sources(own) } else { [] }
+  found = parallel.filled_by(stretches.size, at => {
+    if stretches[at].line_count() > max_lines { @sources(stretches[at]) } else { [] }
   })
 
   Work { stretches, pieces, found }
@@ -565,7 +565,7 @@ fn Trace.copy_wave<T: Copy>(self, work: Work, first: Size, values: [T]) -> List<
   }
 
   wave = work.pieces[first..].first_items(pieces_in_wave)
-  parallel.map(wave, piece => @copy_piece(work, piece, values))
+  parallel.filled_by(wave.size, at => @copy_piece(work, wave[at], values))
 }
 
 fn Trace.copy_piece<T: Copy>(self, work: Work, piece: Piece, values: [T]) -> List<T> {
