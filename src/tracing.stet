@@ -183,14 +183,7 @@ fn look_up_together(edit keys: [Int], sorted: [Int], start: Size) {
     decreases width
 
     half = width / 2
-    for at, key in keys {
-      invariant every one in 0..keys.size {
-        brackets(ranks[one], if one < at { width - half } else { width }, keys[one], sorted)
-      }
-
-      ranks[at] += half * Int(sorted[ranks[at] + half - 1] < key)
-    }
-
+    for at, key in keys { ranks[at] += half * Int(sorted[ranks[at] + half - 1] < key) }
     width -= half
   }
 
@@ -533,7 +526,6 @@ fn Trace.cut_into_pieces(self, stretches: [Stretch]) -> List<Piece> {
 
   var pieces = List<Piece>()
   for number, own in stretches {
-    invariant @are_pieces(pieces, stretches)
     invariant edge(pieces, pieces.size)
       == @resulting_bounds[if number == 0 { 0 } else { stretches[number - 1].next }]
 

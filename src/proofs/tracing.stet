@@ -51,8 +51,6 @@ proof fn sources_are_their_baskets(trace: Trace) {
     every to in trace.resulting_bounds[basket]..trace.resulting_bounds[basket + 1] {
       trace.source_of(to) == trace.source(basket, to)
     }
-  } by {
-    unfold trace.source_of(to)
   }
 }
 
