@@ -92,7 +92,7 @@ A trace takes 8 bytes for each scanned line and 16 for each offset, which is **5
 
 By hand with `find_where` instead took 3.7 s in a busy run. On four cores, each further list takes 0.15 s for amounts, 0.19 s for rounded ones, or 0.18 s for times. The first list's gain over a binary search comes from sharing the baskets among the cores.
 
-A basket of over 12,288 lines is sorted on one core, but traced on all of them. With a trace, a single basket of 10 or 40 million lines took up to twice as long as without, whether its products were spread out or bunched together.
+A basket of over 12,288 lines is sorted on one core, but any idle cores help to trace it. With a trace, a single basket of 10 or 40 million lines took up to twice as long as without, whether its products were spread out or bunched together.
 
 ## Rounding to a step
 `carry_rounded` adds amounts up as `carry_amounts` does, and then rounds each resulting line's sum once, to the nearest multiple of a step. A sum that's exactly halfway goes away from zero.
@@ -163,7 +163,7 @@ The answers are the same. Sorting 20 million lines in baskets of ten took 30 to 
 
 No option changes that. To get all the cores, make the call from `main` or one of its ordinary tasks, before or after the isolated part. A server can leave a large job to a separate program.
 
-If the work has to stay in a request or an isolated task, cut it into batches of whole baskets, and give those to `cores.map`, with one call for each. Its function can't use a port there, and its results are copied. So have it build and use its own lines, and return only a summary. That made one job about three times as fast, but copying sorted batches in and out cost more than it saved. `stet doc CORES` has Stet's rules.
+If the work has to stay in a request or an isolated task, cut it into batches of whole baskets, and give those to `cores.map`, with one call for each. Its function can't use a port there, and its results are copied. So have it build and use its own lines, and return only a summary. In an isolated task, that made one job up to three times as fast, but copying sorted batches in and out cost more than it saved. `stet doc CORES` has Stet's rules.
 
 ## What's proved, and what's tested
 These are proved of `normalize` itself, for every input, whether a basket goes as packed keys or as whole lines:

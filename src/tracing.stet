@@ -511,6 +511,8 @@ fn Trace.divide_work(self) -> Work {
   offsets = @scanned_bounds[..@scanned_bounds.size - 1]
   stretches = stretch.cut(offsets, @destinations.size, max_lines)
   pieces = @cut_into_pieces(stretches)
+
+  // With `parallel.map`, here or in `copy_wave`, an importer's proof fails.
   found = parallel.filled_by(stretches.size, at => {
     if stretches[at].line_count() > max_lines { @sources(stretches[at]) } else { [] }
   })
