@@ -64,9 +64,10 @@ fn main() {
 ```
 
 - `destination(position)` says where a scanned line went: to the first resulting line in its basket with its product and price, or `:cancelled` if their total was zero. Positions count from 0 over the whole flat list.
-- `carry_amounts` gives each resulting line the exact sum of the amounts that went there, or 0 if none did. It also gives each offset a leftover, the sum over that basket's cancelled lines.
+- `carry_amounts` gives each resulting line the exact sum of the amounts that went there, or 0 if none did. It also gives each offset a leftover, the sum over that basket's cancelled lines, which is 0 for an empty basket or a closing offset.
 - `carry_rounded` also rounds those sums, as [shown below](#rounding-to-a-step).
 - `carry_values` takes values of any type that can be copied. Each resulting line gets that of the first line scanned in its basket with its product and price.
+- When a total takes several lines, all its amounts go to the first, and each of them gets the same value.
 - One trace serves any number of lists, and only reads them. It stays good whatever you do with the lines and offsets.
 
 | Failure | When |
@@ -76,7 +77,7 @@ fn main() {
 | `SumTooLarge { basket }` | A final sum or leftover doesn't fit an Int. With a step, a line's sum has to fit both before and after rounding. It names the first such basket. |
 | `NoSuchLine { position }` | A position is outside the scanned lines. |
 
-A call looks for its failures in that order.
+A call looks for its failures in that order. A basket's grand total doesn't have to fit, and a leftover only has to once it has taken up the rounding.
 
 A trace takes 8 bytes for each scanned line and 16 for each offset, which is **536 MB** for a day of 57 million lines in 5 million baskets. While a call runs, it takes this too, beyond its result and the sort's own scratch space:
 - `normalize_traced`: 8 bytes for each resulting line of the baskets that it's working on.
