@@ -344,17 +344,17 @@ test "a huge basket is traced along with 100,000 small ones" {
   huge = List.filled_by(20_000, at => line_of(u32(99 - at % 100), 5, 1))
   trace = traced([huge] + List.filled(100_000, tea_and_milk())).trace
   var positions = List.filled_by(20_000, at => 99 - at % 100)
-  var amounts = List.filled(100, 200), sources = List.filled_by(100, at => 99 - at)
+  var amounts = List.filled(100, 200), firsts = List.filled_by(100, at => 99 - at)
   for k in 0..100_000 {
     positions.extend([101 + 2 * k, 100 + 2 * k, 101 + 2 * k])
     amounts.extend([1, 2])
-    sources.extend([20_001 + 3 * k, 20_000 + 3 * k])
+    firsts.extend([20_001 + 3 * k, 20_000 + 3 * k])
   }
 
   expect destinations(trace, 320_000) == went_to(positions)
   expect trace.carry_amounts(List.filled(320_000, 1))
     == Carried { amounts, leftovers: List.filled(100_001, 0) }
-  expect trace.carry_values(List.filled_by(320_000, at => at)) == sources
+  expect trace.carry_values(List.filled_by(320_000, at => at)) == firsts
 }
 
 test "long baskets are traced and carried, even if all of one is cancelled" {
@@ -367,9 +367,9 @@ test "long baskets are traced and carried, even if all of one is cancelled" {
     == List.filled(14_000, Destination.cancelled)
       + went_to([1, 0, 1] + List.filled_by(26_000, at => 26_001 - at))
 
-  sources = [14_001, 14_000] + List.filled_by(26_000, at => 40_002 - at)
+  firsts = [14_001, 14_000] + List.filled_by(26_000, at => 40_002 - at)
   expect trace.carry_values(List.filled_by(40_003, at => Moment.from_ms(at)))
-    == sources.map(at => Moment.from_ms(at))
+    == firsts.map(at => Moment.from_ms(at))
 }
 
 test "carried values agree with the plain version" (seed: u32, mix: Mix) {
@@ -377,4 +377,78 @@ test "carried values agree with the plain version" (seed: u32, mix: Mix) {
   baskets = random_baskets(edit rng, mix)
   names = List.filled_by(flatten(baskets).lines.size, at => "line {at}")
   expect traced(baskets).trace.carry_values(names) == plain.carried_values(baskets, names)
+}
+
+// What carrying each scanned line's position as its value gives.
+fn sources(trace: Trace, count: Size) -> List<Int> {
+  trace.carry_values(List.filled_by(count, at => at))
+}
+
+fn with_a_negative_split_total() -> Sorted {
+  traced([basket_of([(9, 1, -5), (2, 1, 1), (9, 1, i32.min_value())])])
+}
+
+test "a negative total that takes two lines is traced and carried to the first" {
+  Sorted { flat, trace } = with_a_negative_split_total()
+  expect flat.lines == basket_of([(2, 1, 1), (9, 1, i32.min_value()), (9, 1, -5)])
+  expect destinations(trace, 3) == went_to([1, 0, 1])
+  expect sources(trace, 3) == [1, 0, 0]
+
+  amounts = [-130, 60, -20]
+  expect trace.carry_amounts(amounts) == Carried { amounts: [60, -150, 0], leftovers: [0] }
+  expect trace.carry_rounded(amounts, 100) == Carried { amounts: [100, -200, 0], leftovers: [10] }
+}
+
+test "a second trace leaves a split total's lines alone, and sends both to the first" {
+  once = with_a_negative_split_total().flat
+  Sorted { flat, trace } = traced([once.lines])
+  expect flat == once
+  expect destinations(trace, 3) == went_to([0, 1, 1])
+  expect sources(trace, 3) == [0, 1, 1]
+
+  amounts = [100, -200, 50]
+  expect trace.carry_amounts(amounts) == Carried { amounts: [100, -150, 0], leftovers: [0] }
+  expect trace.carry_rounded(amounts, 100) == Carried { amounts: [100, -200, 0], leftovers: [50] }
+}
+
+test "when a whole call is cancelled, every amount is left over" {
+  Sorted { flat, trace } = traced([basket_of([(7, 199, 1), (7, 199, -1)]), [line_of(3, 50, 0)], []])
+  expect flat == Flat { lines: [], offsets: [0, 0, 0] }
+  expect destinations(trace, 3) == List.filled(3, Destination.cancelled)
+  expect sources(trace, 3) == []
+
+  expected = Carried { amounts: [], leftovers: [49, 51, 0] }
+  expect trace.carry_amounts([149, -100, 51]) == expected
+  expect trace.carry_rounded([149, -100, 51], 100) == expected
+}
+
+test "two baskets are traced and carried across 5,000 empty ones" {
+  empty = List.filled(5000, List<Line>())
+  Sorted { flat, trace } = traced([tea_and_milk()] + empty + [basket_of([(40, 250, 5)])])
+  expect flat.offsets == [0] + List.filled(5001, 2)
+  expect destinations(trace, 4) == went_to([1, 0, 1, 2])
+  expect sources(trace, 4) == [1, 0, 3]
+  expect trace.carry_rounded([20, 149, 20, 150], 100)
+    == Carried { amounts: [100, 0, 200], leftovers: [89] + List.filled(5000, 0) + [-50] }
+}
+
+test "a split total is carried though its lines fall in two pieces of a huge basket" {
+  set_time_limit(120s)
+
+  split = basket_of([(12_287, 5, 7), (12_287, 5, i32.max_value())])
+  Sorted { flat, trace } =
+    traced([split + List.filled_by(12_287, at => line_of(u32(12_286 - at), 5, 1))])
+  expect flat.lines == List.filled_by(12_287, k => line_of(u32(k), 5, 1)) + split.reversed()
+  expect sources(trace, 12_289) == List.filled_by(12_287, k => 12_288 - k) + [0, 0]
+  expect trace.carry_amounts(List.filled(12_289, 1))
+    == Carried { amounts: List.filled(12_287, 1) + [2, 0], leftovers: [0] }
+}
+
+test "a huge basket's values are carried when they just fill a wave, and with one more" {
+  set_time_limit(120s)
+
+  n = each(393_216, 393_217)
+  Sorted { flat, trace } = traced([List.filled_by(n, at => line_of(u32(n - 1 - at), 5, 1))])
+  expect flat.lines == List.filled_by(n, k => line_of(u32(k), 5, 1))
+  expect sources(trace, n) == List.filled_by(n, k => n - 1 - k)
 }
