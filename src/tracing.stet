@@ -1,7 +1,4 @@
 // Records where a sort sent each scanned line, and carries other lists along by that record.
-//
-// A packed key has no room for a position, so the sort knows nothing of traces. Instead each
-// scanned line's sort key is saved beforehand, and then looked up in what its basket has become.
 import parallel
 import ./layout
 import ./line { Line, sort_key }
@@ -9,56 +6,14 @@ import ./model { are_bounds, basket_at, baskets_of, is_in_order, normal_form }
 import ./rounding { Step, rounded }
 import ./stretch { Stretch, cover, max_lines }
 
-part proofs/tracing
+part tracing/failures, tracing/making, tracing/searching
+part proofs/tracing, proofs/tracing/making
 
 // A line's number is its position in the whole list of resulting lines.
 pub type Destination = line(Int) | cancelled
 
-pub data NoSuchLine { position: Int }
-
-NoSuchLine is Shown {
-  fn text(self) -> Text { "no line was scanned at position {@position}" }
-}
-
-pub data WrongLength { expected: Size, given: Size }
-
-WrongLength is Shown {
-  fn text(self) -> Text {
-    "expected a list of length {@expected}, but was given one of {@given}"
-  }
-}
-
-// This is the first basket with a sum or a leftover that doesn't fit, whichever its sign.
-pub data SumTooLarge { basket: Size }
-
-SumTooLarge is Shown {
-  fn text(self) -> Text { "basket {@basket} has a sum that doesn't fit in 64 bits" }
-}
-
-pub data StepTooSmall { step: Int }
-
-StepTooSmall is Shown {
-  fn text(self) -> Text { "expected a step of 1 or more, but was given {@step}" }
-}
-
 // This stands for no position, as in a cancelled line's destination.
 const nowhere = -1
-
-// What a trace needs from the lines and offsets before they're sorted.
-pub data Scan { keys: List<Int>, bounds: List<Int> }
-
-pub fn Scan.new(lines: [Line], offsets: [Int]) -> Scan {
-  claim result.keys == lines.map(one => sort_key(one)) and result.bounds == offsets + [lines.size]
-
-  Scan { keys: parallel.map(lines, one => sort_key(one)), bounds: bounds_of(offsets, lines.size) }
-}
-
-// The offsets and then the end of the lines, so that every basket runs from one bound to the next.
-fn bounds_of(offsets: [Int], line_count: Size) -> List<Int> {
-  claim result == offsets + [line_count]
-
-  parallel.filled_by(offsets.size + 1, basket => offsets.get(basket) else line_count)
-}
 
 // Where each scanned line went in one sort. It keeps nothing of the lines themselves.
 pub type Trace { destinations: List<Int>, scanned_bounds: List<Int>, resulting_bounds: List<Int> }
@@ -80,116 +35,23 @@ pub type Trace { destinations: List<Int>, scanned_bounds: List<Int>, resulting_b
       or part_of(@destinations, @scanned_bounds, basket).has(@resulting_bounds[basket])
   }
 
-// `lines` and `offsets` are what the scan was sorted into.
-pub fn of(take scan: Scan, lines: [Line], offsets: [Int]) -> Trace {
-  proved require is_sorted_into(scan.keys, scan.bounds, lines, offsets + [lines.size])
-  claim never panics
-  claim result.records(old scan.keys, old scan.bounds, lines, offsets + [lines.size])
-
-  bounds = bounds_of(offsets, lines.size)
-  parallel.parts(edit scan.keys, scan.bounds, (basket, edit own) => {
-    invariant every done in 0..basket {
-      every at in scan.bounds[done]..scan.bounds[done + 1] {
-        scan.keys[at]
-          == place((old scan.keys)[at], lines[bounds[done]..bounds[done + 1]], bounds[done])
-      }
-    }
-
-    invariant every at in scan.bounds[basket]..scan.keys.size {
-      scan.keys[at] == (old scan.keys)[at]
-    }
-
-    look_up(edit own, lines[bounds[basket]..bounds[basket + 1]], bounds[basket])
-  })
-
-  prove every basket in 0..offsets.size {
-    bounds[basket] == bounds[basket + 1]
-      or part_of(scan.keys, scan.bounds, basket).has(bounds[basket])
-  } by {
-    if bounds[basket] < bounds[basket + 1]
-        and part_of(old scan.keys, scan.bounds, basket).find(sort_key(lines[bounds[basket]]))
-          is some(at) {
-      prove part_of(scan.keys, scan.bounds, basket)[at] == bounds[basket]
-    }
-  }
-
-  Trace { destinations: take scan.keys, scanned_bounds: take scan.bounds, resulting_bounds: bounds }
+// Whether the bounds cut this many lines into baskets.
+pub spec fn cut_up(bounds: [Int], line_count: Int) -> Bool {
+  bounds.size > 0
+    and bounds[0] == 0
+    and bounds[bounds.size - 1] == line_count
+    and are_bounds(bounds, line_count)
 }
 
-// Whether it has each of these keys' places in its own basket of `lines`.
-pub spec fn Trace.records(
-  self,
-  keys: [Int],
-  key_bounds: [Int],
-  lines: [Line],
-  bounds: [Int],
-) -> Bool {
-  @scanned_bounds == key_bounds
-    and @resulting_bounds == bounds
-    and @destinations.size == keys.size
-    and cut_up(bounds, lines.size)
-    and every basket in 0..bounds.size - 1 {
-      every at in key_bounds[basket]..key_bounds[basket + 1] {
-        @destinations[at]
-          == place(keys[at], lines[bounds[basket]..bounds[basket + 1]], bounds[basket])
-      }
-    }
+// One basket's part of a list.
+pub spec fn part_of(list: [Int], bounds: [Int], basket: Int) -> List<Int> {
+  (from, to) = (bounds.get(basket) else 0, bounds.get(basket + 1) else 0)
+  if 0 <= from <= to <= list.size { list[from..to] } else { [] }
 }
 
-// Where the first line with this key is, in a basket that begins at `start`.
-pub spec fn place(key: Int, basket: [Line], start: Int) -> Int {
-  if basket.find_where(one => sort_key(one) == key) is some(rank) { start + rank } else { nowhere }
-}
-
-// Replaces each key with its destination in a sorted basket that begins at `start`.
-fn look_up(edit keys: [Int], basket: [Line], start: Size) {
-  proved require is_in_order(basket)
-  claim never panics
-  claim every at in 0..keys.size { keys[at] == place((old keys)[at], basket, start) }
-
-  // Searching a list of keys takes a third less time than searching the lines.
-  sorted = basket.map(one => sort_key(one))
-  if keys.size > max_lines and not sorted.is_empty() {
-    // A long basket is shared among the cores.
-    keys.parallel_chunks(
-      searches_at_once,
-      (_, edit own) => look_up_together(edit own, sorted, start),
-    )
-    return
-  }
-
-  for edit key in keys {
-    rank = sorted.partition_point(one => one < key)
-    key = if sorted.get(rank) == key { start + rank } else { nowhere }
-  }
-}
-
-const searches_at_once = 64
-
-// In a basket that's larger than the cache, each step of a binary search waits for memory. So these
-// searches take each step together, with no branch, and their waits overlap.
-fn look_up_together(edit keys: [Int], sorted: [Int], start: Size) {
-  require keys.size <= searches_at_once, not sorted.is_empty()
-  proved require sorted.is_sorted()
-  claim never panics
-  claim every at in 0..keys.size {
-    keys[at] == if sorted.find((old keys)[at]) is some(rank) { start + rank } else { nowhere }
-  }
-
-  var ranks = [0; searches_at_once], width = sorted.size
-  while width > 1 {
-    invariant width >= 1
-      and every at in 0..keys.size { brackets(ranks[at], width, keys[at], sorted) }
-    decreases width
-
-    half = width / 2
-    for at, key in keys { ranks[at] += half * Int(sorted[ranks[at] + half - 1] < key) }
-    width -= half
-  }
-
-  for at, edit key in keys {
-    key = if sorted[ranks[at]] == key { start + ranks[at] } else { nowhere }
-  }
+// Whether each destination is a resulting line from `start` up to `end`, or is `nowhere`.
+spec fn stay_within(destinations: [Int], start: Int, end: Int) -> Bool {
+  every to in destinations { to == nowhere or start <= to < end }
 }
 
 // Where the line that was scanned at `position` went. That's the first resulting line of its basket

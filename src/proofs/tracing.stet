@@ -1,43 +1,5 @@
-// A trace can be made of any sort, and carrying by it loses nothing.
+// Carrying by a trace loses nothing.
 part of tracing
-
-// Whether the bounds cut this many lines into baskets.
-pub spec fn cut_up(bounds: [Int], line_count: Int) -> Bool {
-  bounds.size > 0
-    and bounds[0] == 0
-    and bounds[bounds.size - 1] == line_count
-    and are_bounds(bounds, line_count)
-}
-
-// One basket's part of a list.
-pub spec fn part_of(list: [Int], bounds: [Int], basket: Int) -> List<Int> {
-  (from, to) = (bounds.get(basket) else 0, bounds.get(basket + 1) else 0)
-  if 0 <= from <= to <= list.size { list[from..to] } else { [] }
-}
-
-spec fn stay_within(destinations: [Int], start: Int, end: Int) -> Bool {
-  every to in destinations { to == nowhere or start <= to < end }
-}
-
-// Whether each basket of `lines` is in order, and has only keys that were scanned in it.
-pub spec fn is_sorted_into(keys: [Int], key_bounds: [Int], lines: [Line], bounds: [Int]) -> Bool {
-  cut_up(key_bounds, keys.size)
-    and cut_up(bounds, lines.size)
-    and bounds.size == key_bounds.size
-    and every basket in 0..bounds.size - 1 {
-      is_in_order(lines[bounds[basket]..bounds[basket + 1]])
-        and every at in bounds[basket]..bounds[basket + 1] {
-          part_of(keys, key_bounds, basket).has(sort_key(lines[at]))
-        }
-    }
-}
-
-// Whether the key's first match, if it has one, is among the `width` items from `rank` on.
-spec fn brackets(rank: Int, width: Int, key: Int, sorted: [Int]) -> Bool {
-  0 <= rank < rank + width <= sorted.size
-    and (rank == 0 or sorted[rank - 1] < key)
-    and (rank + width == sorted.size or key <= sorted[rank + width - 1])
-}
 
 // The source of a resulting line, whichever basket it's in.
 spec fn Trace.source_of(self, to: Int) -> Int {
@@ -129,46 +91,6 @@ proof fn joining_a_wave<T: Exact>(
   if wave.size > 0 {
     joining_a_wave(trace, carried, wave[..wave.size - 1], pieces, first, values)
   }
-}
-
-pub proof fn normalizing_sorts(
-  scanned: [Line],
-  scanned_offsets: [Int],
-  lines: [Line],
-  offsets: [Int],
-) {
-  require layout.is_valid(scanned_offsets, scanned.size), layout.is_valid(offsets, lines.size)
-  require baskets_of(lines, offsets)
-    == baskets_of(scanned, scanned_offsets).map(basket => normal_form(basket))
-  claim is_sorted_into(
-    scanned.map(one => sort_key(one)),
-    scanned_offsets + [scanned.size],
-    lines,
-    offsets + [lines.size],
-  )
-
-  closing_valid_offsets(scanned_offsets, scanned.size)
-  bounds = offsets + [lines.size]
-  prove every at in 0..offsets.size { is_in_order(lines[bounds[at]..bounds[at + 1]]) } by {
-    model.normal_form_is_right(basket_at(scanned, scanned_offsets, at))
-  }
-
-  (keys, key_bounds) = (scanned.map(one => sort_key(one)), scanned_offsets + [scanned.size])
-  prove every basket in 0..offsets.size {
-    every at in bounds[basket]..bounds[basket + 1] {
-      part_of(keys, key_bounds, basket).has(sort_key(lines[at]))
-    }
-  } by {
-    model.normal_form_invents_nothing(
-      basket_at(scanned, scanned_offsets, basket),
-      sort_key(lines[at]),
-    )
-  }
-}
-
-proof fn closing_valid_offsets(offsets: [Int], line_count: Int) {
-  require line_count >= 0, layout.is_valid(offsets, line_count)
-  claim cut_up(offsets + [line_count], line_count)
 }
 
 proof fn sums_add_up(destinations: [Int], amounts: [Int], start: Int, sums: [Int]) {
