@@ -133,7 +133,7 @@ Each core takes a stretch of about 12,000 lines, and finishes with it while it's
 
 src/wide.stet sorts whole lines instead of keys, by networks, merges or radix passes. It takes those longest baskets, any whose values or totals don't fit a key, and all of a small call.
 
-The sort knows nothing of traces. src/tracing.stet saves each line's product and price beforehand, and then looks them up in the sorted basket. In a basket of over 12,288 lines, each core runs 64 binary searches in step, so that their waits for memory overlap. Values are carried a wave of stretches at a time, and one core moves each wave to the result while the others copy the next.
+The sort knows nothing of traces. src/tracing/making.stet saves each line's product and price beforehand, and then looks them up in the sorted basket. In a basket of over 12,288 lines, each core runs 64 binary searches in step, so that their waits for memory overlap. Values are carried a wave of stretches at a time, and one core moves each wave to the result while the others copy the next.
 
 ## Speed
 Every speed in this file is for machine code, from `stet build` or `stet release`. **Built as a script (`--js`), the package is slower than a general sort.** There, a million lines in baskets of ten take 2.3 to 3.0 s, where calling `sort_by` on each basket takes 0.2 to 0.7 s. It isn't tuned for that build.
@@ -189,7 +189,7 @@ These are proved of `normalize_traced` and its trace:
 
 For `carry_values`, these rules are proved for texts. Other types use the same code.
 
-To review that, read the claims in tinysorts.stet and proved.stet, and those on a trace's four public methods in src/tracing.stet. The first file says that bad offsets, which src/layout.stet defines, are refused, and that each basket becomes its normal form, which src/model.stet defines. The second derives the rules about a basket's lines and their trace, and states them without the model. The other claims, and the lemmas in src/proofs/, are steps on the way. To prove that the networks sort, the build tries each of their merges on zeros and ones.
+To review that, read the claims in tinysorts.stet and proved.stet, and those on a trace's four public methods in src/tracing.stet, src/tracing/amounts.stet and src/tracing/values.stet. The first file says that bad offsets, which src/layout.stet defines, are refused, and that each basket becomes its normal form, which src/model.stet defines. The second derives the rules about a basket's lines and their trace, and states them without the model. The other claims, and the lemmas in src/proofs/, are steps on the way. To prove that the networks sort, the build tries each of their merges on zeros and ones.
 
 The proofs stop at the source. They take the compiler and std as given, including that a parallel loop has the result of a plain one. They say nothing about time, or about running out of memory.
 
