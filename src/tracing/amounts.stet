@@ -1,5 +1,4 @@
-// Carries amounts along a trace, exactly or rounded to a step, so that no basket gains or loses
-// any.
+// Carries amounts along a trace, exactly or rounded to a step. No basket gains or loses any.
 //
 // The two public methods come first, then the words that their claims use, and then the adding up.
 part of tracing
@@ -10,39 +9,15 @@ pub data Carried { amounts: List<Int>, leftovers: List<Int> }
 // Takes an amount for each scanned line. Each resulting line gets the exact sum of those that went
 // there, and each basket's leftover is the sum over its cancelled lines.
 pub fn Trace.carry_amounts(self, amounts: [Int]) -> Carried fails WrongLength | SumTooLarge {
-  spec basket_count = @scanned_bounds.size - 1
-
   claim (fails WrongLength) == (amounts.size != @destinations.size)
   claim if fails WrongLength(refusal) {
     refusal.expected == @destinations.size and refusal.given == amounts.size
   }
 
-  claim if fails SumTooLarge(refusal) {
-    refusal.basket < basket_count
-      and not @fits(amounts, refusal.basket, 1)
-      and every basket in 0..refusal.basket { @fits(amounts, basket, 1) }
-  }
-
+  claim if fails SumTooLarge(refusal) { @is_first_too_large(refusal.basket, amounts, 1) }
+  claim if succeeds { @is_carried(result, amounts, 1) }
   claim never panics
   claim terminates
-  claim if succeeds {
-    result.amounts.size == @resulting_bounds[basket_count] and result.leftovers.size == basket_count
-  }
-
-  claim if succeeds {
-    every basket in 0..basket_count {
-      @has_sums(result.amounts, amounts, basket, 1)
-        and result.leftovers[basket] == @total(amounts, basket, nowhere)
-    }
-  }
-
-  // Nothing is lost, counted twice or moved to another basket.
-  claim if succeeds {
-    every basket in 0..basket_count {
-      part_of(result.amounts, @resulting_bounds, basket).sum() + result.leftovers[basket]
-        == part_of(amounts, @scanned_bounds, basket).sum()
-    }
-  }
 
   @carry(amounts, 1)
 }
