@@ -5,15 +5,16 @@ part of tracing
 // README.md counts the room for two waves. With half as many pieces, a day takes a fifth longer.
 const pieces_in_wave = 32
 
-// At most `max_lines` resulting lines, which all come from the stretch with this number.
-data Piece { number: Size, start: Size, end: Size }
+// At most `max_lines` resulting lines, which all come from one of the work's stretches.
+data Piece { stretch_number: Size, start: Size, end: Size }
 
 type Work {
   stretches: List<Stretch>,
   pieces: List<Piece>,
 
-  // A long basket's pieces share its sources, so those are found ahead. Other stretches have none.
-  found: List<List<Int>>,
+  // An entry for each stretch. A huge basket's pieces share its sources, so those are found ahead.
+  // Any other stretch is at most one piece, which finds its own when its turn comes.
+  sources_ahead: List<List<Int>?>,
 }
 
 fn Trace.divide_work(self) -> Work {
@@ -25,11 +26,11 @@ fn Trace.divide_work(self) -> Work {
   pieces = @cut_into_pieces(stretches)
 
   // With `parallel.map`, here or in `copy_wave`, an importer's proof fails.
-  found = parallel.filled_by(stretches.size, at => {
-    if stretches[at].line_count() > max_lines { @sources(stretches[at]) } else { [] }
+  sources_ahead = parallel.filled_by(stretches.size, at => {
+    if stretches[at].line_count() > max_lines { @sources(stretches[at]) } else { none }
   })
 
-  Work { stretches, pieces, found }
+  Work { stretches, pieces, sources_ahead }
 }
 
 fn Trace.cut_into_pieces(self, stretches: [Stretch]) -> List<Piece> {
@@ -50,7 +51,7 @@ fn Trace.cut_into_pieces(self, stretches: [Stretch]) -> List<Piece> {
       decreases @resulting_bounds[own.next] - start
 
       end = min(start + max_lines, @resulting_bounds[own.next])
-      pieces.push(Piece { number, start, end })
+      pieces.push(Piece { stretch_number: number, start, end })
       start = end
     }
   }
@@ -81,9 +82,8 @@ fn Trace.copy_piece<T: Copy>(self, work: Work, piece: Piece, values: [T]) -> Lis
   claim never panics
   claim @are_values(result, piece.start, piece.end, values)
 
-  (own, found) = (work.stretches[piece.number], work.found[piece.number][..])
-  fresh = if found.is_empty() { @sources(own) } else { [] }
-  sources = if found.is_empty() { fresh[..] } else { found }
+  own = work.stretches[piece.stretch_number]
+  sources = work.sources_ahead[piece.stretch_number] else @sources(own)
   skipped = piece.start - @resulting_bounds[own.first]
   List.filled_by(piece.end - piece.start, at => values[sources[skipped + at]])
 }

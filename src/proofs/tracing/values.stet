@@ -40,7 +40,7 @@ spec fn Trace.are_values<T: Exact>(self, carried: [T], start: Int, end: Int, val
 
 // Whether the piece has only lines of its own stretch.
 spec fn Trace.is_within(self, piece: Piece, stretches: [Stretch]) -> Bool {
-  own = stretches.get(piece.number) else return false
+  own = stretches.get(piece.stretch_number) else return false
   @has_baskets(own)
     and @resulting_bounds[own.first] <= piece.start <= piece.end <= @resulting_bounds[own.next]
 }
@@ -60,9 +60,9 @@ spec fn Trace.are_pieces(self, pieces: [Piece], stretches: [Stretch]) -> Bool {
 spec fn Trace.is_divided_into(self, work: Work) -> Bool {
   @are_pieces(work.pieces, work.stretches)
     and edge(work.pieces, work.pieces.size) == @resulting_bounds.last()
-    and work.found.size == work.stretches.size
-    and every at in 0..work.found.size {
-      work.found[at].is_empty() or @are_sources(work.found[at], work.stretches[at])
+    and work.sources_ahead.size == work.stretches.size
+    and every at in 0..work.stretches.size {
+      if work.sources_ahead[at] is some(sources) { @are_sources(sources, work.stretches[at]) }
     }
 }
 
