@@ -20,7 +20,8 @@ part proofs/tracing/making, proofs/tracing/amounts, proofs/tracing/values
 // A line's number is its position in the whole list of resulting lines.
 pub type Destination = line(Int) | cancelled
 
-// This stands for no position, as in a cancelled line's destination.
+// This stands for no position, as in a cancelled line's destination. It has to be negative, so that
+// it's no line's position, and so that `slot_of` needs no branch.
 const nowhere = -1
 
 // Where each scanned line went in one sort. It keeps nothing of the lines themselves.

@@ -188,7 +188,7 @@ inline fn add_up(
     }
   }
 
-  // Only a final sum has to fit. The leftover comes first, so that it needs no branch.
+  // Only a final sum has to fit. The cancelled lines' sum comes first, and then each line's.
   var exact = List.filled(sums.size + 1, i128(0))
   for at, to in destinations {
     invariant exact[0] == sum_at(nowhere, destinations[..at], amounts)
@@ -198,7 +198,7 @@ inline fn add_up(
 
     invariant every sum in exact { at * Int.min_value() <= sum <= at * Int.max_value() }
 
-    exact[max(to - start + 1, 0)] += amounts[at]
+    exact[slot_of(to, start)] += amounts[at]
   }
 
   var leftover = exact[0]
@@ -218,4 +218,13 @@ inline fn add_up(
   }
 
   Int.of(leftover)
+}
+
+// Which of `add_up`'s sums a destination belongs to. `nowhere` is negative, so it's below every
+// basket's start, and a maximum sends it to the first slot with no branch.
+inline fn slot_of(to: Int, start: Size) -> Int {
+  proved require to == nowhere or start <= to
+  claim result == if to == nowhere { 0 } else { to - start + 1 }
+
+  max(to - start + 1, 0)
 }
