@@ -1,6 +1,7 @@
 import random
-import ./tests/plain { Flat, flatten }
-import ./tests/samples { Mix, line_of }
+import ./tests/plain
+import ./tests/plumbing { Flat, flatten, line_of }
+import ./tests/samples { Mix }
 
 const most = i32.max_value()
 const least = i32.min_value()
@@ -137,7 +138,7 @@ test "the same contents end up alike, however they were scanned" (seed: u32, mix
 }
 
 test "repeats are combined, and baskets kept apart, around the edge of a block of 64 lines" {
-  first = List.filled_by(each(60..=66), at => line_of(u32(at), 1, 1))
+  first = List.filled_by(each(60..=66), at => line_of(at, 1, 1))
   tea = line_of(100, 250, each(0, 1, most))
   baskets = [first + List.filled(each(0, 1, 2, 3, 64, 130), tea), [], [tea, tea], []]
   expect normalized(baskets) == plain.normalized(baskets)

@@ -1,11 +1,10 @@
 // Makes up a day of a chain's checkouts.
 import random { Rng }
 import tinysorts { Line }
+import ../tests/plumbing { Flat }
 
 const catalog_size = 200_000
 const baskets_in_a_day = 5_000_000
-
-pub data Baskets { lines: List<Line> = [], offsets: List<Int> = [] }
 
 // One of each product at its usual price, with the best sellers first.
 pub type Catalog { items: List<Line> }
@@ -21,7 +20,7 @@ pub fn Catalog.new(edit rng: Rng) -> Catalog {
 }
 
 // Replaces the baskets with another day's.
-pub fn Catalog.fill_day(self, edit rng: Rng, edit baskets: Baskets) {
+pub fn Catalog.fill_day(self, edit rng: Rng, edit baskets: Flat) {
   baskets.lines.clear()
   baskets.offsets.clear()
   for _ in 0..baskets_in_a_day {

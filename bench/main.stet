@@ -2,7 +2,8 @@
 // Its one optional argument is how many lines each workload has.
 import random { Rng }
 import tinysorts { Line }
-import ./chain { Baskets, Catalog, key }
+import ./chain { Catalog, key }
+import ../tests/plumbing { Flat }
 
 const default_line_count = 40_000_000
 const rounds = 5
@@ -58,8 +59,8 @@ fn huge_line(edit rng: Rng) -> Line {
   Line { product: u32.wrap(rng.next()), price: i32.wrap(rng.next()), quantity }
 }
 
-fn generate(workload: Workload, line_count: Size) -> Baskets {
-  var rng = random.new(1), baskets = Baskets {}
+fn generate(workload: Workload, line_count: Size) -> Flat {
+  var rng = random.new(1), baskets = Flat {}
   catalog = Catalog(edit rng)
   while baskets.lines.size < line_count {
     start = baskets.lines.size
@@ -99,7 +100,7 @@ data Timing { ours: Duration, general: Duration }
 
 // The best time of each version, or none if their answers differ.
 // They take turns, so that a busy spell on the machine slows both.
-fn measure(input: Baskets) -> Timing? {
+fn measure(input: Flat) -> Timing? {
   var best = Timing { ours: 24h, general: 24h }
   for _ in 0..rounds {
     var answer = copy input, expected = copy input
@@ -115,7 +116,7 @@ fn measure(input: Baskets) -> Timing? {
   best
 }
 
-fn report(workload: Workload, input: Baskets, timing: Timing) -> Text {
+fn report(workload: Workload, input: Flat, timing: Timing) -> Text {
   ours = timing.ours.float_seconds() * 1e9 / F64(input.lines.size)
   general = timing.general.float_seconds() * 1e9 / F64(input.lines.size)
   "{workload.title.pad_end(20)}{input.offsets.size.with_commas().pad_start(11)} baskets: "

@@ -2,20 +2,21 @@
 // It exits with 1 if their answers differ.
 import random
 import tinysorts { Carried, Line }
-import ./chain { Baskets, Catalog, key }
+import ./chain { Catalog, key }
+import ../tests/plumbing { Flat }
 
 const rounds = 3
 const cent = 100  // The taxes are rounded as if they were in hundredths of a cent.
 
 // What a caller would write without a trace: keep a copy, and search for each of its lines.
 // No sum here is too large for an amount.
-fn sort_and_carry_by_hand(edit day: Baskets, taxes: [Int]) -> Carried {
+fn sort_and_carry_by_hand(edit day: Flat, taxes: [Int]) -> Carried {
   scanned = copy day
   tinysorts.normalize(edit day.lines, edit day.offsets)
   var amounts = List.filled(day.lines.size, 0), leftovers = List.filled(day.offsets.size, 0)
   for basket, start in day.offsets {
-    results = day.lines[start..end_of(day, basket)]
-    for at in scanned.offsets[basket]..end_of(scanned, basket) {
+    results = day.lines[start..day.end_of(basket)]
+    for at in scanned.offsets[basket]..scanned.end_of(basket) {
       wanted = key(scanned.lines[at])
       rank = results.partition_point(line => key(line) < wanted)
       if rank < results.size and key(results[rank]) == wanted {
@@ -30,9 +31,9 @@ fn sort_and_carry_by_hand(edit day: Baskets, taxes: [Int]) -> Carried {
 }
 
 // Rounds each amount to a whole cent, and leaves the difference over.
-fn round_by_hand(edit carried: Carried, day: Baskets) {
+fn round_by_hand(edit carried: Carried, day: Flat) {
   for basket, start in day.offsets {
-    for edit amount in carried.amounts[start..end_of(day, basket)] {
+    for edit amount in carried.amounts[start..day.end_of(basket)] {
       rounded = amount.sign() * (amount.abs() + cent / 2).round_down(cent)
       carried.leftovers[basket] += amount - rounded
       amount = rounded
@@ -40,10 +41,8 @@ fn round_by_hand(edit carried: Carried, day: Baskets) {
   }
 }
 
-fn end_of(day: Baskets, basket: Size) -> Int { day.offsets.get(basket + 1) else day.lines.size }
-
 fn main() -> u8 {
-  var rng = random.new(1), scanned = Baskets {}
+  var rng = random.new(1), scanned = Flat {}
   Catalog(edit rng).fill_day(edit rng, edit scanned)
   taxes = scanned.lines.map(line => (Int(line.price) * line.quantity).floor_div(12))
   scan_times = List.filled_by(scanned.lines.size, at => Moment.from_ms(at))

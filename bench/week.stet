@@ -2,9 +2,10 @@
 // It prints a checksum of the answers, so that two builds can be compared.
 import random
 import tinysorts
-import ./chain { Baskets, Catalog }
+import ./chain { Catalog }
+import ../tests/plumbing { Flat }
 
-fn checksum(baskets: Baskets) -> u64 {
+fn checksum(baskets: Flat) -> u64 {
   var sum: u64 = 0
   for line in baskets.lines {
     sum = mix(mix(mix(sum, line.product), line.price), line.quantity)
@@ -19,7 +20,7 @@ fn mix(sum: u64, value: Int) -> u64 {
 }
 
 fn main() {
-  var rng = random.new(1), baskets = Baskets {}, total = 0s
+  var rng = random.new(1), baskets = Flat {}, total = 0s
   catalog = Catalog(edit rng)
   for day in 1..=7 {
     catalog.fill_day(edit rng, edit baskets)

@@ -1,6 +1,7 @@
 import random
 import ../tests/plain
-import ../tests/samples { Mix, line_of }
+import ../tests/plumbing { line_of }
+import ../tests/samples { Mix }
 
 fn expect_agrees(basket: List<Line>, packing: Packing) {
   var keys = basket.map(line => packing.key(line)), out = List<Line>()

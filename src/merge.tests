@@ -1,5 +1,5 @@
 import ../tests/plain
-import ../tests/samples { line_of }
+import ../tests/plumbing { line_of }
 
 // Each line has its own quantity, so one that's taken twice in a tie is noticed.
 test "halves are merged however their two products are spread" {
@@ -9,7 +9,7 @@ test "halves are merged however their two products are spread" {
     for right_cut in middle..=size {
       halves = List.filled_by(size, at => {
         cut = if at < middle { left_cut } else { right_cut }
-        line_of(if at < cut { 1 } else { 2 }, 0, i32(at))
+        line_of(if at < cut { 1 } else { 2 }, 0, at)
       })
 
       var merged = List.filled(size, line_of(0, 0, 0))

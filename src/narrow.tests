@@ -1,10 +1,11 @@
 import random
-import ../tests/plain { Flat }
-import ../tests/samples { Mix, line_of }
+import ../tests/plain
+import ../tests/plumbing { Flat, flatten, line_of }
+import ../tests/samples { Mix }
 
 // Checks the answer against the plain version's, and returns which baskets were odd.
 fn odd_baskets(baskets: [List<Line>]) -> List<Int> {
-  flat = plain.flatten(baskets)
+  flat = flatten(baskets)
   var narrow = Narrow(), result = Staged {}, fetcher = Fetcher([], [], [], 0)
   narrow.normalize(flat.lines, flat.offsets, edit result, edit fetcher)
   var lines = List.filled(result.line_count, line_of(0, 0, 0))
@@ -39,7 +40,7 @@ fn dearest(quantities: [i32]) -> List<Line> {
 }
 
 test "a total that outgrows a key stays exact" {
-  others = List.filled_by(each(0, 7, 10, 15, 100), at => line_of(u32(at), 32_767, 32_767))
+  others = List.filled_by(each(0, 7, 10, 15, 100), at => line_of(at, 32_767, 32_767))
   baskets = [
     dearest([32_766, 1]) + others,
     dearest([32_767, 1]) + others,
@@ -57,7 +58,7 @@ test "a total that outgrows a key stays exact" {
 fn uses_keys(stretches: [Mix]) -> List<Bool> {
   var rng = random.new(1), narrow = Narrow(), result = Staged {}, fetcher = Fetcher([], [], [], 0)
   stretches.map(mix => {
-    flat = plain.flatten([samples.lines(edit rng, mix, 20), samples.lines(edit rng, :anything, 2)])
+    flat = flatten([samples.lines(edit rng, mix, 20), samples.lines(edit rng, :anything, 2)])
     narrow.normalize(flat.lines, flat.offsets, edit result, edit fetcher)
     result.has_keys and not result.odd_baskets.has(0)
   })

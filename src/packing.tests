@@ -1,4 +1,4 @@
-import ../tests/samples { line_of }
+import ../tests/plumbing { line_of }
 
 // Every line whose fields are at the ends or the middle of what fits, in order.
 fn edge_lines(bits: QuantityBits) -> List<Line> {

@@ -1,6 +1,6 @@
 import random
 import ../tests/plain
-import ../tests/samples { line_of }
+import ../tests/plumbing { line_of }
 
 test "keys of every width are sorted" {
   var rng = random.new(1), spare = List.filled(20, line_of(0, 0, 0))
@@ -9,7 +9,7 @@ test "keys of every width are sorted" {
       before = List.filled_by(spare.size, at => {
         product = Int(u32.max_value()) - rng.below(1 << product_bits)
         price = rng.below(1 << price_bits) - (1 << price_bits) / 2
-        line_of(u32(product), i32(price), i32(at))
+        line_of(product, price, at)
       })
 
       var basket = copy before

@@ -1,11 +1,12 @@
 import random
 import ../tests/plain
+import ../tests/plumbing { flatten }
 import ../tests/samples { Mix }
 
 fn expect_sorts(sizes: [Int], mix: Mix) {
   var rng = random.new(sizes.sum()), sorter = Sorter()
   baskets = sizes.map(size => samples.lines(edit rng, mix, size))
-  var flat = plain.flatten(baskets)
+  var flat = flatten(baskets)
   sorter.sort_baskets(edit flat.lines, flat.offsets)
   for at, basket in baskets {
     expect plain.is_sorted_form(flat.lines[flat.offsets[at]..][..basket.size], basket)

@@ -2,14 +2,13 @@
 // exits with 1 if an answer differs from a plain version's. test/edges.sh runs it.
 import random { Rng }
 import tinysorts { Carried, Destination, Line }
+import ./plumbing { Flat, item }
 
 const calls = 300
 const calls_per_trace = 3  // Checking a trace is several times slower than checking a sort.
 
 // The sizes at which a basket takes more rows, or is sorted in another way.
 const limits = [8, 16, 24, 32, 64, 256, 512, 1024, 8192, 12_288]
-
-data Flat { lines: List<Line> = [], offsets: List<Int> = [] }
 
 type Shape = tiny | short | tall | any_size | near_a_limit | mostly_empty
 
@@ -66,20 +65,18 @@ fn signed(edit rng: Rng, bits: Int) -> i32 {
 
 fn pick<T: Plain>(edit rng: Rng, choices: [T]) -> T { choices[rng.below(choices.size)] }
 
-fn Flat.add_normalized(edit self, basket: [Line]) {
-  @offsets.push(@lines.size)
+fn add_normalized(edit flat: Flat, basket: [Line]) {
+  flat.offsets.push(flat.lines.size)
   sorted = basket.sorted_by(item)
   for matching in sorted.chunks_by(item) {
     var rest = matching.sum(line => Int(line.quantity))
     while rest != 0 {
       quantity = i32(rest.clamp(i32.min_value(), i32.max_value()))
-      @lines.push(Line { ..matching[0], quantity })
+      flat.lines.push(Line { ..matching[0], quantity })
       rest -= quantity
     }
   }
 }
-
-fn item(line: Line) -> (u32, i32) { (line.product, line.price) }
 
 // Whether a trace leaves the same answer, and agrees with one that's worked out from a Map.
 fn trace_agrees(edit rng: Rng, scanned: Flat, expected: Flat) -> Bool {
@@ -92,7 +89,7 @@ fn trace_agrees(edit rng: Rng, scanned: Flat, expected: Flat) -> Bool {
   }
 
   for basket in 0..scanned.offsets.size {
-    (sources, places) = (scanned.first_positions(basket), expected.first_positions(basket))
+    (sources, places) = (first_positions(scanned, basket), first_positions(expected, basket))
     for at in scanned.offsets[basket]..scanned.end_of(basket) {
       if places.get(item(scanned.lines[at])) is some(place) {
         destinations.push(:line(place))
@@ -114,13 +111,13 @@ fn trace_agrees(edit rng: Rng, scanned: Flat, expected: Flat) -> Bool {
   flat == expected
     and List.filled_by(scanned.lines.size, at => trace.destination(at)) == destinations
     and trace.carry_amounts(amounts) == carried
-    and trace.carry_rounded(amounts, step) == expected.rounded(carried, step)
+    and trace.carry_rounded(amounts, step) == rounded_by_hand(carried, expected, step)
     and trace.carry_values(names) == carried_names
 }
 
-fn Flat.rounded(self, take carried: Carried, step: Int) -> Carried {
-  for basket, start in @offsets {
-    for edit amount in carried.amounts[start..@end_of(basket)] {
+fn rounded_by_hand(take carried: Carried, sorted: Flat, step: Int) -> Carried {
+  for basket, start in sorted.offsets {
+    for edit amount in carried.amounts[start..sorted.end_of(basket)] {
       rounded = amount.sign() * (amount.abs() + step / 2).round_down(step)
       carried.leftovers[basket] += amount - rounded
       amount = rounded
@@ -130,11 +127,12 @@ fn Flat.rounded(self, take carried: Carried, step: Int) -> Carried {
   carried
 }
 
-fn Flat.end_of(self, basket: Size) -> Int { @offsets.get(basket + 1) else @lines.size }
-
-fn Flat.first_positions(self, basket: Size) -> Map<(u32, i32), Int> {
+fn first_positions(flat: Flat, basket: Size) -> Map<(u32, i32), Int> {
   var positions = Map<(u32, i32), Int>()
-  for at in reverse @offsets[basket]..@end_of(basket) { positions[item(@lines[at])] = at }
+  for at in reverse flat.offsets[basket]..flat.end_of(basket) {
+    positions[item(flat.lines[at])] = at
+  }
+
   positions
 }
 
@@ -151,7 +149,7 @@ fn agrees(seed: Int) -> Bool {
         flat.lines.push(style.next_line(edit rng, flat.lines[start..]))
       }
 
-      expected.add_normalized(flat.lines[start..])
+      add_normalized(edit expected, flat.lines[start..])
     }
   }
 

@@ -2,13 +2,13 @@
 // a traced sort takes over four times as long as a plain one. test/huge.sh runs it.
 import random { Rng }
 import tinysorts { Carried, Line, Trace }
+import ./plumbing { Flat, item, line_of }
 
 const max_slowdown = 4
 
 // Other scripts share the machine, so one round's times can be far off.
 const max_rounds = 4
 
-data Flat { lines: List<Line>, offsets: List<Int> }
 data Wrong { what: Text }
 
 Wrong is Shown {
@@ -17,10 +17,6 @@ Wrong is Shown {
 
 fn check(what: Str, is_right: Bool) {
   if not is_right { fail Wrong { what: "wrong {what}" } }
-}
-
-fn line_of(product: Int, price: Int, quantity: Int) -> Line {
-  Line { product: u32(product), price: i32(price), quantity: i32(quantity) }
 }
 
 // Sorts with a trace, and fails unless that keeps up with a plain sort and has its answer.
@@ -121,7 +117,7 @@ fn any_line(edit rng: Rng, spread: Spread) -> Line {
 
 // Whatever is in a huge basket, and whatever lies around it, its trace has to keep up.
 fn drawn_basket(edit rng: Rng, spread: Spread, neighbors: Size) {
-  var scanned = Flat { lines: [], offsets: [] }
+  var scanned = Flat {}
   huge = rng.below(neighbors + 1)
   for basket in 0..=neighbors {
     scanned.offsets.push(scanned.lines.size)
@@ -140,8 +136,6 @@ fn drawn_basket(edit rng: Rng, spread: Spread, neighbors: Size) {
   check("totals", trace.carry_amounts(scanned.lines.map(line => Int(line.quantity))) == expected)
   check("items", trace.carry_values(scanned.lines.map(item)) == sorted.lines.map(item))
 }
-
-fn item(line: Line) -> (u32, i32) { (line.product, line.price) }
 
 fn main() {
   var rng = random.new(1)

@@ -1,17 +1,6 @@
 // A slow and obvious version of the package, which shares none of its code.
 import tinysorts { Carried, Destination, Line, SumTooLarge }
-
-pub data Flat { lines: List<Line> = [], offsets: List<Int> = [] }
-
-pub fn flatten(baskets: [List<Line>]) -> Flat {
-  var flat = Flat {}
-  for basket in baskets {
-    flat.offsets.push(flat.lines.size)
-    flat.lines.extend(basket)
-  }
-
-  flat
-}
+import ./plumbing { Flat, flatten }
 
 pub fn normalized(baskets: [List<Line>]) -> Flat {
   flatten(baskets.map(basket => normalized_basket(basket)))

@@ -1,10 +1,7 @@
 // Lines for the tests to sort.
 import random { Rng }
 import tinysorts { Line }
-
-pub fn line_of(product: u32, price: i32, quantity: i32) -> Line {
-  Line { product, price, quantity }
-}
+import ./plumbing { line_of }
 
 pub type Mix = shop | repeats | one_product | one_price | extremes | anything
 
@@ -13,10 +10,10 @@ pub fn lines(edit rng: Rng, mix: Mix, size: Size) -> List<Line> {
 }
 
 fn any_line(edit rng: Rng, mix: Mix) -> Line {
-  few = i32(rng.between(-2, 3))
+  few = rng.between(-2, 3)
   match mix {
-    :shop => line_of(u32(rng.between(1000, 50_000)), i32(rng.between(-100, 2000)), few)
-    :repeats => line_of(u32(rng.below(3)), i32(rng.below(2)), few)
+    :shop => line_of(rng.between(1000, 50_000), rng.between(-100, 2000), few)
+    :repeats => line_of(rng.below(3), rng.below(2), few)
     :one_product => line_of(7, i32.wrap(rng.next()), few)
     :one_price => line_of(u32.wrap(rng.next()), 99, few)
     :extremes => line_of(u32.wrap(extreme(edit rng)), extreme(edit rng), extreme(edit rng))

@@ -3,8 +3,9 @@ import random { Rng }
 import tinysorts {
   Carried, Destination, Line, NoSuchLine, StepTooSmall, SumTooLarge, Trace, WrongLength,
 }
-import ./plain { Flat, flatten }
-import ./samples { Mix, line_of }
+import ./plain
+import ./plumbing { Flat, flatten, line_of }
+import ./samples { Mix }
 
 const most = Int.max_value()
 const least = Int.min_value()
@@ -341,7 +342,7 @@ test "a trace outlasts its refusals, and the lines and offsets" {
 test "a huge basket is traced along with 100,000 small ones" {
   set_time_limit(120s)
 
-  huge = List.filled_by(20_000, at => line_of(u32(99 - at % 100), 5, 1))
+  huge = List.filled_by(20_000, at => line_of(99 - at % 100, 5, 1))
   trace = traced([huge] + List.filled(100_000, tea_and_milk())).trace
   var positions = List.filled_by(20_000, at => 99 - at % 100)
   var amounts = List.filled(100, 200), firsts = List.filled_by(100, at => 99 - at)
@@ -360,8 +361,8 @@ test "a huge basket is traced along with 100,000 small ones" {
 test "long baskets are traced and carried, even if all of one is cancelled" {
   set_time_limit(120s)
 
-  voided = List.filled_by(14_000, at => line_of(u32(at / 2), 5, i32([1, -1][at % 2])))
-  backward = List.filled_by(26_000, at => line_of(u32(25_999 - at), 5, 1))
+  voided = List.filled_by(14_000, at => line_of(at / 2, 5, [1, -1][at % 2]))
+  backward = List.filled_by(26_000, at => line_of(25_999 - at, 5, 1))
   trace = traced([voided, tea_and_milk(), backward, []]).trace
   expect destinations(trace, 40_003)
     == List.filled(14_000, Destination.cancelled)
@@ -437,8 +438,8 @@ test "a split total is carried though its lines fall in two pieces of a huge bas
 
   split = basket_of([(12_287, 5, 7), (12_287, 5, i32.max_value())])
   Sorted { flat, trace } =
-    traced([split + List.filled_by(12_287, at => line_of(u32(12_286 - at), 5, 1))])
-  expect flat.lines == List.filled_by(12_287, k => line_of(u32(k), 5, 1)) + split.reversed()
+    traced([split + List.filled_by(12_287, at => line_of(12_286 - at, 5, 1))])
+  expect flat.lines == List.filled_by(12_287, k => line_of(k, 5, 1)) + split.reversed()
   expect sources(trace, 12_289) == List.filled_by(12_287, k => 12_288 - k) + [0, 0]
   expect trace.carry_amounts(List.filled(12_289, 1))
     == Carried { amounts: List.filled(12_287, 1) + [2, 0], leftovers: [0] }
@@ -448,7 +449,7 @@ test "a huge basket's values are carried when they just fill a wave, and with on
   set_time_limit(120s)
 
   n = each(393_216, 393_217)
-  Sorted { flat, trace } = traced([List.filled_by(n, at => line_of(u32(n - 1 - at), 5, 1))])
-  expect flat.lines == List.filled_by(n, k => line_of(u32(k), 5, 1))
+  Sorted { flat, trace } = traced([List.filled_by(n, at => line_of(n - 1 - at, 5, 1))])
+  expect flat.lines == List.filled_by(n, k => line_of(k, 5, 1))
   expect sources(trace, n) == List.filled_by(n, k => n - 1 - k)
 }
