@@ -9,6 +9,11 @@ pub fn lines(edit rng: Rng, mix: Mix, size: Size) -> List<Line> {
   List.filled_by(size, _ => any_line(edit rng, mix))
 }
 
+// Up to 19 baskets, most of which are small.
+pub fn baskets(edit rng: Rng, mix: Mix) -> List<List<Line>> {
+  List.filled_by(rng.below(20), _ => lines(edit rng, mix, rng.below(1 << rng.below(8))))
+}
+
 fn any_line(edit rng: Rng, mix: Mix) -> Line {
   few = rng.between(-2, 3)
   match mix {
