@@ -1,6 +1,6 @@
 // Carrying amounts along a trace. rounding.tests has the worked cases with a step.
 import random { Rng }
-import tinysorts { Carried, Line, SumTooLarge, WrongLength }
+import tinysorts { Carried, Line, StepTooSmall, SumTooLarge, WrongLength }
 import ./fixtures {
   least, most, traced, with_a_rescan, with_a_split_total, with_an_empty_basket, with_voids,
 }
@@ -17,6 +17,12 @@ fn random_amounts(edit rng: Rng, baskets: [List<Line>]) -> List<Int> {
 
 fn random_step(edit rng: Rng) -> Int {
   [1, 2, 5, 100, most, rng.between(1, 2000), rng.between(1, most)][rng.below(7)]
+}
+
+type Outcome = carried(Carried) | too_large(SumTooLarge)
+
+fn outcome(carry: fn() -> Carried fails StepTooSmall | WrongLength | SumTooLarge) -> Outcome {
+  :carried(carry() catch SumTooLarge(refusal) { return :too_large(refusal) })
 }
 
 test "amounts are added up where their lines went, and cancelled ones are left over" {
@@ -64,28 +70,13 @@ test "with no lines, each offset still has a leftover" {
   expect traced([]).trace.carry_amounts([]) == Carried { amounts: [], leftovers: [] }
 }
 
-test "carried amounts and their refusals agree with the plain version" (seed: u32, mix: Mix) {
-  var rng = random.new(seed)
-  baskets = samples.baskets(edit rng, mix)
-  amounts = random_amounts(edit rng, baskets)
-  trace = traced(baskets).trace
-  expected = plain.carried_amounts(baskets, amounts) catch SumTooLarge { basket } {
-    expect trace.carry_amounts(amounts) fails SumTooLarge { basket }
-    return
-  }
-
-  expect trace.carry_amounts(amounts) == expected
-}
-
-test "rounded amounts and their refusals agree with the plain version" (seed: u32, mix: Mix) {
+test "exact and rounded amounts and refusals agree with the plain version" (seed: u32, mix: Mix) {
   var rng = random.new(seed)
   baskets = samples.baskets(edit rng, mix)
   (amounts, step) = (random_amounts(edit rng, baskets), random_step(edit rng))
   trace = traced(baskets).trace
-  expected = plain.carried_amounts(baskets, amounts, step) catch SumTooLarge { basket } {
-    expect trace.carry_rounded(amounts, step) fails SumTooLarge { basket }
-    return
-  }
-
-  expect trace.carry_rounded(amounts, step) == expected
+  expect outcome(() => trace.carry_amounts(amounts))
+    == outcome(() => plain.carried_amounts(baskets, amounts))
+  expect outcome(() => trace.carry_rounded(amounts, step))
+    == outcome(() => plain.carried_amounts(baskets, amounts, step))
 }
