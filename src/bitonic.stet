@@ -15,8 +15,8 @@ import ./proofs/zigzags { is_power }
 
 part proofs/bitonic
 
-// The most rows that a basket may need.
-pub const max_height = 2048
+// The most rows that a basket may need, once its height is padded to a power of two.
+pub const max_padded_height = 2048
 
 // No key is larger, so after the sort a basket's own keys come first.
 const padding = Int.max_value()
@@ -24,7 +24,8 @@ const padding = Int.max_value()
 // Adds the basket's finished lines to `out`. It overwrites `keys` as well as `scratch`.
 pub fn normalize(packing: Packing, edit keys: [Int], edit scratch: [Row], edit out: List<Line>) {
   require keys.size > lanes * lanes
-  proved require keys.size <= lanes * max_height, scratch.size >= min(keys.size / 4, max_height)
+  proved require keys.size <= lanes * max_padded_height,
+    scratch.size >= min(keys.size / 4, max_padded_height)
   claim never panics
   claim out == old out + normal_form(packing.lines_of(old keys))
 
@@ -326,7 +327,8 @@ inline fn Tally.add(
   lines: ProofOnly<List<Line>>,
   done: ProofOnly<Int>,
 ) {
-  proved require @has(packing, keys, totals, lines, done), done < lines.size <= lanes * max_height
+  proved require @has(packing, keys, totals, lines, done),
+    done < lines.size <= lanes * max_padded_height
   proved require model.is_in_order(lines), lines[done] == packing.line_of(key)
   claim never panics
   claim @has(packing, keys, totals, lines, done + 1)

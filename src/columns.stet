@@ -10,7 +10,7 @@ import ./packing {
   Packing, a_quantity_comes_off_exactly, a_total_that_outgrows_its_key_is_noticed,
   keys_order_and_match_by_product_and_price, padding_is_last, sorted_keys_are_sorted_lines,
 }
-import ./plan { Basket, Plan, lists, max_height, max_rows }
+import ./plan { Basket, Plan, lists, max_tall_height, max_rows }
 import ./proofs/carries
 import ./proofs/levels
 import ./proofs/order { is_ascending }
@@ -19,13 +19,13 @@ import ./stretch { max_lines }
 part proofs/columns
 
 // Lists of these sizes need no guards, whatever the plan says.
-pub const key_room = max_lines + max_height * lanes
-pub const row_room = max_rows + max_height
+pub const key_room = max_lines + max_tall_height * lanes
+pub const row_room = max_rows + max_tall_height
 
 type Batch = [Basket; lanes]
 
 // Which of a batch's blocks, counting from the top.
-type Level = Int where 0 <= it < max_height
+type Level = Int where 0 <= it < max_tall_height
 
 // For each column, what the keys below have passed up, and the bits that any sum has changed.
 type Sums { carry: Row = [0; lanes], changes: Row = [0; lanes] }
@@ -67,7 +67,7 @@ pub fn sort(
   claim never panics
   claim extends(overflowed, old overflowed, plan.count)
   claim every basket in 0..plan.count {
-    not (0 < plan.heights[basket] <= max_height)
+    not (0 < plan.heights[basket] <= max_tall_height)
       or overflowed.has(u16(basket))
       or is_finished(packing, keys, plan, rows, basket)
   }
@@ -202,7 +202,7 @@ simd fn sort_tall(
   claim Progress { rows, overflowed }.adds(plan.tall, start, packing, keys, plan)
 
   simd512.enable()
-  var tile = [[0; lanes]; max_height * lanes]
+  var tile = [[0; lanes]; max_tall_height * lanes]
   queue = plan.tall[..]
   for number in 0..queue.size / lanes {
     batch = batch_at(queue, number)
@@ -215,7 +215,7 @@ inline fn sort_tall_batch(
   keys: [Int],
   plan: Plan,
   batch: Batch,
-  edit tile: [Row; max_height * lanes],
+  edit tile: [Row; max_tall_height * lanes],
   edit rows: [Row],
   edit overflowed: List<Basket>,
   edit fetcher: Fetcher,
@@ -227,7 +227,7 @@ inline fn sort_tall_batch(
     plan.heights[batch[lanes - 1]]
       <= plan.heights[batch[lane]]
       <= plan.heights[batch[0]]
-      <= max_height
+      <= max_tall_height
   }
 
   claim never panics
@@ -275,8 +275,12 @@ inline fn sort_tall_batch(
   )
 }
 
-inline fn merge_tall(edit tile: [Row; max_height * lanes], height: Size, edit fetcher: Fetcher) {
-  proved require height <= max_height,
+inline fn merge_tall(
+  edit tile: [Row; max_tall_height * lanes],
+  height: Size,
+  edit fetcher: Fetcher,
+) {
+  proved require height <= max_tall_height,
     every lane in 0..lanes { levels.are_sorted(column(tile, lane), height) }
   claim never panics
   claim is_merged(tile, height) and is_shuffled(tile, old tile, height)

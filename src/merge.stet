@@ -6,7 +6,7 @@ import ./proofs/counting { place }
 
 part proofs/merge
 
-// A longer basket is sorted by radix passes.
+// A basket with more lines is large, and is sorted by radix passes.
 pub const max_size = 512
 const max_levels = 4
 

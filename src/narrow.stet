@@ -9,7 +9,7 @@ import ./lane_sets { has_lane, lanes_where, members }
 import ./line { Line }
 import ./model { are_bounds, basket_at, joined, new_offset, normal_form, without_gaps }
 import ./packing { Packing, a_line_that_fits_comes_back, a_quantity_comes_off_exactly }
-import ./plan { Basket, Plan, RowNumber, max_height, max_rows }
+import ./plan { Basket, Plan, RowNumber, max_tall_height, max_rows }
 import ./staged { Staged }
 import ./stretch { are_starts, baskets_in, max_lines }
 import ./wide { Wide }
@@ -208,7 +208,7 @@ spec fn Narrow.has_staged(self, staged: Staged, baskets: [Basket]) -> Bool {
 fn normalize_one_long(plan: Plan, basket: Basket, edit scratch: [Row], edit staged: Staged) {
   proved require has_sizes(plan, staged.baskets),
     is_packed(staged, plan, basket),
-    plan.heights[basket] > max_height
+    plan.heights[basket] > max_tall_height
   proved require staged.keys.size == columns.key_room,
     scratch.size == columns.row_room,
     staged.are_odd_ones_right()

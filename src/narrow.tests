@@ -21,10 +21,10 @@ test "ordinary baskets of every size are sorted as keys, whatever shares their b
   mix = each(Mix.shop, :repeats, :one_price)
   step = each(1, 7, 37)
   baskets = List.filled_by(
-    plan.max_height * lanes / step + 1,
+    plan.max_tall_height * lanes / step + 1,
     at => samples.lines(edit rng, mix, at * step),
   )
-  in_a_stretch = max_lines / (plan.max_height * lanes)
+  in_a_stretch = max_lines / (plan.max_tall_height * lanes)
   for part in baskets.chunks(in_a_stretch) { expect odd_baskets(part) == [] }
 }
 

@@ -10,9 +10,10 @@ import ./stretch { max_baskets, max_lines }
 
 part proofs/plan
 
-// A basket is short up to the first of these heights, tall up to the second, and then long.
+// A packed basket is short up to the first of these heights, tall up to the second, and then long.
+// Those are 24 lines and 256.
 pub const max_short_height = 3
-pub const max_height = network.max_size
+pub const max_tall_height = network.max_size
 
 pub const max_rows = max_lines / lanes + max_baskets
 
@@ -91,9 +92,9 @@ pub spec fn Plan.is_measured(self, count: Int) -> Bool {
 pub spec fn last_lanes_of(size: Int) -> Int { (2 << (max(size + lanes - 1, 0) % lanes)) - 1 }
 
 pub spec fn Plan.has_taller_in_order(self) -> Bool {
-  lists(@tall, @heights, @count, max_short_height + 1, max_height)
+  lists(@tall, @heights, @count, max_short_height + 1, max_tall_height)
     and is_tallest_first(@tall, @heights)
-    and lists(@long, @heights, @count, max_height + 1, max_rows)
+    and lists(@long, @heights, @count, max_tall_height + 1, max_rows)
     and has_no_repeats(@long)
 }
 
@@ -276,22 +277,26 @@ fn Plan.order_taller(edit self) {
 
   taller = @queues[max_short_height][..@queue_sizes[max_short_height]]
   spec digits = digits_of(taller, @heights)
-  var places = [u32(0); max_height + 1], count: u32 = 0
+  var places = [u32(0); max_tall_height + 1], count: u32 = 0
   @long.clear()
   for at, basket in taller {
-    invariant every height in 0..=max_height {
+    invariant every height in 0..=max_tall_height {
       places[height] == counting.equal(digits[..at], -height)
     }
 
-    invariant @long == taller[..at].filter(one => @heights[one] > max_height)
+    invariant @long == taller[..at].filter(one => @heights[one] > max_tall_height)
     invariant has_no_repeats(@long)
 
-    if @heights[basket] > max_height { @long.push(basket) } else { places[@heights[basket]] += 1 }
+    if @heights[basket] > max_tall_height {
+      @long.push(basket)
+    } else {
+      places[@heights[basket]] += 1
+    }
   }
 
-  for height in reverse 0..max_height + 1 {
+  for height in reverse 0..max_tall_height + 1 {
     invariant count == counting.below(digits, 1 - height)
-    invariant every other in 0..=max_height {
+    invariant every other in 0..=max_tall_height {
       places[other]
         == if other < height {
           counting.equal(digits, -other)
@@ -309,11 +314,11 @@ fn Plan.order_taller(edit self) {
   proof counting.places_differ(digits)
   for at, basket in taller {
     invariant are_placed(@tall, taller, digits, at)
-    invariant every height in 0..=max_height {
+    invariant every height in 0..=max_tall_height {
       places[height] == counting.below(digits, -height) + counting.equal(digits[..at], -height)
     }
 
-    if @heights[basket] > max_height { continue }
+    if @heights[basket] > max_tall_height { continue }
     edit place = places[@heights[basket]]
     prove place == counting.place(digits, at) by { unfold counting.place(digits, at) }
     proof counting.buckets_are_in_order(digits, digits[at] + 1, 1)

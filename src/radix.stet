@@ -1,4 +1,4 @@
-// Sorts a long basket by radix passes, starting from the least significant digit.
+// Sorts a large basket by radix passes, starting from the least significant digit.
 import ./line { Line, sort_key }
 import ./model { is_in_order }
 import ./proofs/counting

@@ -1,4 +1,7 @@
 // Sorts the baskets of one stretch, each in the way that suits its size.
+//
+// A small basket is one run for a network, and has at most `network.max_size` lines. A medium one
+// has up to `merge.max_size`, and is cut into runs that are then merged. A large one has more.
 import ./batch
 import ./line { Line }
 import ./merge { edge }
@@ -50,11 +53,11 @@ pub spec fn keeps_baskets(after: [Line], before: [Line], starts: [Int]) -> Bool 
     }
 }
 
-// Queues the runs of the short and medium baskets, and sorts the long ones at once.
+// Queues the runs of the small and medium baskets, and sorts the large ones at once.
 fn Sorter.queue_or_sort(edit self, edit lines: [Line], starts: [Int]) {
   proved require @is_idle(), are_bounds(starts, lines.size)
   claim never panics
-  claim keeps_baskets(lines, old lines, starts) and are_long_ones_sorted(lines, starts, 0)
+  claim keeps_baskets(lines, old lines, starts) and are_large_ones_sorted(lines, starts, 0)
   claim has_runs(@runs_by_size, starts, lines.size, 0)
     and has_medium(@to_merge, starts, lines.size, 0)
 
@@ -62,12 +65,12 @@ fn Sorter.queue_or_sort(edit self, edit lines: [Line], starts: [Int]) {
   for basket, start in reverse starts {
     invariant end == bound(starts, lines.size, basket)
     invariant keeps_baskets(lines, old lines, starts)
-      and are_long_ones_sorted(lines, starts, basket)
+      and are_large_ones_sorted(lines, starts, basket)
     invariant has_runs(@runs_by_size, starts, lines.size, basket)
 
     if end - start <= network.max_size {
       queue(edit @runs_by_size, start, end - start)
-      proof a_short_basket_is_one_run(start, end)
+      proof a_small_basket_is_one_run(start, end)
     } else if end - start <= merge.max_size {
       cut_into_runs(edit @runs_by_size, start, end)
       @to_merge.push(basket)

@@ -4,6 +4,7 @@ import ./line { Line }
 import ./model { are_bounds, baskets_of, bound }
 
 // With its scratch space and the next one's lines, a stretch takes about 600 KB of that cache.
+// A basket with more lines than this is called huge, and is a stretch by itself.
 pub const max_lines = 12_288
 pub const max_baskets = max_lines / 8
 
@@ -97,7 +98,7 @@ pub fn start_of(offsets: [Int], line_count: Size, basket: Size) -> Size {
 }
 
 // How many of these baskets make the next stretch. It has at most `max_size` lines and no more
-// baskets than that or `max_baskets`, unless it's a single basket that's longer.
+// baskets than that or `max_baskets`, unless it's a single huge basket.
 fn baskets_in_stretch(starts: [Int], end: Size, max_size: Size) -> Size {
   require not starts.is_empty()
   claim 1 <= result <= min(starts.size, max_baskets)

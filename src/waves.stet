@@ -60,7 +60,7 @@ pub fn normalize(edit lines: [Line], edit offsets: [Int], max_size: Size) -> Siz
       and input.is_cut_into(stretches[next..], pipeline.baskets_read())
     decreases stretches.size - next
 
-    // A wave stops short of a basket that's too long for a stretch.
+    // A wave stops short of a huge basket.
     candidates = stretches[next..].first_items(stretches_in_wave)
     size = candidates.find_where(one => one.line_count() > max_size) else candidates.size
     pipeline.advance(edit lines, edit offsets, stretches[next..], size, proof_only(input))

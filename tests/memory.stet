@@ -33,8 +33,8 @@ fn Day.values_fit<T: Copy + Equal>(self, value_at: fn(Int) -> T) -> Bool {
   before = peak()
   carried = @trace.carry_values(values)
   list_bytes = before - start
-  lines_in_long_baskets = if @basket_size > 12_288 { @line_count } else { 0 }
-  promised = 8 * lines_in_long_baskets + 3 * megabyte + list_bytes * 800_000 / @line_count
+  lines_in_huge_baskets = if @basket_size > 12_288 { @line_count } else { 0 }
+  promised = 8 * lines_in_huge_baskets + 3 * megabyte + list_bytes * 800_000 / @line_count
   is_within(peak() - before - list_bytes, promised)
     and carried == List.filled_by(@line_count, to => values[@source(to)])
 }

@@ -1,4 +1,4 @@
-// Cases that ask one trace for several things, including baskets that are too large for a stretch.
+// Cases that ask one trace for several things, including some with huge baskets.
 import tinysorts { Carried, Destination, Line, NoSuchLine, Trace, WrongLength }
 import ./fixtures {
   Sorted, basket_of, destinations, tea_and_milk, traced, went_to, with_an_empty_basket,
@@ -52,7 +52,7 @@ test "a huge basket is traced along with 100,000 small ones" {
   expect trace.carry_values(List.filled_by(320_000, at => at)) == firsts
 }
 
-test "long baskets are traced and carried, even if all of one is cancelled" {
+test "huge baskets are traced and carried, even if all of one is cancelled" {
   set_time_limit(120s)
 
   voided = List.filled_by(14_000, at => line_of(at / 2, 5, [1, -1][at % 2]))

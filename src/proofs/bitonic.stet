@@ -1,7 +1,7 @@
 // Read down the columns, each step on the rows is one of the plain steps in zigzags.stet.
 part of bitonic
 
-spec fn is_height(count: Int) -> Bool { is_power(count) and lanes <= count <= max_height }
+spec fn is_height(count: Int) -> Bool { is_power(count) and lanes <= count <= max_padded_height }
 
 // The keys in the order that they're sorted in.
 spec fn down_columns(rows: [Row]) -> List<Int> {
@@ -36,7 +36,7 @@ proof fn dividing(count: Int, at: Int) {
 
 // Three bits in the middle of a number can be flipped apart from the rest.
 proof fn flipping_fields(unit: u16, a: u16, b: u16, i: u8, j: u8) {
-  require is_power(unit), unit <= max_height, i < 8, j < 8, a < 1 << 14, b < 1 << 14
+  require is_power(unit), unit <= max_padded_height, i < 8, j < 8, a < 1 << 14, b < 1 << 14
   require (a & (7 * unit)) == 0, (b & (7 * unit)) == 0
   claim ((a + unit * i) ^ (b + unit * j)) == (a ^ b) + unit * (i ^ j)
 
@@ -106,7 +106,7 @@ spec fn has_runs(rows: [Row], size: Int) -> Bool {
 
 // The same for runs that are no longer than a column, among some of the rows.
 spec fn has_short_runs(rows: [Row], size: Int, from: Int, to: Int) -> Bool {
-  0 <= from and to <= rows.size <= max_height and every j in from..to {
+  0 <= from and to <= rows.size <= max_padded_height and every j in from..to {
     every i in from..j { (i ^ j) >= size or is_above(rows[i], rows[j]) }
   }
 }
@@ -299,7 +299,7 @@ proof fn halving_thrice(rows: [Row], start: [Row], group: Int, size: Int, stride
 spec fn span_row(number: Int, stride: Int, at: Int) -> Int {
   opaque
 
-  require 0 <= number < max_height, is_power(stride)
+  require 0 <= number < max_padded_height, is_power(stride)
 
   (number & ~(stride - 1)) * lanes + (number & (stride - 1)) + at * stride
 }
@@ -307,7 +307,7 @@ spec fn span_row(number: Int, stride: Int, at: Int) -> Int {
 spec fn span_of(row: Int, stride: Int) -> Int {
   opaque
 
-  require 0 <= row < max_height, is_power(stride)
+  require 0 <= row < max_padded_height, is_power(stride)
 
   ((row / lanes) & ~(stride - 1)) + (row & (stride - 1))
 }
@@ -345,13 +345,15 @@ spec fn is_span(span: [Row], rows: [Row], number: Int, stride: Int) -> Bool {
 }
 
 proof fn partners_share_a_span(stride: Int, number: Int, at: Int, distance: Int) {
-  require is_power(stride), stride <= max_height / lanes, 0 <= number < max_height / lanes
+  require is_power(stride),
+    stride <= max_padded_height / lanes,
+    0 <= number < max_padded_height / lanes
   require 0 <= at < lanes, 0 <= distance < lanes
 
   spec row = span_row(number, stride, at)
   spec other = span_row(number, stride, at ^ distance)
 
-  claim 0 <= row < max_height
+  claim 0 <= row < max_padded_height
     and (row ^ (distance * stride)) == other
     and (row < other) == (at < (at ^ distance))
 
@@ -436,7 +438,7 @@ spec fn has_grown(after: [Row], before: [Row], size: Int, done: Int) -> Bool {
 }
 
 spec fn is_multiple(number: Int, size: Int) -> Bool {
-  0 <= number <= max_height and is_power(size) and (number & (size - 1)) == 0
+  0 <= number <= max_padded_height and is_power(size) and (number & (size - 1)) == 0
 }
 
 // Where the last run of this size that has any of the first `used` rows ends.

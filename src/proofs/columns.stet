@@ -273,7 +273,7 @@ spec fn is_stored(
   sums: Sums,
 ) -> Bool {
   rows.size == row_room
-    and 0 <= from <= count <= max_height
+    and 0 <= from <= count <= max_tall_height
     and 8 * count <= tile.size
     and every lane in 0..lanes {
       lines = lines_in(packing, tile, count, lane)
@@ -310,7 +310,7 @@ proof fn finishing(
   sorted: [Int],
 ) {
   require keys.size == key_room, rows.size == row_room, plan.has_own_rows(), basket < plan.count
-  require 0 < 8 * plan.heights[basket] <= sorted.size <= 8 * max_height, is_ascending(sorted)
+  require 0 < 8 * plan.heights[basket] <= sorted.size <= 8 * max_tall_height, is_ascending(sorted)
   require is_permutation(sorted, padded_run(packing, keys, plan, basket, 0, sorted.size))
   require every level in 0..Int(plan.heights[basket]) {
     is_row_left(packing, rows[plan.first_rows[basket] + level], packing.lines_of(sorted), level)

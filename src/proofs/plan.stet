@@ -12,7 +12,7 @@ spec fn digits_of(baskets: [Basket], heights: Heights) -> List<Int> {
 }
 
 spec fn digit_of(height: Int) -> Int {
-  if height > max_height { 1 } else { -height }
+  if height > max_tall_height { 1 } else { -height }
 }
 
 spec fn are_placed(tall: [Basket], taller: [Basket], digits: [Int], done: Int) -> Bool {
@@ -29,7 +29,7 @@ spec fn are_placed(tall: [Basket], taller: [Basket], digits: [Int], done: Int) -
 proof fn placing_orders_the_tall(tall: [Basket], taller: [Basket], heights: Heights, count: Int) {
   require lists(taller, heights, count, max_short_height + 1, max_rows)
   require are_placed(tall, taller, digits_of(taller, heights), taller.size)
-  claim lists(tall, heights, count, max_short_height + 1, max_height)
+  claim lists(tall, heights, count, max_short_height + 1, max_tall_height)
   claim is_tallest_first(tall, heights)
 
   digits = digits_of(taller, heights)

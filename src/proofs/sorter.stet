@@ -1,4 +1,4 @@
-// The queued runs don't overlap, and cover each short or medium basket. So sorting them in any
+// The queued runs don't overlap, and cover each small or medium basket. So sorting them in any
 // order keeps each basket's lines to itself.
 part of sorter
 
@@ -62,7 +62,7 @@ spec fn adds_basket(after: [List<Size>], before: [List<Size>], start: Int, end: 
   }
 }
 
-proof fn a_short_basket_is_one_run(start: Size, end: Size) {
+proof fn a_small_basket_is_one_run(start: Size, end: Size) {
   require start <= end <= start + network.max_size
   claim every run: Run {
     is_part(run, start, end) == (run == Run { start, size: end - start })
@@ -84,7 +84,7 @@ spec fn has_medium(baskets: [Size], starts: [Int], line_count: Int, first: Int) 
     }
 }
 
-spec fn are_long_ones_sorted(lines: [Line], starts: [Int], first: Int) -> Bool {
+spec fn are_large_ones_sorted(lines: [Line], starts: [Int], first: Int) -> Bool {
   every basket in first..starts.size {
     size_of(starts, lines.size, basket) <= merge.max_size
       or is_in_order(basket_at(lines, starts, basket))
@@ -237,7 +237,7 @@ proof fn being_ready(basket: [Line]) {
 proof fn sorting_runs(after: [Line], before: [Line], starts: [Int]) {
   require are_bounds(starts, before.size),
     before.size <= 1 << 56,
-    are_long_ones_sorted(before, starts, 0)
+    are_large_ones_sorted(before, starts, 0)
   require are_runs_sorted(after, before, starts, network.max_size + 1)
   claim keeps_baskets(after, before, starts)
   claim every basket in 0..starts.size { is_ready(basket_at(after, starts, basket)) }

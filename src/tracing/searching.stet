@@ -15,7 +15,7 @@ fn look_up(edit keys: [Int], basket: [Line], start: Size) {
   // Searching a list of keys takes a third less time than searching the lines.
   sorted = basket.map(one => sort_key(one))
   if keys.size > max_lines and not sorted.is_empty() {
-    // A long basket is shared among the cores.
+    // A huge basket is shared among the cores.
     keys.parallel_chunks(
       searches_at_once,
       (_, edit own) => look_up_together(edit own, sorted, start),
