@@ -137,7 +137,7 @@ test "the same contents end up alike, however they were scanned" (seed: u32, mix
   expect normalized([alone.lines]) == alone
 }
 
-test "repeats are combined, and baskets kept apart, around the edge of a block of 64 lines" {
+test "repeats are combined, and baskets kept apart, around the edge of a strip of 64 lines" {
   first = List.filled_by(each(60..=66), at => line_of(at, 1, 1))
   tea = line_of(100, 250, each(0, 1, most))
   baskets = [first + List.filled(each(0, 1, 2, 3, 64, 130), tea), [], [tea, tea], []]

@@ -8,7 +8,7 @@ part proofs/batch
 const lanes = 8
 
 // Row i of each field has line i of every lane's run.
-type Batch {
+type RunBatch {
   products: [[u32; lanes]; max_size] = [[0; lanes]; max_size],
   prices: [[i32; lanes]; max_size] = [[0; lanes]; max_size],
   quantities: [[i32; lanes]; max_size] = [[0; lanes]; max_size],
@@ -44,7 +44,7 @@ pub simd fn sort_runs(edit lines: [Line], starts: [Size], size: Size, lookahead:
   claim never panics
   claim are_sorted(lines, old lines, starts, size)
 
-  var batch = Batch {}, lane_starts = [Size(0); lanes]
+  var batch = RunBatch {}, lane_starts = [Size(0); lanes]
   for number in 0..starts.size.ceil_div(lanes) {
     invariant are_sorted(lines, old lines, starts[..min(number * lanes, starts.size)], size)
 
@@ -59,7 +59,7 @@ pub simd fn sort_runs(edit lines: [Line], starts: [Size], size: Size, lookahead:
   }
 }
 
-inline fn Batch.sort(
+inline fn RunBatch.sort(
   edit self,
   edit lines: [Line],
   starts: [Size; lanes],
@@ -81,7 +81,7 @@ inline fn Batch.sort(
   }
 }
 
-inline fn Batch.load(edit self, lines: [Line], starts: [Size; lanes], size: Size) {
+inline fn RunBatch.load(edit self, lines: [Line], starts: [Size; lanes], size: Size) {
   proved require size <= max_size, are_runs(starts, size, lines.size)
   claim never panics
   claim every lane in 0..lanes {
@@ -101,7 +101,7 @@ inline fn Batch.load(edit self, lines: [Line], starts: [Size; lanes], size: Size
   }
 }
 
-inline fn Batch.sort_lanes(edit self, size: Size) {
+inline fn RunBatch.sort_lanes(edit self, size: Size) {
   proved require size <= max_size
   claim never panics
   claim every lane in 0..lanes {
@@ -127,7 +127,7 @@ inline fn Batch.sort_lanes(edit self, size: Size) {
   }
 }
 
-inline fn Batch.store(
+inline fn RunBatch.store(
   self,
   edit lines: [Line],
   starts: [Size; lanes],
@@ -152,7 +152,7 @@ inline fn Batch.store(
   }
 }
 
-inline fn Batch.compare_and_swap(edit self, exchange: Exchange) {
+inline fn RunBatch.compare_and_swap(edit self, exchange: Exchange) {
   proved require exchange.low < exchange.high
   claim every row in 0..max_size {
     row == exchange.low or row == exchange.high or @has_row_of(old self, row)

@@ -22,7 +22,8 @@ part proofs/columns
 pub const key_room = max_lines + max_tall_height * lanes
 pub const row_room = max_rows + max_tall_height
 
-type Batch = [Basket; lanes]
+// The baskets that are sorted together, with one in each lane.
+type BasketBatch = [Basket; lanes]
 
 // Which of a batch's blocks, counting from the top.
 type Level = Int where 0 <= it < max_tall_height
@@ -78,11 +79,11 @@ pub fn sort(
   sort_tall(packing, keys, plan, edit rows, edit overflowed, edit fetcher)
 }
 
-inline fn batch_at(queue: [Basket], number: Size) -> Batch {
+inline fn batch_at(queue: [Basket], number: Size) -> BasketBatch {
   proved require number < queue.size / lanes
   claim result[..] == queue[8 * number..8 * number + 8]
 
-  var batch: Batch = [0; lanes]
+  var batch: BasketBatch = [0; lanes]
   for lane in 0..lanes { batch[lane] = queue[number * lanes + lane] }
   batch
 }
@@ -119,7 +120,7 @@ inline fn sort_short_batch<height>(
   packing: Packing,
   keys: [Int],
   plan: Plan,
-  batch: Batch,
+  batch: BasketBatch,
   edit rows: [Row],
   edit overflowed: List<Basket>,
   edit fetcher: Fetcher,
@@ -214,7 +215,7 @@ inline fn sort_tall_batch(
   packing: Packing,
   keys: [Int],
   plan: Plan,
-  batch: Batch,
+  batch: BasketBatch,
   edit tile: [Row; max_tall_height * lanes],
   edit rows: [Row],
   edit overflowed: List<Basket>,
@@ -366,7 +367,7 @@ inline fn load<n>(
   packing: Packing,
   keys: [Int],
   plan: Plan,
-  batch: Batch,
+  batch: BasketBatch,
   fill: Fill,
 ) {
   proved require keys.size == key_room, level < n / lanes, is_batch(plan, batch)
@@ -396,7 +397,7 @@ inline fn padded_rows(
   packing: Packing,
   keys: [Int],
   plan: Plan,
-  batch: Batch,
+  batch: BasketBatch,
   fill: Fill,
 ) -> Block {
   proved require keys.size == key_room, is_batch(plan, batch)
@@ -434,7 +435,7 @@ inline fn store<n>(
   height: ProofOnly<Int>,
   level: Level,
   plan: Plan,
-  batch: Batch,
+  batch: BasketBatch,
   edit rows: [Row],
   edit sums: Sums,
   is_shared: Bool,
@@ -461,7 +462,7 @@ inline fn scatter(
   results: Block,
   level: Level,
   plan: Plan,
-  batch: Batch,
+  batch: BasketBatch,
   edit rows: [Row],
   is_shared: Bool,
 ) {
@@ -569,7 +570,7 @@ inline fn unlike(row: Row) -> Row {
 inline fn note_overflows(
   packing: Packing,
   changes: Row,
-  batch: Batch,
+  batch: BasketBatch,
   edit overflowed: List<Basket>,
 ) {
   claim every basket in old overflowed { overflowed.has(basket) }

@@ -1,7 +1,7 @@
 // Combines a sorted stretch's repeated lines, closes the gaps and rewrites its offsets.
 //
 // A loop for each basket would mispredict its exit nearly every time. So these loops run over
-// blocks of lines instead, whatever baskets they're in, and keep a bit for each line.
+// strips of lines instead, whatever baskets they're in, and keep a bit for each line.
 import masks { bitmask_x64, clear_first_set_bit, first_set_bit }
 import ./line { Line, sort_key }
 import ./model {
@@ -12,18 +12,18 @@ import ./proofs/carries { is_repeat }
 
 part proofs/combine
 
-const block_size = 64
+const strip_size = 64
 
 // Scratch space that's reused from one stretch to the next.
-pub type Combiner { blocks: List<Block> }
+pub type Combiner { strips: List<Strip> }
 
-type Block {
+type Strip {
   repeats: u64 = 0,    // The lines that match the previous one, and are in its basket.
   kept: u64 = 0,       // The lines that have a quantity once the repeats are pooled.
   moved_to: Size = 0,  // Where the first of those went.
 }
 
-pub fn Combiner.new() -> Combiner { Combiner { blocks: [] } }
+pub fn Combiner.new() -> Combiner { Combiner { strips: [] } }
 
 // Combines the sorted baskets that begin at `starts`, the last of which runs to the end of `lines`,
 // and moves them down to begin at `to`. Returns where they now end.
@@ -47,10 +47,10 @@ pub fn Combiner.combine(edit self, edit lines: [Line], edit starts: [Int], to: S
   prove every at in 0..starts.size {
     kept_before(pooled, starts[at] - from).size == new_offset(baskets, at)
   } by {
-    joining_baskets(pooled, old lines, starts, @blocks, at)
+    joining_baskets(pooled, old lines, starts, @strips, at)
   }
 
-  proof joining_baskets(pooled, old lines, starts, @blocks, starts.size)
+  proof joining_baskets(pooled, old lines, starts, @strips, starts.size)
 
   new_end = @close_gaps(edit lines, from, to)
   for at in 0..starts.size {
@@ -59,7 +59,7 @@ pub fn Combiner.combine(edit self, edit lines: [Line], edit starts: [Int], to: S
     }
 
     position = starts[at] - from
-    proof counting_kept(@blocks[position / 64], pooled, position / 64 * 64, to, position % 64)
+    proof counting_kept(@strips[position / 64], pooled, position / 64 * 64, to, position % 64)
     starts[at] = @new_position(position)
   }
 
@@ -70,46 +70,46 @@ pub fn Combiner.combine(edit self, edit lines: [Line], edit starts: [Int], to: S
 fn Combiner.unmark_first_lines(edit self, stretch: ProofOnly<List<Line>>, starts: [Int]) {
   require not starts.is_empty()
   proved require are_bounds(starts, starts[0] + stretch.size)
-  proved require has_blocks_for(@blocks, stretch.size), marks_repeats(@blocks, stretch, [], 0)
+  proved require has_strips_for(@strips, stretch.size), marks_repeats(@strips, stretch, [], 0)
   claim never panics
-  claim has_blocks_for(@blocks, stretch.size) and marks_repeats(@blocks, stretch, starts, starts[0])
+  claim has_strips_for(@strips, stretch.size) and marks_repeats(@strips, stretch, starts, starts[0])
 
-  for start in starts { unmark(edit @blocks, start - starts[0]) }
+  for start in starts { unmark(edit @strips, start - starts[0]) }
 }
 
-inline fn unmark(edit blocks: [Block], at: Size) {
-  claim every other in 0..64 * blocks.size {
-    is_marked(blocks, other) == (other != at and is_marked(old blocks, other))
+inline fn unmark(edit strips: [Strip], at: Size) {
+  claim every other in 0..64 * strips.size {
+    is_marked(strips, other) == (other != at and is_marked(old strips, other))
   }
 
-  blocks[block_of(at)].repeats &= ~bit_of(at)
+  strips[strip_of(at)].repeats &= ~bit_of(at)
 }
 
-fn block_of(at: Size) -> Size { at / block_size }
-fn bit_of(at: Size) -> u64 { u64(1) << (at % block_size) }
+fn strip_of(at: Size) -> Size { at / strip_size }
+fn bit_of(at: Size) -> u64 { u64(1) << (at % strip_size) }
 
-// The last block is never full, so that an empty basket at the very end has a bit too.
+// The last strip is never full, so that an empty basket at the very end has a bit too.
 simd fn Combiner.find_matches(edit self, stretch: [Line]) {
   claim never panics
-  claim has_blocks_for(@blocks, stretch.size) and marks_repeats(@blocks, stretch, [], 0)
+  claim has_strips_for(@strips, stretch.size) and marks_repeats(@strips, stretch, [], 0)
 
-  @blocks.clear()
+  @strips.clear()
   var carry: u64 = 0
-  for index in 0..block_of(stretch.size) + 1 {
-    invariant @blocks.size == index and marks_repeats(@blocks, stretch, [], 0)
+  for index in 0..strip_of(stretch.size) + 1 {
+    invariant @strips.size == index and marks_repeats(@strips, stretch, [], 0)
     invariant carry == Int(is_repeat(stretch, 64 * index))
 
-    matches = matches_with_next(stretch[index * block_size..])
-    @blocks.push(Block { repeats: (matches <<% 1) | carry })
-    carry = matches >> (block_size - 1)
+    matches = matches_with_next(stretch[index * strip_size..])
+    @strips.push(Strip { repeats: (matches <<% 1) | carry })
+    carry = matches >> (strip_size - 1)
   }
 }
 
-// A bit for each line of the first block that has the same product and price as the next line.
+// A bit for each line of the first strip that has the same product and price as the next line.
 inline fn matches_with_next(lines: [Line]) -> u64 {
   claim every bit in 0..64 { has_bit(result, bit) == is_repeat(lines, bit + 1) }
 
-  if lines.size > block_size { return bitmask_x64(at => is_match(lines[at], lines[at + 1])) }
+  if lines.size > strip_size { return bitmask_x64(at => is_match(lines[at], lines[at + 1])) }
   var mask: u64 = 0
   for at in 0..lines.size - 1 { mask |= u64(is_match(lines[at], lines[at + 1])) << at }
 
@@ -119,36 +119,36 @@ inline fn matches_with_next(lines: [Line]) -> u64 {
 fn is_match(a: Line, b: Line) -> Bool { (a.product == b.product) & (a.price == b.price) }
 
 fn Combiner.pool_repeats(self, edit stretch: [Line]) {
-  proved require are_marks_sound(@blocks, stretch)
+  proved require are_marks_sound(@strips, stretch)
   claim never panics
-  claim is_pooled_to(stretch, old stretch, @blocks, stretch.size + 1) by {
-    skipping_lines(stretch, old stretch, @blocks, 64 * @blocks.size, stretch.size + 1)
+  claim is_pooled_to(stretch, old stretch, @strips, stretch.size + 1) by {
+    skipping_lines(stretch, old stretch, @strips, 64 * @strips.size, stretch.size + 1)
   }
 
   var carry: u64 = 0
-  for index, block in @blocks {
-    invariant is_pooled_to(stretch, old stretch, @blocks, 64 * index)
-    invariant carry == Int(is_marked(@blocks, 64 * index - 1))
+  for index, strip in @strips {
+    invariant is_pooled_to(stretch, old stretch, @strips, 64 * index)
+    invariant carry == Int(is_marked(@strips, 64 * index - 1))
 
-    var first_repeats = block.repeats & ~((block.repeats <<% 1) | carry)
-    carry = block.repeats >> (block_size - 1)
+    var first_repeats = strip.repeats & ~((strip.repeats <<% 1) | carry)
+    carry = strip.repeats >> (strip_size - 1)
     spec var done = 0
     while first_repeats != 0 {
-      invariant 0 <= done <= 64 and is_pooled_to(stretch, old stretch, @blocks, 64 * index + done)
+      invariant 0 <= done <= 64 and is_pooled_to(stretch, old stretch, @strips, 64 * index + done)
       invariant every bit in 0..64 {
-        has_bit(first_repeats, bit) == (bit >= done and is_second(@blocks, 64 * index + bit))
+        has_bit(first_repeats, bit) == (bit >= done and is_second(@strips, 64 * index + bit))
       }
 
-      second = index * block_size + first_set_bit(first_repeats)
-      prove every at in 64 * index + done..second { not is_second(@blocks, at) }
+      second = index * strip_size + first_set_bit(first_repeats)
+      prove every at in 64 * index + done..second { not is_second(@strips, at) }
 
-      proof skipping_lines(stretch, old stretch, @blocks, 64 * index + done, second)
+      proof skipping_lines(stretch, old stretch, @strips, 64 * index + done, second)
       @pool_group(edit stretch, second, proof_only(old stretch))
       spec done = first_set_bit(first_repeats) + 1
       first_repeats = clear_first_set_bit(first_repeats)
     }
 
-    prove every at in 64 * index + done..64 * index + 64 { not is_second(@blocks, at) }
+    prove every at in 64 * index + done..64 * index + 64 { not is_second(@strips, at) }
   }
 }
 
@@ -158,22 +158,22 @@ inline fn Combiner.pool_group(
   second: Size,
   sorted: ProofOnly<List<Line>>,
 ) {
-  proved require are_marks_sound(@blocks, sorted), is_second(@blocks, second)
-  proved require has_same_items(stretch, sorted), is_pooled_to(stretch, sorted, @blocks, second)
+  proved require are_marks_sound(@strips, sorted), is_second(@strips, second)
+  proved require has_same_items(stretch, sorted), is_pooled_to(stretch, sorted, @strips, second)
   claim never panics
-  claim is_pooled_to(stretch, sorted, @blocks, second + 1)
+  claim is_pooled_to(stretch, sorted, @strips, second + 1)
 
   var end = second + 1
-  while (@blocks[block_of(end)].repeats & bit_of(end)) != 0 {
-    invariant second < end <= stretch.size and every at in second..end { is_marked(@blocks, at) }
+  while (@strips[strip_of(end)].repeats & bit_of(end)) != 0 {
+    invariant second < end <= stretch.size and every at in second..end { is_marked(@strips, at) }
     decreases stretch.size - end
 
     end += 1
   }
 
-  proof a_group_matches(stretch, sorted, @blocks, second - 1, end)
+  proof a_group_matches(stretch, sorted, @strips, second - 1, end)
   pool(edit stretch[second - 1..end])
-  proof pooling_a_group(stretch, old stretch, sorted, @blocks, second - 1, end)
+  proof pooling_a_group(stretch, old stretch, sorted, @strips, second - 1, end)
 }
 
 spec fn all_match(lines: [Line]) -> Bool {
@@ -237,19 +237,19 @@ spec fn fits(total: Int, line_count: Int) -> Bool {
 simd fn Combiner.close_gaps(edit self, edit lines: [Line], from: Size, to: Size) -> Size {
   spec stretch = (old lines)[from..]
 
-  proved require to <= from <= lines.size, has_blocks_for(@blocks, lines.size - from)
+  proved require to <= from <= lines.size, has_strips_for(@strips, lines.size - from)
   claim never panics
   claim result <= lines.size
     and lines[..result] == (old lines)[..to] + kept_before(stretch, stretch.size)
-  claim @blocks.size == old @blocks.size
-  claim every index in 0..@blocks.size { @blocks[index].records(stretch, 64 * index, to) }
+  claim @strips.size == old @strips.size
+  claim every index in 0..@strips.size { @strips[index].records(stretch, 64 * index, to) }
 
   var next = to
-  for index in 0..@blocks.size {
-    first = from + index * block_size
+  for index in 0..@strips.size {
+    first = from + index * strip_size
     var to_move = with_quantity(lines[first..])
-    @blocks[index].kept = to_move
-    @blocks[index].moved_to = next
+    @strips[index].kept = to_move
+    @strips[index].moved_to = next
     spec var done = 64 * index
     while to_move != 0 {
       invariant 64 * index <= done <= 64 * index + 64
@@ -271,15 +271,15 @@ simd fn Combiner.close_gaps(edit self, edit lines: [Line], from: Size, to: Size)
     proof keeping_none(stretch, done, 64 * index + 64)
   }
 
-  proof keeping_none(stretch, stretch.size, 64 * @blocks.size)
+  proof keeping_none(stretch, stretch.size, 64 * @strips.size)
   next
 }
 
-// A bit for each line of the first block whose quantity isn't 0.
+// A bit for each line of the first strip whose quantity isn't 0.
 inline fn with_quantity(lines: [Line]) -> u64 {
   claim every bit in 0..64 { has_bit(result, bit) == is_kept(lines, bit) }
 
-  if lines.size >= block_size { return bitmask_x64(at => lines[at].quantity != 0) }
+  if lines.size >= strip_size { return bitmask_x64(at => lines[at].quantity != 0) }
   var mask: u64 = 0
   for at, line in lines { mask |= u64(line.quantity != 0) << at }
 
@@ -288,6 +288,6 @@ inline fn with_quantity(lines: [Line]) -> u64 {
 
 // Where this line of the stretch went, or would have gone if it had been kept.
 fn Combiner.new_position(self, at: Size) -> Int {
-  block = @blocks[block_of(at)]
-  block.moved_to + (block.kept & (bit_of(at) - 1)).count_ones()
+  strip = @strips[strip_of(at)]
+  strip.moved_to + (strip.kept & (bit_of(at) - 1)).count_ones()
 }

@@ -1,7 +1,7 @@
 // Each lane follows the network, and is stored over just its own run.
 part of batch
 
-spec fn Batch.line(self, row: Int, lane: Int) -> Line {
+spec fn RunBatch.line(self, row: Int, lane: Int) -> Line {
   require 0 <= row < max_size, 0 <= lane < lanes
 
   Line {
@@ -11,7 +11,7 @@ spec fn Batch.line(self, row: Int, lane: Int) -> Line {
   }
 }
 
-spec fn Batch.lines_in(self, lane: Int, size: Int) -> List<Line> {
+spec fn RunBatch.lines_in(self, lane: Int, size: Int) -> List<Line> {
   opaque
 
   require 0 <= lane < lanes, 0 <= size <= max_size
@@ -21,14 +21,14 @@ spec fn Batch.lines_in(self, lane: Int, size: Int) -> List<Line> {
   range_list(0, size).map(row => @line(row, lane))
 }
 
-spec fn Batch.has_row_of(self, other: Batch, row: Int) -> Bool {
+spec fn RunBatch.has_row_of(self, other: RunBatch, row: Int) -> Bool {
   0 <= row < max_size
     and @products[row] == other.products[row]
     and @prices[row] == other.prices[row]
     and @quantities[row] == other.quantities[row]
 }
 
-spec fn Batch.in_order(self, exchange: Exchange, lane: Int) -> (Line, Line) {
+spec fn RunBatch.in_order(self, exchange: Exchange, lane: Int) -> (Line, Line) {
   require 0 <= lane < lanes
 
   (a, b) = (@line(exchange.low, lane), @line(exchange.high, lane))
@@ -80,7 +80,7 @@ spec fn is_last(starts: [Size; lanes], lane: Int) -> Bool {
 }
 
 // Whether `rows` whole rows have been stored, and then `more` lanes of the next.
-spec fn Batch.is_stored(
+spec fn RunBatch.is_stored(
   self,
   after: [Line],
   before: [Line],

@@ -46,7 +46,7 @@ spec fn is_loaded(
   packing: Packing,
   keys: [Int],
   plan: Plan,
-  batch: Batch,
+  batch: BasketBatch,
 ) -> Bool {
   opaque
 
@@ -96,7 +96,7 @@ proof fn shuffling(
   packing: Packing,
   keys: [Int],
   plan: Plan,
-  batch: Batch,
+  batch: BasketBatch,
 ) {
   require is_loaded(before, count, packing, keys, plan, batch), is_shuffled(after, before, count)
   claim is_loaded(after, count, packing, keys, plan, batch)
@@ -218,16 +218,16 @@ proof fn stepping(packing: Packing, own: Int, previous: Int, carry: Int) {
 }
 
 // Where several lanes have one basket, the last of them writes over the others.
-spec fn is_last(batch: Batch, lane: Int) -> Bool {
+spec fn is_last(batch: BasketBatch, lane: Int) -> Bool {
   0 <= lane < lanes and every later in lane + 1..lanes { batch[later] != batch[lane] }
 }
 
-spec fn is_batch(plan: Plan, batch: Batch) -> Bool {
+spec fn is_batch(plan: Plan, batch: BasketBatch) -> Bool {
   plan.has_own_rows()
     and every lane in 0..lanes { batch[lane] < plan.count and plan.heights[batch[lane]] > 0 }
 }
 
-spec fn spares_others(after: [Row], before: [Row], plan: Plan, batch: Batch) -> Bool {
+spec fn spares_others(after: [Row], before: [Row], plan: Plan, batch: BasketBatch) -> Bool {
   after.size == row_room and before.size == row_room and every basket in 0..plan.count {
     batch.has(u16(basket))
       or every row in Int(plan.first_rows[basket])..Int(plan.first_rows[basket + 1]) {
@@ -243,7 +243,7 @@ spec fn is_scattered(
   results: Block,
   level: Level,
   plan: Plan,
-  batch: Batch,
+  batch: BasketBatch,
   done: Int,
 ) -> Bool {
   after.size == row_room and before.size == row_room and every lane in 0..lanes {
@@ -268,7 +268,7 @@ spec fn is_stored(
   count: Int,
   from: Int,
   plan: Plan,
-  batch: Batch,
+  batch: BasketBatch,
   rows: [Row],
   sums: Sums,
 ) -> Bool {
@@ -362,7 +362,7 @@ proof fn finishing_a_batch(
   packing: Packing,
   keys: [Int],
   plan: Plan,
-  batch: Batch,
+  batch: BasketBatch,
   tile: [Row],
   count: Int,
   sums: Sums,

@@ -1,36 +1,36 @@
 // The bits mark just the repeats within a basket, so pooling moves no quantity out of one.
 part of combine
 
-spec fn has_blocks_for(blocks: [Block], line_count: Int) -> Bool {
-  blocks.size == line_count / 64 + 1
+spec fn has_strips_for(strips: [Strip], line_count: Int) -> Bool {
+  strips.size == line_count / 64 + 1
 }
 
-spec fn is_marked(blocks: [Block], at: Int) -> Bool {
-  0 <= at < 64 * blocks.size and has_bit(blocks[at / 64].repeats, at % 64)
+spec fn is_marked(strips: [Strip], at: Int) -> Bool {
+  0 <= at < 64 * strips.size and has_bit(strips[at / 64].repeats, at % 64)
 }
 
 // Whether just those repeats are marked that don't begin one of these baskets.
-spec fn marks_repeats(blocks: [Block], stretch: [Line], starts: [Int], from: Int) -> Bool {
-  every at in 0..64 * blocks.size {
-    is_marked(blocks, at)
+spec fn marks_repeats(strips: [Strip], stretch: [Line], starts: [Int], from: Int) -> Bool {
+  every at in 0..64 * strips.size {
+    is_marked(strips, at)
       == (is_repeat(stretch, at) and every start in starts { start != from + at })
   }
 }
 
-spec fn are_marks_sound(blocks: [Block], stretch: [Line]) -> Bool {
-  has_blocks_for(blocks, stretch.size)
-    and every at in 0..64 * blocks.size { is_repeat(stretch, at) or not is_marked(blocks, at) }
+spec fn are_marks_sound(strips: [Strip], stretch: [Line]) -> Bool {
+  has_strips_for(strips, stretch.size)
+    and every at in 0..64 * strips.size { is_repeat(stretch, at) or not is_marked(strips, at) }
 }
 
 // The first line of the matching ones that this is among.
-spec fn group_start(blocks: [Block], at: Int) -> Int {
+spec fn group_start(strips: [Strip], at: Int) -> Int {
   opaque
 
   decreases at + 1
-  claim result <= at and not is_marked(blocks, result)
-  claim every later in result + 1..at + 1 { is_marked(blocks, later) }
+  claim result <= at and not is_marked(strips, result)
+  claim every later in result + 1..at + 1 { is_marked(strips, later) }
 
-  if is_marked(blocks, at) { group_start(blocks, at - 1) } else { at }
+  if is_marked(strips, at) { group_start(strips, at - 1) } else { at }
 }
 
 spec fn has_same_items(after: [Line], before: [Line]) -> Bool {
@@ -46,39 +46,39 @@ spec fn is_barrier(after: [Line], before: [Line], at: Int) -> Bool {
 }
 
 // Whether each group whose second line is before `reached` has been pooled.
-spec fn is_pooled_to(after: [Line], before: [Line], blocks: [Block], reached: Int) -> Bool {
+spec fn is_pooled_to(after: [Line], before: [Line], strips: [Strip], reached: Int) -> Bool {
   opaque
 
   has_same_items(after, before)
-    and (every at in 0..after.size + 1 { is_marked(blocks, at) or is_barrier(after, before, at) })
+    and (every at in 0..after.size + 1 { is_marked(strips, at) or is_barrier(after, before, at) })
     and every at in 1..after.size {
-      not is_marked(blocks, at)
-        or group_start(blocks, at) + 1 >= reached
+      not is_marked(strips, at)
+        or group_start(strips, at) + 1 >= reached
         or may_precede(after[at - 1], after[at])
     }
 }
 
-spec fn is_second(blocks: [Block], at: Int) -> Bool {
-  is_marked(blocks, at) and not is_marked(blocks, at - 1)
+spec fn is_second(strips: [Strip], at: Int) -> Bool {
+  is_marked(strips, at) and not is_marked(strips, at - 1)
 }
 
-proof fn skipping_lines(after: [Line], before: [Line], blocks: [Block], from: Int, to: Int) {
-  require is_pooled_to(after, before, blocks, from),
-    every at in from..to { not is_second(blocks, at) }
-  claim is_pooled_to(after, before, blocks, to) and has_same_items(after, before)
+proof fn skipping_lines(after: [Line], before: [Line], strips: [Strip], from: Int, to: Int) {
+  require is_pooled_to(after, before, strips, from),
+    every at in from..to { not is_second(strips, at) }
+  claim is_pooled_to(after, before, strips, to) and has_same_items(after, before)
 }
 
-spec fn is_group(blocks: [Block], start: Int, end: Int) -> Bool {
+spec fn is_group(strips: [Strip], start: Int, end: Int) -> Bool {
   0 <= start < end
-    and not is_marked(blocks, start)
-    and not is_marked(blocks, end)
-    and every at in start + 1..end { is_marked(blocks, at) }
+    and not is_marked(strips, start)
+    and not is_marked(strips, end)
+    and every at in start + 1..end { is_marked(strips, at) }
 }
 
-proof fn a_group_matches(lines: [Line], first: [Line], blocks: [Block], start: Int, end: Int) {
-  require is_group(blocks, start, end),
+proof fn a_group_matches(lines: [Line], first: [Line], strips: [Strip], start: Int, end: Int) {
+  require is_group(strips, start, end),
     end <= lines.size,
-    are_marks_sound(blocks, first),
+    are_marks_sound(strips, first),
     has_same_items(lines, first)
   claim all_match(lines[start..end])
 }
@@ -87,19 +87,19 @@ proof fn pooling_a_group(
   after: [Line],
   before: [Line],
   first: [Line],
-  blocks: [Block],
+  strips: [Strip],
   start: Int,
   end: Int,
 ) {
-  require is_group(blocks, start, end), end <= before.size, after.size == before.size
+  require is_group(strips, start, end), end <= before.size, after.size == before.size
   require every at in 0..after.size { start <= at < end or after[at] == before[at] }
   require is_pooled_form(after[start..end], before[start..end])
-  require is_pooled_to(before, first, blocks, start + 1)
-  claim is_pooled_to(after, first, blocks, start + 2)
+  require is_pooled_to(before, first, strips, start + 1)
+  claim is_pooled_to(after, first, strips, start + 2)
 
   (now, was) = (after[start..end], before[start..end])
 
-  prove every at in 0..after.size + 1 { is_marked(blocks, at) or is_barrier(after, first, at) } by {
+  prove every at in 0..after.size + 1 { is_marked(strips, at) or is_barrier(after, first, at) } by {
     if at > start { prove after[..at] == before[..start] + now + before[end..at] }
   }
 }
@@ -119,13 +119,13 @@ proof fn matching_lines_have_one_total(lines: [Line], item: Int) {
   if lines.size > 0 { matching_lines_have_one_total(lines[..lines.size - 1], item) }
 }
 
-proof fn pooling_a_basket(after: [Line], before: [Line], blocks: [Block], start: Int, end: Int) {
+proof fn pooling_a_basket(after: [Line], before: [Line], strips: [Strip], start: Int, end: Int) {
   require 0 <= start <= end <= before.size,
     after.size == before.size,
     is_in_order(before[start..end])
-  require is_pooled_to(after, before, blocks, before.size + 1)
-  require not is_marked(blocks, start), not is_marked(blocks, end)
-  require every at in start + 1..end { is_marked(blocks, at) == is_repeat(before, at) }
+  require is_pooled_to(after, before, strips, before.size + 1)
+  require not is_marked(strips, start), not is_marked(strips, end)
+  require every at in start + 1..end { is_marked(strips, at) == is_repeat(before, at) }
   claim without_gaps(after[start..end]) == normal_form(before[start..end])
 
   (now, was) = (after[start..end], before[start..end])
@@ -175,7 +175,7 @@ spec fn has_moved(after: [Line], before: [Line], from: Int, done: Int, to: Int, 
     and every at in from + done..after.size { after[at] == before[at] }
 }
 
-spec fn Block.records(self, stretch: [Line], first: Int, to: Int) -> Bool {
+spec fn Strip.records(self, stretch: [Line], first: Int, to: Int) -> Bool {
   @moved_to == to + kept_before(stretch, first).size
     and every bit in 0..64 { has_bit(@kept, bit) == is_kept(stretch, first + bit) }
 }
@@ -186,15 +186,15 @@ spec fn ones_below(mask: u64, bit: Int) -> Int {
   (mask & ((u64(1) << bit) - 1)).count_ones()
 }
 
-proof fn counting_kept(block: Block, stretch: [Line], first: Int, to: Int, bit: Int) {
-  require block.records(stretch, first, to), 0 <= bit < 64
+proof fn counting_kept(strip: Strip, stretch: [Line], first: Int, to: Int, bit: Int) {
+  require strip.records(stretch, first, to), 0 <= bit < 64
   decreases bit
-  claim block.moved_to + ones_below(block.kept, bit) == to + kept_before(stretch, first + bit).size
+  claim strip.moved_to + ones_below(strip.kept, bit) == to + kept_before(stretch, first + bit).size
 
   if bit > 0 {
-    counting_kept(block, stretch, first, to, bit - 1)
+    counting_kept(strip, stretch, first, to, bit - 1)
     keeping_one(stretch, first + bit - 1)
-    counting_one_more(block.kept, bit - 1)
+    counting_one_more(strip.kept, bit - 1)
   }
 }
 
@@ -207,14 +207,14 @@ proof fn joining_baskets(
   pooled: [Line],
   lines: [Line],
   starts: [Int],
-  blocks: [Block],
+  strips: [Strip],
   count: Int,
 ) {
   require starts.size > 0, 0 <= count <= starts.size, are_bounds(starts, lines.size)
   require every basket in 0..starts.size { is_in_order(basket_at(lines, starts, basket)) }
-  require pooled.size == lines.size - starts[0], has_blocks_for(blocks, pooled.size)
-  require marks_repeats(blocks, lines[starts[0]..], starts, starts[0])
-  require is_pooled_to(pooled, lines[starts[0]..], blocks, pooled.size + 1)
+  require pooled.size == lines.size - starts[0], has_strips_for(strips, pooled.size)
+  require marks_repeats(strips, lines[starts[0]..], starts, starts[0])
+  require is_pooled_to(pooled, lines[starts[0]..], strips, pooled.size + 1)
   decreases count
 
   spec baskets = baskets_of(lines, starts)
@@ -225,7 +225,7 @@ proof fn joining_baskets(
 
   if count > 0 {
     start = starts[count - 1] - starts[0]
-    joining_baskets(pooled, lines, starts, blocks, count - 1)
-    pooling_a_basket(pooled, lines[starts[0]..], blocks, start, end)
+    joining_baskets(pooled, lines, starts, strips, count - 1)
+    pooling_a_basket(pooled, lines[starts[0]..], strips, start, end)
   }
 }

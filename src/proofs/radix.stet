@@ -1,12 +1,12 @@
 // After each pass, the lines are in order of more of their keys' low bits.
 part of radix
 
-spec fn Packing.holds(self, line: Line) -> Bool {
+spec fn Ranges.holds(self, line: Line) -> Bool {
   0 <= line.product - @min_product < 1 << @product_bits
     and 0 <= line.price - @min_price < 1 << @price_bits
 }
 
-spec fn Packing.key_of(self, line: Line) -> u64 {
+spec fn Ranges.key_of(self, line: Line) -> u64 {
   opaque
 
   if @holds(line) { @key(line) } else { 0 }
@@ -21,7 +21,7 @@ spec fn digit_of(key: u64, shift: Int, bits: Int) -> Int {
   Int((key >> shift) & ((u64(1) << bits) - 1))
 }
 
-spec fn Packing.digits_of(self, lines: [Line], shift: Int, bits: Int) -> List<Int> {
+spec fn Ranges.digits_of(self, lines: [Line], shift: Int, bits: Int) -> List<Int> {
   opaque
 
   require 0 <= shift < 64, 0 <= bits <= max_digit_bits
@@ -40,7 +40,7 @@ spec fn low_bits(key: u64, count: Int) -> Int {
 }
 
 // Whether the lines are in order of their keys' low bits.
-spec fn Packing.has_sorted(self, lines: [Line], bits: Int) -> Bool {
+spec fn Ranges.has_sorted(self, lines: [Line], bits: Int) -> Bool {
   (every at in 0..lines.size { @holds(lines[at]) }) and every j in 0..lines.size {
     every i in 0..j {
       low_bits(@key_of(lines[i]), bits) <= low_bits(@key_of(lines[j]), bits)
@@ -57,7 +57,7 @@ proof fn a_digit_outweighs_lower_bits(a: u64, b: u64, shift: Int, bits: Int) {
 }
 
 proof fn a_pass_sorts_more_bits(
-  packing: Packing,
+  ranges: Ranges,
   after: [Line],
   before: [Line],
   shift: Int,
@@ -66,32 +66,31 @@ proof fn a_pass_sorts_more_bits(
   require 0 <= shift < 64,
     0 <= bits <= max_digit_bits,
     shift + bits <= 64,
-    packing.has_sorted(before, shift)
-  require counting.are_moved(after, before, packing.digits_of(before, shift, bits), before.size)
-  claim is_permutation(after, before) and packing.has_sorted(after, shift + bits)
+    ranges.has_sorted(before, shift)
+  require counting.are_moved(after, before, ranges.digits_of(before, shift, bits), before.size)
+  claim is_permutation(after, before) and ranges.has_sorted(after, shift + bits)
 
-  counting.moving_sorts(after, before, packing.digits_of(before, shift, bits))
+  counting.moving_sorts(after, before, ranges.digits_of(before, shift, bits))
   prove every j in 0..after.size {
     every i in 0..j {
-      low_bits(packing.key_of(after[i]), shift + bits)
-        <= low_bits(packing.key_of(after[j]), shift + bits)
+      low_bits(ranges.key_of(after[i]), shift + bits)
+        <= low_bits(ranges.key_of(after[j]), shift + bits)
     }
   } by {
-    a_digit_outweighs_lower_bits(packing.key_of(after[i]), packing.key_of(after[j]), shift, bits)
+    a_digit_outweighs_lower_bits(ranges.key_of(after[i]), ranges.key_of(after[j]), shift, bits)
   }
 }
 
-proof fn a_key_is_a_number(packing: Packing, line: Line) {
-  require packing.holds(line)
-  claim low_bits(packing.key_of(line), packing.product_bits + packing.price_bits)
-    == ((line.product - packing.min_product) << packing.price_bits)
-      + (line.price - packing.min_price)
+proof fn a_key_is_a_number(ranges: Ranges, line: Line) {
+  require ranges.holds(line)
+  claim low_bits(ranges.key_of(line), ranges.product_bits + ranges.price_bits)
+    == ((line.product - ranges.min_product) << ranges.price_bits) + (line.price - ranges.min_price)
 
   joining(
-    u32(line.product - packing.min_product),
-    u32(line.price - packing.min_price),
-    packing.product_bits,
-    packing.price_bits,
+    u32(line.product - ranges.min_product),
+    u32(line.price - ranges.min_price),
+    ranges.product_bits,
+    ranges.price_bits,
   )
 }
 
@@ -107,11 +106,11 @@ proof fn joining(high: u32, low: u32, high_bits: FieldBits, bits: FieldBits) {
   unfold low_bits(key, high_bits + bits)
 }
 
-proof fn all_bits_give_the_order(packing: Packing, lines: [Line]) {
-  require packing.has_sorted(lines, packing.product_bits + packing.price_bits)
+proof fn all_bits_give_the_order(ranges: Ranges, lines: [Line]) {
+  require ranges.has_sorted(lines, ranges.product_bits + ranges.price_bits)
   claim every j in 0..lines.size {
     every i in 0..j { sort_key(lines[i]) <= sort_key(lines[j]) }
   } by {
-    a_key_is_a_number(packing, lines[i])
+    a_key_is_a_number(ranges, lines[i])
   }
 }
