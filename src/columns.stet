@@ -11,7 +11,7 @@ import ./packing {
   keys_order_and_match_by_product_and_price, padding_is_last, sorted_keys_are_sorted_lines,
 }
 import ./plan { Basket, Plan, lists, max_tall_height, max_rows }
-import ./proofs/carries
+import ./proofs/repeats
 import ./proofs/levels
 import ./proofs/order { is_ascending }
 import ./stretch { max_lines }
@@ -529,10 +529,10 @@ inline fn combined_row<n>(
     lines = lines_in(packing, tile, height, lane)
     has_overflowed(packing, sums.changes[lane])
       or (is_carry(sums.carry[lane], lines, at)
-        and carries.is_left(packing.line_of(left[lane]), lines, at))
+        and repeats.is_left(packing.line_of(left[lane]), lines, at))
   } by {
     flipping_changes_the_product(packing, own[lane])
-    unfold carries.carried(lines_in(packing, tile, height, lane), at)
+    unfold repeats.passed_up(lines_in(packing, tile, height, lane), at)
   }
 
   left

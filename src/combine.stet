@@ -8,7 +8,7 @@ import ./model {
   are_bounds, are_new_offsets, basket_at, baskets_of, bound, has_same_totals, is_in_order, joined,
   may_precede, new_offset, normal_form, without_gaps,
 }
-import ./proofs/carries { is_repeat }
+import ./proofs/repeats { is_repeat }
 
 part proofs/combine
 

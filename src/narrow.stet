@@ -61,7 +61,7 @@ spec fn is_blank_for(staged: Staged, lines: [Line], offsets: [Int]) -> Bool {
     and staged.starts.is_empty()
     and staged.odd_baskets.is_empty()
     and staged.odd_starts.is_empty()
-    and staged.odd_lines.is_empty()
+    and staged.whole_lines.is_empty()
 }
 
 fn Narrow.normalize_as_lines(edit self, lines: [Line], offsets: [Int], edit staged: Staged) {
@@ -71,10 +71,10 @@ fn Narrow.normalize_as_lines(edit self, lines: [Line], offsets: [Int], edit stag
 
   var starts = offsets.map(offset => offset - offsets[0])
   staged.has_keys = false
-  staged.odd_lines.extend(lines)
-  prove model.baskets_of(staged.odd_lines, starts) == staged.baskets
-  staged.line_count = @wide.normalize(edit staged.odd_lines, edit starts, 0)
-  staged.odd_lines.truncate(staged.line_count)
+  staged.whole_lines.extend(lines)
+  prove model.baskets_of(staged.whole_lines, starts) == staged.baskets
+  staged.line_count = @wide.normalize(edit staged.whole_lines, edit starts, 0)
+  staged.whole_lines.truncate(staged.line_count)
   for at, start in starts {
     proof model.joined_basket(staged.baskets, at)
     staged.starts.push(u16(start))
@@ -221,9 +221,9 @@ fn normalize_one_long(plan: Plan, basket: Basket, edit scratch: [Row], edit stag
 
   staged.begin_odd_basket(basket)
   edit keys = staged.keys[plan.starts[basket]..plan.starts[basket + 1]]
-  bitonic.normalize(staged.packing, edit keys, edit scratch, edit staged.odd_lines)
+  bitonic.normalize(staged.packing, edit keys, edit scratch, edit staged.whole_lines)
   proof model.appending_a_basket(
-    old staged.odd_lines,
+    old staged.whole_lines,
     old staged.odd_starts,
     normal_form(staged.baskets[basket]),
   )
@@ -254,13 +254,13 @@ fn Narrow.normalize_misfits(edit self, lines: [Line], edit staged: Staged) {
 
   @misfits.sort()
   @misfits.dedup()
-  (first, start) = (staged.odd_baskets.size, staged.odd_lines.size)
+  (first, start) = (staged.odd_baskets.size, staged.whole_lines.size)
   for basket in @misfits {
     staged.begin_odd_basket(basket)
-    staged.odd_lines.extend(lines[@plan.starts[basket]..@plan.starts[basket + 1]])
+    staged.whole_lines.extend(lines[@plan.starts[basket]..@plan.starts[basket + 1]])
   }
 
-  if staged.odd_lines.size - start > lines.size / 2 { @wide_turns = stretches_to_give_up }
+  if staged.whole_lines.size - start > lines.size / 2 { @wide_turns = stretches_to_give_up }
   finish_odd_baskets(edit @wide, edit staged, first, start)
 }
 
@@ -270,13 +270,13 @@ fn finish_odd_baskets(edit wide: Wide, edit staged: Staged, first: Size, start: 
   claim never panics
   claim staged.are_odd_ones_right()
 
-  spec waiting = model.baskets_of(staged.odd_lines, staged.odd_starts[first..])
-  end = wide.normalize(edit staged.odd_lines, edit staged.odd_starts[first..], start)
-  staged.odd_lines.truncate(end)
-  proof model.reading_back(staged.odd_lines, staged.odd_starts[first..], waiting, start)
+  spec waiting = model.baskets_of(staged.whole_lines, staged.odd_starts[first..])
+  end = wide.normalize(edit staged.whole_lines, edit staged.odd_starts[first..], start)
+  staged.whole_lines.truncate(end)
+  proof model.reading_back(staged.whole_lines, staged.odd_starts[first..], waiting, start)
   prove every at in 0..first {
-    basket_at(staged.odd_lines, staged.odd_starts, at)
-      == basket_at(old staged.odd_lines, old staged.odd_starts, at)
+    basket_at(staged.whole_lines, staged.odd_starts, at)
+      == basket_at(old staged.whole_lines, old staged.odd_starts, at)
   }
 }
 

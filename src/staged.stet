@@ -13,11 +13,12 @@ pub data Staged {
   line_count: Size = 0,
   starts: List<u16> = [],
 
-  // The baskets whose keys only hold a place, and their real lines. Without keys, all its lines are
-  // in `odd_lines`.
+  // The lines that aren't staged as keys. Those are the odd baskets', or all if it has no keys.
+  whole_lines: List<Line> = [],
+
+  // The baskets whose keys only hold a place, and where each begins in `whole_lines`.
   odd_baskets: List<Basket> = [],
   odd_starts: List<Int> = [],
-  odd_lines: List<Line> = [],
 }
 
 // Whether it holds its baskets' normal forms, and where each begins.
@@ -37,16 +38,16 @@ pub spec fn Staged.is_right(self) -> Bool {
         @is_odd_line(at, @odd_baskets.size) or @packing.line_of(@keys[at]) == lines[at]
       }
     } else {
-      @odd_lines == lines
+      @whole_lines == lines
     }
 }
 
 pub spec fn Staged.are_odd_ones_right(self) -> Bool {
   @odd_starts.size == @odd_baskets.size
-    and are_bounds(@odd_starts, @odd_lines.size)
+    and are_bounds(@odd_starts, @whole_lines.size)
     and every at in 0..@odd_baskets.size {
       @odd_baskets[at] < @baskets.size
-        and basket_at(@odd_lines, @odd_starts, at) == normal_form(@baskets[@odd_baskets[at]])
+        and basket_at(@whole_lines, @odd_starts, at) == normal_form(@baskets[@odd_baskets[at]])
     }
 }
 
@@ -62,17 +63,17 @@ pub fn Staged.clear(edit self) {
   @starts.clear()
   @odd_baskets.clear()
   @odd_starts.clear()
-  @odd_lines.clear()
+  @whole_lines.clear()
 }
 
-// Its lines are those that are added to `odd_lines` next.
+// Its lines are those that are added to `whole_lines` next.
 pub fn Staged.begin_odd_basket(edit self, basket: Basket) {
   @odd_baskets.push(basket)
-  @odd_starts.push(@odd_lines.size)
+  @odd_starts.push(@whole_lines.size)
 }
 
 pub fn Staged.odd_basket(self, at: Size) -> [Line] {
-  @odd_lines[@odd_starts[at]..start_of(@odd_starts, @odd_lines.size, at + 1)]
+  @whole_lines[@odd_starts[at]..start_of(@odd_starts, @whole_lines.size, at + 1)]
 }
 
 // Fills `out` with the lines from `first` on.
@@ -82,7 +83,7 @@ fn Staged.write(self, first: Size, edit out: [Line]) {
   claim out == joined(@baskets)[first..first + out.size]
 
   if not @has_keys {
-    out.copy_from(@odd_lines[first..][..out.size])
+    out.copy_from(@whole_lines[first..][..out.size])
     return
   }
 

@@ -146,7 +146,7 @@ spec fn Sums.are_right(self, packing: Packing, tile: [Row], count: Int, at: Int)
 spec fn Sums.leave(self, left: Row, packing: Packing, tile: [Row], count: Int, at: Int) -> Bool {
   0 <= 8 * count <= tile.size and every lane in 0..lanes {
     has_overflowed(packing, @changes[lane])
-      or carries.is_left(packing.line_of(left[lane]), lines_in(packing, tile, count, lane), at)
+      or repeats.is_left(packing.line_of(left[lane]), lines_in(packing, tile, count, lane), at)
   }
 }
 
@@ -157,7 +157,7 @@ spec fn Sums.remember(self, before: Sums, packing: Packing) -> Bool {
 }
 
 spec fn is_carry(carry: Int, lines: [Line], at: Int) -> Bool {
-  carry == carries.carried(lines, at) and -(1 << 29) <= carry < 1 << 29
+  carry == repeats.passed_up(lines, at) and -(1 << 29) <= carry < 1 << 29
 }
 
 // What `pass_up` does in one lane, unless it overflows.
@@ -257,7 +257,7 @@ spec fn is_row_left(packing: Packing, row: Row, lines: [Line], level: Int) -> Bo
   opaque
 
   every at in 0..lanes {
-    carries.is_left(packing.line_of(row[at]), lines, 8 * level + at)
+    repeats.is_left(packing.line_of(row[at]), lines, 8 * level + at)
   }
 }
 
@@ -290,7 +290,7 @@ spec fn is_stored(
 proof fn padding_is_spare(packing: Packing, sorted: [Int], own: [Int], padding: [Int]) {
   require own.size > 0, every key in padding { key == packing.padding() }
   require is_ascending(sorted), is_permutation(sorted, own + padding)
-  claim carries.is_spare(packing.lines_of(sorted), own.size)
+  claim repeats.is_spare(packing.lines_of(sorted), own.size)
   claim has_same_totals(packing.lines_of(sorted), packing.lines_of(own))
 
   sorted_keys_are_sorted_lines(packing, sorted, own + padding)
@@ -327,7 +327,7 @@ proof fn finishing(
 
   left = packing.lines_of(block.keys_of(plan.rows_of(rows, basket)))
 
-  carries.carrying_finishes(left, lines)
+  repeats.passing_up_finishes(left, lines)
   model.totals_decide_the_normal_form(lines, packing.lines_of(own))
 }
 

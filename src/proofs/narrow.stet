@@ -78,7 +78,7 @@ spec fn is_packed(staged: Staged, plan: Plan, basket: Int) -> Bool {
 
 // Whether the odd baskets from `first` on are still as they were scanned, and begin at `start`.
 spec fn awaits_sorting(staged: Staged, first: Int, start: Int) -> Bool {
-  (lines, starts) = (staged.odd_lines, staged.odd_starts)
+  (lines, starts) = (staged.whole_lines, staged.odd_starts)
   0 <= first <= starts.size
     and starts.size == staged.odd_baskets.size
     and are_bounds(starts, lines.size)
