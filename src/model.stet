@@ -1,5 +1,10 @@
 // What the answer has to be, said as plainly as possible. Only claims use this, so none of it runs.
 // proved.stet shows that it keeps the package's rules.
+//
+// A claim's numbers and lists have no limits, so claims throughout the package state one of two.
+// `Size.largest()`, or 2^56, is enough where a number only has to be a Size. `Size.max_items()`, or
+// 2^48, is the most that a real list holds. It's needed where a number becomes a list's size, or is
+// added to another and still has to be a Size.
 import ./line { Line, sort_key }
 
 part proofs/model

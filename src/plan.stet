@@ -174,7 +174,7 @@ inline fn fill_out(edit queue: Queue, size: QueueSize) {
 simd fn subtract_first(offsets: [Int], edit starts: [Position]) {
   require starts.size == offsets.size, offsets.size > 0
   proved require every offset in offsets { 0 <= offsets[0] <= offset <= offsets[0] + max_lines }
-  proved require offsets[0] <= 1 << 56
+  proved require offsets[0] <= Size.largest()
   claim never panics
   claim every at in 0..offsets.size { starts[at] == offsets[at] - offsets[0] }
 

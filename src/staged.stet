@@ -168,9 +168,11 @@ pub fn counts(wave: [Staged]) -> (Size, Size) {
   (lines, baskets)
 }
 
-// The limit is the most that a list can hold.
+// Whether the wave is right, and its baskets and lines would each fit a list.
 pub spec fn is_writable(wave: [Staged]) -> Bool {
-  are_right(wave) and scanned(wave).size <= 1 << 48 and joined(scanned(wave)).size <= 1 << 48
+  are_right(wave)
+    and scanned(wave).size <= Size.max_items()
+    and joined(scanned(wave)).size <= Size.max_items()
 }
 
 // Fills `out` with a wave's lines, leaving out the first `skipped`.
@@ -197,7 +199,9 @@ pub fn write_lines(wave: [Staged], skipped: Size, edit out: [Line]) {
 
 // The same for the offsets of a wave whose lines begin at `wave_start`.
 pub fn write_offsets(wave: [Staged], wave_start: Size, skipped: Size, edit out: [Int]) {
-  proved require is_writable(wave), skipped + out.size <= scanned(wave).size, wave_start <= 1 << 48
+  proved require is_writable(wave),
+    skipped + out.size <= scanned(wave).size,
+    wave_start <= Size.max_items()
   claim never panics
   claim every basket in 0..out.size {
     out[basket] == wave_start + new_offset(scanned(wave), skipped + basket)

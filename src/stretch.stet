@@ -33,7 +33,7 @@ pub spec fn cover(stretches: [Stretch], first: Int, next: Int) -> Bool {
 pub spec fn are_starts(offsets: [Int], line_count: Int) -> Bool {
   0 < offsets.size <= max_baskets
     and line_count <= max_lines
-    and offsets[0] <= 1 << 56
+    and offsets[0] <= Size.largest()
     and are_bounds(offsets, offsets[0] + line_count)
 }
 

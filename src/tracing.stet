@@ -29,7 +29,7 @@ pub type Trace { destinations: List<Int>, scanned_bounds: List<Int>, resulting_b
   claim @resulting_bounds.size == @scanned_bounds.size
   claim cut_up(@scanned_bounds, @destinations.size)
   claim cut_up(@resulting_bounds, @resulting_bounds.last() else 0)
-  claim every bound in @resulting_bounds { bound <= 1 << 48 }  // No list is longer.
+  claim every bound in @resulting_bounds { bound <= Size.max_items() }
   claim every basket in 0..@scanned_bounds.size - 1 {
     stay_within(
       @destinations[@scanned_bounds[basket]..@scanned_bounds[basket + 1]],

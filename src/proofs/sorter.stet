@@ -236,7 +236,7 @@ proof fn being_ready(basket: [Line]) {
 
 proof fn sorting_runs(after: [Line], before: [Line], starts: [Int]) {
   require are_bounds(starts, before.size),
-    before.size <= 1 << 56,
+    before.size <= Size.largest(),
     are_large_ones_sorted(before, starts, 0)
   require are_runs_sorted(after, before, starts, network.max_size + 1)
   claim keeps_baskets(after, before, starts)
@@ -283,7 +283,7 @@ proof fn sorting_parts(after: [Line], before: [Line], starts: [Int], basket: Int
   spec levels = levels_of(was.size)
   spec to = edge(was.size, levels, count)
 
-  require are_bounds(starts, before.size), before.size <= 1 << 56, after.size == before.size
+  require are_bounds(starts, before.size), before.size <= Size.largest(), after.size == before.size
   require are_runs_sorted(after, before, starts, network.max_size + 1)
   require 0 <= basket < starts.size, merge.is_run(was.size, levels, count)
   decreases count

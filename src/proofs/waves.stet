@@ -100,7 +100,7 @@ proof fn writing_more(
 
 spec fn Unread.is_rest_of(self, input: Input) -> Bool {
   are_bounds(input.offsets, input.lines.size)
-    and input.lines.size <= 1 << 48
+    and input.lines.size <= Size.max_items()
     and @first <= input.offsets.size
     and @offsets == input.offsets[@first..]
     and @start + @lines.size == input.lines.size
