@@ -8,7 +8,8 @@ import ./model { has_same_totals, normal_form, without_gaps }
 import ./network
 import ./packing {
   Packing, a_quantity_comes_off_exactly, a_total_that_outgrows_its_key_is_noticed,
-  keys_order_and_match_by_product_and_price, padding_is_last, sorted_keys_are_sorted_lines,
+  keys_order_and_match_by_product_and_price, padding_is_last, quantity_limit,
+  sorted_keys_are_sorted_lines,
 }
 import ./plan { Basket, Plan, lists, max_tall_height, max_rows }
 import ./proofs/repeats

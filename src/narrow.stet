@@ -19,6 +19,10 @@ part proofs/narrow
 // After a stretch that's mostly misfits, this many are sorted as whole lines without trying keys.
 const stretches_to_give_up = 31
 
+// Choosing a packing takes a sample, and no packing may suit every basket. So a worker keeps its
+// packing for the next stretch if at most one basket in this many was a misfit.
+const baskets_per_tolerated_misfit = 128
+
 // Scratch space that's reused from one stretch to the next.
 pub type Narrow {
   packing: Packing? = none,  // This is kept for as long as it suits the stretches.
@@ -99,7 +103,8 @@ fn Narrow.normalize_as_keys(
   @sort_in_columns(staged, edit fetcher)
   @normalize_misfits(lines, edit staged)
   @hold_places(staged)
-  @packing = if @misfits.size <= offsets.size / 128 { packing } else { none }
+  still_suits = @misfits.size <= offsets.size / baskets_per_tolerated_misfit
+  @packing = if still_suits { packing } else { none }
   @stage_rows(edit staged)
 }
 

@@ -11,7 +11,17 @@ import ./proofs/order
 
 part proofs/packing
 
-pub type QuantityBits = Int where 2 <= it <= 30
+// The size of each half of a key, and of each of a line's fields.
+const half_bits = 32
+
+// The price and the quantity each get at least a sign and one more bit.
+const min_quantity_bits = 2
+const max_quantity_bits = half_bits - min_quantity_bits
+
+pub type QuantityBits = Int where min_quantity_bits <= it <= max_quantity_bits
+
+// However the bits are divided, a key's quantity is from minus this up to just below it.
+pub const quantity_limit = 1 << (max_quantity_bits - 1)
 
 pub data Packing { quantity_bits: QuantityBits = 16 }
 
@@ -20,29 +30,42 @@ const group_size = 16  // The lines that are packed at once.
 const lookahead = 96   // How many lines ahead they're fetched into the first-level cache.
 const sign_bit: u32 = 1 << 31
 
+// A price or a quantity needs from 1 to 32 bits, and this many counts can be indexed by that.
+const widths = half_bits + 1
+
+// What a sampled value counts against a way of dividing the bits. One that doesn't fit sends its
+// basket the slow way. A quantity that only just fits does so only if a total outgrows it, which is
+// less likely with a bit to spare. The weights are only rough.
+const cost_of_a_misfit = 8
+const cost_of_no_spare_bit = 2
+const cost_of_one_spare_bit = 1
+
 // Divides the bits to suit most of these lines. A poor choice only costs time.
 pub fn Packing.new(lines: [Line]) -> Packing {
   claim never panics
 
   // How many of a sample need each number of bits.
-  var prices = [0; 33], quantities = [0; 33]
+  var prices = [0; widths], quantities = [0; widths]
   for at in 0..lines.size by lines.size / sample_size + 1 {
-    invariant every bits in 0..33 { 0 <= prices[bits] <= at and 0 <= quantities[bits] <= at }
+    invariant every bits in 0..widths { 0 <= prices[bits] <= at and 0 <= quantities[bits] <= at }
 
     prices[signed_bits(lines[at].price)] += 1
     quantities[signed_bits(lines[at].quantity)] += 1
   }
 
-  prove every from in 0..=33 { 0 <= prices[from..].sum() <= (33 - from) * (1 << 50) }
-  prove every from in 0..=33 { 0 <= quantities[from..].sum() <= (33 - from) * (1 << 50) }
+  // To show that no cost overflows, a count needs some bound. 2^50 is well over any list's size.
+  prove every from in 0..=widths { 0 <= prices[from..].sum() <= (widths - from) * (1 << 50) }
+  prove every from in 0..=widths { 0 <= quantities[from..].sum() <= (widths - from) * (1 << 50) }
 
-  // A quantity that only just fits counts against a choice too, since a total may not.
-  costs = List.filled_by(29, at => {
-    bits = at + 2
-    misfits = prices[32 - bits + 1..].sum() + quantities[bits + 1..].sum()
-    8 * misfits + 2 * quantities[bits] + quantities[bits - 1]
+  costs = List.filled_by(max_quantity_bits - min_quantity_bits + 1, at => {
+    bits = at + min_quantity_bits
+    misfits = prices[half_bits - bits + 1..].sum() + quantities[bits + 1..].sum()
+    cost_of_a_misfit * misfits
+      + cost_of_no_spare_bit * quantities[bits]
+      + cost_of_one_spare_bit * quantities[bits - 1]
   })
 
+  // Among equally cheap choices, the middle one leaves both fields some room.
   var first = 0, last = 0
   for at, cost in costs {
     if cost < costs[first] { first = at }
@@ -50,7 +73,8 @@ pub fn Packing.new(lines: [Line]) -> Packing {
   }
 
   middle = (first + last) / 2
-  Packing { quantity_bits: 2 + if costs[middle] == costs[first] { middle } else { first } }
+  best = if costs[middle] == costs[first] { middle } else { first }
+  Packing { quantity_bits: min_quantity_bits + best }
 }
 
 fn signed_bits(value: i32) -> Int { (value ^ (value >> 31)).bit_width() + 1 }
@@ -73,7 +97,8 @@ pub inline fn Packing.padding(self) -> Int { @without_quantity(Int.max_value()) 
 
 // Whether the price and the quantity are each within their share of the bits.
 pub spec fn Packing.has_room_for(self, line: Line) -> Bool {
-  -(1 << (31 - @quantity_bits)) <= line.price < 1 << (31 - @quantity_bits)
+  price_bits = half_bits - @quantity_bits
+  -(1 << (price_bits - 1)) <= line.price < 1 << (price_bits - 1)
     and -(1 << (@quantity_bits - 1)) <= line.quantity < 1 << (@quantity_bits - 1)
 }
 
@@ -85,7 +110,7 @@ pub inline fn Packing.fits(self, line: Line) -> Bool {
 
 // The bits of a line that there's no room for.
 inline fn Packing.excess(self, line: Line) -> u32 {
-  price_bits = 32 - @quantity_bits
+  price_bits = half_bits - @quantity_bits
   (biased(line.price, price_bits) >> price_bits)
     | (biased(line.quantity, @quantity_bits) >> @quantity_bits)
 }
@@ -96,11 +121,11 @@ inline fn biased(value: i32, bits: QuantityBits) -> u32 {
 }
 
 pub inline fn Packing.key(self, line: Line) -> Int {
-  Int.wrap((u64(high_half(line)) << 32) | u64(@low_half(line)))
+  Int.wrap((u64(high_half(line)) << half_bits) | u64(@low_half(line)))
 }
 
 inline fn Packing.low_half(self, line: Line) -> u32 {
-  price = biased(line.price, 32 - @quantity_bits) <<% @quantity_bits
+  price = biased(line.price, half_bits - @quantity_bits) <<% @quantity_bits
   price | biased(line.quantity, @quantity_bits)
 }
 
@@ -109,7 +134,7 @@ inline fn high_half(line: Line) -> u32 { line.product ^ sign_bit }
 
 pub inline fn Packing.line(self, key: Int) -> Line {
   Line {
-    product: u32.wrap(key >> 32) ^ sign_bit,
+    product: u32.wrap(key >> half_bits) ^ sign_bit,
     price: i32.wrap(u32.wrap(key) ^ sign_bit) >> @quantity_bits,
     quantity: (i32.wrap(key) & i32(@quantity_mask())) - i32(@no_quantity()),
   }

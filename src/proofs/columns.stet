@@ -157,7 +157,7 @@ spec fn Sums.remember(self, before: Sums, packing: Packing) -> Bool {
 }
 
 spec fn is_carry(carry: Int, lines: [Line], at: Int) -> Bool {
-  carry == repeats.passed_up(lines, at) and -(1 << 29) <= carry < 1 << 29
+  carry == repeats.passed_up(lines, at) and -quantity_limit <= carry < quantity_limit
 }
 
 // What `pass_up` does in one lane, unless it overflows.
@@ -166,7 +166,7 @@ spec fn is_step(own: Line, previous: Line, carry_in: Int, left: Line, carry_out:
   sort_key(left) == sort_key(own)
     and carry_out == (if sort_key(previous) == sort_key(own) { sum } else { 0 })
     and left.quantity == sum - carry_out
-    and -(1 << 29) <= carry_out < 1 << 29
+    and -quantity_limit <= carry_out < quantity_limit
 }
 
 spec fn is_passed_up(
@@ -182,7 +182,7 @@ spec fn is_passed_up(
 
   if has_overflowed(packing, after.changes[lane]) { return true }
   if has_overflowed(packing, before.changes[lane]) { return false }
-  not (-(1 << 29) <= before.carry[lane] < 1 << 29)
+  not (-quantity_limit <= before.carry[lane] < quantity_limit)
     or is_step(
       packing.line_of(own[lane]),
       packing.line_of(previous[lane]),
@@ -199,7 +199,7 @@ proof fn stepping(packing: Packing, own: Int, previous: Int, carry: Int) {
   spec bare = packing.without_quantity(own)
   spec left = if bare == packing.without_quantity(previous) { bare } else { sum }
 
-  claim if -(1 << 29) <= carry < 1 << 29 and not has_overflowed(packing, sum ^ own) {
+  claim if -quantity_limit <= carry < quantity_limit and not has_overflowed(packing, sum ^ own) {
     is_step(
       packing.line_of(own),
       packing.line_of(previous),
@@ -209,7 +209,7 @@ proof fn stepping(packing: Packing, own: Int, previous: Int, carry: Int) {
     )
   }
 
-  if -(1 << 29) <= carry < 1 << 29 and not has_overflowed(packing, sum ^ own) {
+  if -quantity_limit <= carry < quantity_limit and not has_overflowed(packing, sum ^ own) {
     a_total_that_outgrows_its_key_is_noticed(packing, own, i32(carry))
     keys_order_and_match_by_product_and_price(packing, own, previous)
     keys_order_and_match_by_product_and_price(packing, own, sum)
