@@ -274,6 +274,9 @@ fn combine(packing: Packing, rows: [Row], edit keys: [Int], edit out: List<Line>
   proof model.tidy_is_normal(added, lines)
 }
 
+// No running total is larger, since each key adds no more than an i32 holds.
+const max_total = (lanes * max_padded_height) << 31
+
 // The latest product and price, its place among the distinct ones, and the running total.
 type Tally { previous: Int, last: Size = 0, total: Int = 0 }
 
@@ -292,7 +295,7 @@ inline fn add_up(
   proved require every total in totals { total == 0 }
   claim never panics
   claim result <= keys.size and sums_up(groups_of(packing, keys, totals, result), lines)
-  claim every total in totals { -(1 << 45) <= total <= 1 << 45 }
+  claim every total in totals { -max_total <= total <= max_total }
 
   var tally = Tally { previous: packing.without_quantity(rows[0][0]) }
   proof locating(rows, 0, 0)

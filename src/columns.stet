@@ -82,7 +82,7 @@ pub fn sort(
 
 inline fn batch_at(queue: [Basket], number: Size) -> BasketBatch {
   proved require number < queue.size / lanes
-  claim result[..] == queue[8 * number..8 * number + 8]
+  claim result[..] == queue[lanes * number..lanes * number + lanes]
 
   var batch: BasketBatch = [0; lanes]
   for lane in 0..lanes { batch[lane] = queue[number * lanes + lane] }
@@ -110,7 +110,13 @@ simd fn sort_short<height>(
   simd512.enable()
   queue = plan.short(height)
   for number in 0..queue.size / lanes {
-    invariant Progress { rows, overflowed }.adds(queue[..8 * number], start, packing, keys, plan)
+    invariant Progress { rows, overflowed }.adds(
+      queue[..lanes * number],
+      start,
+      packing,
+      keys,
+      plan,
+    )
 
     batch = batch_at(queue, number)
     sort_short_batch<height>(packing, keys, plan, batch, edit rows, edit overflowed, edit fetcher)
@@ -182,7 +188,7 @@ inline fn merge_short<n>(edit tile: [Row; n]) {
     merge(edit tile, proof_only(height), 0, 1)
   }
 
-  prove every lane in 0..lanes { is_ascending(column(tile, lane)[..8 * height]) }
+  prove every lane in 0..lanes { is_ascending(column(tile, lane)[..lanes * height]) }
 }
 
 // The rest, whose blocks are merged in pairs by a network. There are few of each height, so a batch
@@ -308,7 +314,7 @@ inline fn merge_tall(
     }
   }
 
-  prove every lane in 0..lanes { is_ascending(column(tile, lane)[..8 * height]) } by {
+  prove every lane in 0..lanes { is_ascending(column(tile, lane)[..lanes * height]) } by {
     levels.at_last(exchanges[exchanges.size..], column(tile, lane), height)
   }
 }
@@ -326,7 +332,10 @@ inline fn merge<n>(edit tile: [Row; n], height: ProofOnly<Int>, low: Size, high:
   prove every lane in 0..lanes {
     levels.are_sorted(column(tile, lane), height)
       and levels.has_merged_ends(column(tile, lane), column(old tile, lane), low, high)
-      and is_permutation(column(tile, lane)[..8 * height], column(old tile, lane)[..8 * height])
+      and is_permutation(
+        column(tile, lane)[..lanes * height],
+        column(old tile, lane)[..lanes * height],
+      )
   } by {
     levels.merging(column(tile, lane), column(old tile, lane), low, high, height)
   }
@@ -340,7 +349,7 @@ type Fill = full | last | mixed
 inline fn lanes_at(plan: Plan, basket: Basket, level: Level, fill: Fill) -> u8 {
   proved require plan.has_own_rows(), basket < plan.count, fill.is_true(level, plan.heights[basket])
   claim every lane in 0..lanes {
-    has_lane(result, lane) == (8 * level + lane < plan.size_of(basket))
+    has_lane(result, lane) == (lanes * level + lane < plan.size_of(basket))
   }
 
   match fill {
@@ -379,7 +388,8 @@ inline fn load<n>(
 
   var columns = block.transposed(padded_rows(level, packing, keys, plan, batch, fill))
   prove every lane in 0..lanes {
-    column(columns, lane) == padded_run(packing, keys, plan, batch[lane], 8 * level, 8 * level + 8)
+    column(columns, lane)
+      == padded_run(packing, keys, plan, batch[lane], lanes * level, lanes * level + lanes)
   }
 
   block.sort_columns(edit columns)
@@ -406,7 +416,7 @@ inline fn padded_rows(
   claim never panics
   claim every row in 0..lanes {
     every lane in 0..lanes {
-      result[row][lane] == padded(packing, keys, plan, batch[row], 8 * level + lane)
+      result[row][lane] == padded(packing, keys, plan, batch[row], lanes * level + lane)
     }
   }
 
@@ -414,7 +424,7 @@ inline fn padded_rows(
   for row in 0..lanes {
     invariant every done in 0..row {
       every lane in 0..lanes {
-        rows[done][lane] == padded(packing, keys, plan, batch[done], 8 * level + lane)
+        rows[done][lane] == padded(packing, keys, plan, batch[done], lanes * level + lane)
       }
     }
 
@@ -491,9 +501,10 @@ inline fn combined<n>(
   level: Level,
   edit sums: Sums,
 ) -> Block {
-  proved require level < height <= n / lanes, sums.are_right(packing, tile, height, 8 * level + 8)
+  proved require level < height <= n / lanes,
+    sums.are_right(packing, tile, height, lanes * level + lanes)
   claim never panics
-  claim sums.are_right(packing, tile, height, 8 * level) and sums.remember(old sums, packing)
+  claim sums.are_right(packing, tile, height, lanes * level) and sums.remember(old sums, packing)
   claim every lane in 0..lanes {
     has_overflowed(packing, sums.changes[lane])
       or is_row_left(packing, result[lane], lines_in(packing, tile, height, lane), level)
@@ -502,7 +513,7 @@ inline fn combined<n>(
   var results = [[0; lanes]; lanes]
   for row in reverse 0..lanes {
     invariant every done in row..lanes {
-      sums.leave(results[done], packing, tile, height, 8 * level + done)
+      sums.leave(results[done], packing, tile, height, lanes * level + done)
     }
 
     results[row] = combined_row(packing, tile, height, level * lanes + row, edit sums)
@@ -518,7 +529,7 @@ inline fn combined_row<n>(
   at: Size,
   edit sums: Sums,
 ) -> Row {
-  proved require at < 8 * height <= n, sums.are_right(packing, tile, height, at + 1)
+  proved require at < lanes * height <= n, sums.are_right(packing, tile, height, at + 1)
   claim never panics
   claim sums.are_right(packing, tile, height, at) and sums.remember(old sums, packing)
   claim sums.leave(result, packing, tile, height, at)

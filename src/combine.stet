@@ -12,6 +12,7 @@ import ./proofs/repeats { is_repeat }
 
 part proofs/combine
 
+// A strip has a line for each bit of a u64.
 const strip_size = 64
 
 // Scratch space that's reused from one stretch to the next.
@@ -59,7 +60,13 @@ pub fn Combiner.combine(edit self, edit lines: [Line], edit starts: [Int], to: S
     }
 
     position = starts[at] - from
-    proof counting_kept(@strips[position / 64], pooled, position / 64 * 64, to, position % 64)
+    proof counting_kept(
+      @strips[position / strip_size],
+      pooled,
+      position / strip_size * strip_size,
+      to,
+      position % strip_size,
+    )
     starts[at] = @new_position(position)
   }
 
@@ -78,7 +85,7 @@ fn Combiner.unmark_first_lines(edit self, stretch: ProofOnly<List<Line>>, starts
 }
 
 inline fn unmark(edit strips: [Strip], at: Size) {
-  claim every other in 0..64 * strips.size {
+  claim every other in 0..strip_size * strips.size {
     is_marked(strips, other) == (other != at and is_marked(old strips, other))
   }
 
@@ -97,7 +104,7 @@ simd fn Combiner.find_matches(edit self, stretch: [Line]) {
   var carry: u64 = 0
   for index in 0..strip_of(stretch.size) + 1 {
     invariant @strips.size == index and marks_repeats(@strips, stretch, [], 0)
-    invariant carry == Int(is_repeat(stretch, 64 * index))
+    invariant carry == Int(is_repeat(stretch, strip_size * index))
 
     matches = matches_with_next(stretch[index * strip_size..])
     @strips.push(Strip { repeats: (matches <<% 1) | carry })
@@ -107,7 +114,7 @@ simd fn Combiner.find_matches(edit self, stretch: [Line]) {
 
 // A bit for each line of the first strip that has the same product and price as the next line.
 inline fn matches_with_next(lines: [Line]) -> u64 {
-  claim every bit in 0..64 { has_bit(result, bit) == is_repeat(lines, bit + 1) }
+  claim every bit in 0..strip_size { has_bit(result, bit) == is_repeat(lines, bit + 1) }
 
   if lines.size > strip_size { return bitmask_x64(at => is_match(lines[at], lines[at + 1])) }
   var mask: u64 = 0
@@ -122,33 +129,37 @@ fn Combiner.pool_repeats(self, edit stretch: [Line]) {
   proved require are_marks_sound(@strips, stretch)
   claim never panics
   claim is_pooled_to(stretch, old stretch, @strips, stretch.size + 1) by {
-    skipping_lines(stretch, old stretch, @strips, 64 * @strips.size, stretch.size + 1)
+    skipping_lines(stretch, old stretch, @strips, strip_size * @strips.size, stretch.size + 1)
   }
 
   var carry: u64 = 0
   for index, strip in @strips {
-    invariant is_pooled_to(stretch, old stretch, @strips, 64 * index)
-    invariant carry == Int(is_marked(@strips, 64 * index - 1))
+    invariant is_pooled_to(stretch, old stretch, @strips, strip_size * index)
+    invariant carry == Int(is_marked(@strips, strip_size * index - 1))
 
     var first_repeats = strip.repeats & ~((strip.repeats <<% 1) | carry)
     carry = strip.repeats >> (strip_size - 1)
     spec var done = 0
     while first_repeats != 0 {
-      invariant 0 <= done <= 64 and is_pooled_to(stretch, old stretch, @strips, 64 * index + done)
-      invariant every bit in 0..64 {
-        has_bit(first_repeats, bit) == (bit >= done and is_second(@strips, 64 * index + bit))
+      invariant 0 <= done <= strip_size
+        and is_pooled_to(stretch, old stretch, @strips, strip_size * index + done)
+      invariant every bit in 0..strip_size {
+        has_bit(first_repeats, bit)
+          == (bit >= done and is_second(@strips, strip_size * index + bit))
       }
 
       second = index * strip_size + first_set_bit(first_repeats)
-      prove every at in 64 * index + done..second { not is_second(@strips, at) }
+      prove every at in strip_size * index + done..second { not is_second(@strips, at) }
 
-      proof skipping_lines(stretch, old stretch, @strips, 64 * index + done, second)
+      proof skipping_lines(stretch, old stretch, @strips, strip_size * index + done, second)
       @pool_group(edit stretch, second, proof_only(old stretch))
       spec done = first_set_bit(first_repeats) + 1
       first_repeats = clear_first_set_bit(first_repeats)
     }
 
-    prove every at in 64 * index + done..64 * index + 64 { not is_second(@strips, at) }
+    prove every at in strip_size * index + done..strip_size * index + strip_size {
+      not is_second(@strips, at)
+    }
   }
 }
 
@@ -242,7 +253,7 @@ simd fn Combiner.close_gaps(edit self, edit lines: [Line], from: Size, to: Size)
   claim result <= lines.size
     and lines[..result] == (old lines)[..to] + kept_before(stretch, stretch.size)
   claim @strips.size == old @strips.size
-  claim every index in 0..@strips.size { @strips[index].records(stretch, 64 * index, to) }
+  claim every index in 0..@strips.size { @strips[index].records(stretch, strip_size * index, to) }
 
   var next = to
   for index in 0..@strips.size {
@@ -250,15 +261,16 @@ simd fn Combiner.close_gaps(edit self, edit lines: [Line], from: Size, to: Size)
     var to_move = with_quantity(lines[first..])
     @strips[index].kept = to_move
     @strips[index].moved_to = next
-    spec var done = 64 * index
+    spec var done = strip_size * index
     while to_move != 0 {
-      invariant 64 * index <= done <= 64 * index + 64
+      invariant strip_size * index <= done <= strip_size * index + strip_size
         and has_moved(lines, old lines, from, done, to, next)
-      invariant every bit in 0..64 {
-        has_bit(to_move, bit) == (64 * index + bit >= done and is_kept(stretch, 64 * index + bit))
+      invariant every bit in 0..strip_size {
+        has_bit(to_move, bit)
+          == (strip_size * index + bit >= done and is_kept(stretch, strip_size * index + bit))
       }
 
-      spec source = 64 * index + first_set_bit(to_move)
+      spec source = strip_size * index + first_set_bit(to_move)
 
       proof keeping_none(stretch, done, source)
       proof keeping_one(stretch, source)
@@ -268,16 +280,16 @@ simd fn Combiner.close_gaps(edit self, edit lines: [Line], from: Size, to: Size)
       spec done = source + 1
     }
 
-    proof keeping_none(stretch, done, 64 * index + 64)
+    proof keeping_none(stretch, done, strip_size * index + strip_size)
   }
 
-  proof keeping_none(stretch, stretch.size, 64 * @strips.size)
+  proof keeping_none(stretch, stretch.size, strip_size * @strips.size)
   next
 }
 
 // A bit for each line of the first strip whose quantity isn't 0.
 inline fn with_quantity(lines: [Line]) -> u64 {
-  claim every bit in 0..64 { has_bit(result, bit) == is_kept(lines, bit) }
+  claim every bit in 0..strip_size { has_bit(result, bit) == is_kept(lines, bit) }
 
   if lines.size >= strip_size { return bitmask_x64(at => lines[at].quantity != 0) }
   var mask: u64 = 0

@@ -36,7 +36,12 @@ proof fn dividing(count: Int, at: Int) {
 
 // Three bits in the middle of a number can be flipped apart from the rest.
 proof fn flipping_fields(unit: u16, a: u16, b: u16, i: u8, j: u8) {
-  require is_power(unit), unit <= max_padded_height, i < 8, j < 8, a < 1 << 14, b < 1 << 14
+  require is_power(unit),
+    unit <= max_padded_height,
+    i < 8,
+    j < 8,
+    a < zigzags.max_keys,
+    b < zigzags.max_keys
   require (a & (7 * unit)) == 0, (b & (7 * unit)) == 0
   claim ((a + unit * i) ^ (b + unit * j)) == (a ^ b) + unit * (i ^ j)
 

@@ -37,7 +37,10 @@ spec fn holds(
   basket: Basket,
 ) -> Bool {
   levels.are_sorted(own, count)
-    and is_permutation(own[..8 * count], padded_run(packing, keys, plan, basket, 0, 8 * count))
+    and is_permutation(
+      own[..lanes * count],
+      padded_run(packing, keys, plan, basket, 0, lanes * count),
+    )
 }
 
 spec fn is_loaded(
@@ -72,20 +75,26 @@ proof fn loading(
   spec new = levels.level_of(after, level)
 
   require holds(before, level, packing, keys, plan, basket)
-  require 8 * level + 8 <= after.size, after[..8 * level] == before[..8 * level]
+  require lanes * level + lanes <= after.size, after[..lanes * level] == before[..lanes * level]
   require is_ascending(new)
-  require is_permutation(new, padded_run(packing, keys, plan, basket, 8 * level, 8 * level + 8))
+  require is_permutation(
+    new,
+    padded_run(packing, keys, plan, basket, lanes * level, lanes * level + lanes),
+  )
 
   claim holds(after, level + 1, packing, keys, plan, basket)
 
-  (from, to) = (8 * level, 8 * level + 8)
+  (from, to) = (lanes * level, lanes * level + lanes)
   prove after[..to] == before[..from] + new
 }
 
 spec fn is_shuffled(after: [Row], before: [Row], count: Int) -> Bool {
   after.size == before.size and every lane in 0..lanes {
     levels.are_sorted(column(after, lane), count)
-      and is_permutation(column(after, lane)[..8 * count], column(before, lane)[..8 * count])
+      and is_permutation(
+        column(after, lane)[..lanes * count],
+        column(before, lane)[..lanes * count],
+      )
   }
 }
 
@@ -103,19 +112,19 @@ proof fn shuffling(
 }
 
 spec fn is_merged(tile: [Row], count: Int) -> Bool {
-  0 <= 8 * count <= tile.size
-    and every lane in 0..lanes { is_ascending(column(tile, lane)[..8 * count]) }
+  0 <= lanes * count <= tile.size
+    and every lane in 0..lanes { is_ascending(column(tile, lane)[..lanes * count]) }
 }
 
 // The lines in one column's first `count` levels.
 spec fn lines_in(packing: Packing, tile: [Row], count: Int, lane: Int) -> List<Line> {
   opaque
 
-  require 0 <= lane < lanes, 0 <= 8 * count <= tile.size
-  claim result.size == 8 * count
-  claim every at in 0..8 * count { result[at] == packing.line_of(tile[at][lane]) }
+  require 0 <= lane < lanes, 0 <= lanes * count <= tile.size
+  claim result.size == lanes * count
+  claim every at in 0..lanes * count { result[at] == packing.line_of(tile[at][lane]) }
 
-  packing.lines_of(column(tile, lane)[..8 * count])
+  packing.lines_of(column(tile, lane)[..lanes * count])
 }
 
 spec fn has_overflowed(packing: Packing, changes: Int) -> Bool {
@@ -137,14 +146,14 @@ proof fn flipping_changes_the_product(packing: Packing, key: Int) {
 }
 
 spec fn Sums.are_right(self, packing: Packing, tile: [Row], count: Int, at: Int) -> Bool {
-  0 <= 8 * count <= tile.size and every lane in 0..lanes {
+  0 <= lanes * count <= tile.size and every lane in 0..lanes {
     has_overflowed(packing, @changes[lane])
       or is_carry(@carry[lane], lines_in(packing, tile, count, lane), at)
   }
 }
 
 spec fn Sums.leave(self, left: Row, packing: Packing, tile: [Row], count: Int, at: Int) -> Bool {
-  0 <= 8 * count <= tile.size and every lane in 0..lanes {
+  0 <= lanes * count <= tile.size and every lane in 0..lanes {
     has_overflowed(packing, @changes[lane])
       or repeats.is_left(packing.line_of(left[lane]), lines_in(packing, tile, count, lane), at)
   }
@@ -257,7 +266,7 @@ spec fn is_row_left(packing: Packing, row: Row, lines: [Line], level: Int) -> Bo
   opaque
 
   every at in 0..lanes {
-    repeats.is_left(packing.line_of(row[at]), lines, 8 * level + at)
+    repeats.is_left(packing.line_of(row[at]), lines, lanes * level + at)
   }
 }
 
@@ -274,11 +283,11 @@ spec fn is_stored(
 ) -> Bool {
   rows.size == row_room
     and 0 <= from <= count <= max_tall_height
-    and 8 * count <= tile.size
+    and lanes * count <= tile.size
     and every lane in 0..lanes {
       lines = lines_in(packing, tile, count, lane)
       has_overflowed(packing, sums.changes[lane])
-        or (is_carry(sums.carry[lane], lines, 8 * from)
+        or (is_carry(sums.carry[lane], lines, lanes * from)
           and (not is_last(batch, lane)
             or every level in from..min(count, Int(plan.heights[batch[lane]])) {
               is_row_left(packing, rows[plan.first_rows[batch[lane]] + level], lines, level)
@@ -310,7 +319,8 @@ proof fn finishing(
   sorted: [Int],
 ) {
   require keys.size == key_room, rows.size == row_room, plan.has_own_rows(), basket < plan.count
-  require 0 < 8 * plan.heights[basket] <= sorted.size <= 8 * max_tall_height, is_ascending(sorted)
+  require 0 < lanes * plan.heights[basket] <= sorted.size <= lanes * max_tall_height,
+    is_ascending(sorted)
   require is_permutation(sorted, padded_run(packing, keys, plan, basket, 0, sorted.size))
   require every level in 0..Int(plan.heights[basket]) {
     is_row_left(packing, rows[plan.first_rows[basket] + level], packing.lines_of(sorted), level)
@@ -383,7 +393,7 @@ proof fn finishing_a_batch(
     now.has_done(packing, keys, plan, basket) or not batch.has(u16(basket))
   } by {
     if batch.find_last_where(one => one == basket) is some(lane) {
-      sorted = column(tile, lane)[..8 * count]
+      sorted = column(tile, lane)[..lanes * count]
 
       finishing(packing, keys, plan, batch[lane], now.rows, sorted)
     }

@@ -2,24 +2,25 @@
 part of combine
 
 spec fn has_strips_for(strips: [Strip], line_count: Int) -> Bool {
-  strips.size == line_count / 64 + 1
+  strips.size == line_count / strip_size + 1
 }
 
 spec fn is_marked(strips: [Strip], at: Int) -> Bool {
-  0 <= at < 64 * strips.size and has_bit(strips[at / 64].repeats, at % 64)
+  0 <= at < strip_size * strips.size and has_bit(strips[at / strip_size].repeats, at % strip_size)
 }
 
 // Whether just those repeats are marked that don't begin one of these baskets.
 spec fn marks_repeats(strips: [Strip], stretch: [Line], starts: [Int], from: Int) -> Bool {
-  every at in 0..64 * strips.size {
+  every at in 0..strip_size * strips.size {
     is_marked(strips, at)
       == (is_repeat(stretch, at) and every start in starts { start != from + at })
   }
 }
 
 spec fn are_marks_sound(strips: [Strip], stretch: [Line]) -> Bool {
-  has_strips_for(strips, stretch.size)
-    and every at in 0..64 * strips.size { is_repeat(stretch, at) or not is_marked(strips, at) }
+  has_strips_for(strips, stretch.size) and every at in 0..strip_size * strips.size {
+    is_repeat(stretch, at) or not is_marked(strips, at)
+  }
 }
 
 // The first line of the matching ones that this is among.
@@ -177,17 +178,17 @@ spec fn has_moved(after: [Line], before: [Line], from: Int, done: Int, to: Int, 
 
 spec fn Strip.records(self, stretch: [Line], first: Int, to: Int) -> Bool {
   @moved_to == to + kept_before(stretch, first).size
-    and every bit in 0..64 { has_bit(@kept, bit) == is_kept(stretch, first + bit) }
+    and every bit in 0..strip_size { has_bit(@kept, bit) == is_kept(stretch, first + bit) }
 }
 
 spec fn ones_below(mask: u64, bit: Int) -> Int {
-  require 0 <= bit < 64
+  require 0 <= bit < strip_size
 
   (mask & ((u64(1) << bit) - 1)).count_ones()
 }
 
 proof fn counting_kept(strip: Strip, stretch: [Line], first: Int, to: Int, bit: Int) {
-  require strip.records(stretch, first, to), 0 <= bit < 64
+  require strip.records(stretch, first, to), 0 <= bit < strip_size
   decreases bit
   claim strip.moved_to + ones_below(strip.kept, bit) == to + kept_before(stretch, first + bit).size
 
@@ -199,7 +200,7 @@ proof fn counting_kept(strip: Strip, stretch: [Line], first: Int, to: Int, bit: 
 }
 
 proof fn counting_one_more(mask: u64, bit: Int) {
-  require 0 <= bit < 63
+  require 0 <= bit < strip_size - 1
   claim ones_below(mask, bit + 1) == ones_below(mask, bit) + Int(has_bit(mask, bit))
 }
 

@@ -2,6 +2,8 @@
 // sorted levels. Pick one key from each level after a merge, and note which reach some limit. An
 // ordinary exchange gives the same pattern from some picks before it, so in the end every pattern
 // is sorted.
+//
+// A level has `block.lanes` keys. That's written as 8 here, beside the positions within a level.
 import ../network { Exchange, exchanged, run }
 import ./order { ascends, is_ascending }
 

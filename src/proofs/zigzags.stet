@@ -2,7 +2,12 @@
 // blocks of such keys into halves that are bitonic too, and are in order with each other.
 import ./counting
 
-pub spec fn is_power(number: Int) -> Bool { 0 < number <= 1 << 14 and (number & (number - 1)) == 0 }
+// The most keys that a long basket is padded to.
+pub const max_keys = 1 << 14
+
+pub spec fn is_power(number: Int) -> Bool {
+  0 < number <= max_keys and (number & (number - 1)) == 0
+}
 
 // Whether a list can be cut into blocks of this size.
 pub spec fn has_blocks(count: Int, size: Int) -> Bool {
@@ -12,7 +17,7 @@ pub spec fn has_blocks(count: Int, size: Int) -> Bool {
 spec fn share_block(i: Int, j: Int, size: Int) -> Bool { (i ^ j) < size }
 
 proof fn blocks_have_no_gaps(size: Int, first: Int, i: Int, j: Int, last: Int) {
-  require is_power(size), 0 <= first <= i < j <= last < 1 << 14, share_block(first, last, size)
+  require is_power(size), 0 <= first <= i < j <= last < max_keys, share_block(first, last, size)
   claim share_block(i, j, size) and not share_block(i, j, 1) and j - i < size by bits
 }
 
@@ -31,7 +36,7 @@ pub spec fn stepped(keys: [Int], mask: Int) -> List<Int> {
 }
 
 spec fn stepped_at(keys: [Int], mask: Int, at: Int) -> Int {
-  if not (0 <= at < 1 << 14 and 0 <= mask < 1 << 14) { return 0 }
+  if not (0 <= at < max_keys and 0 <= mask < max_keys) { return 0 }
   (own, other) = (keys.get(at) else 0, keys.get(at ^ mask) else 0)
   if at < (at ^ mask) { min(own, other) } else { max(own, other) }
 }
@@ -61,7 +66,7 @@ pub proof fn stepping_loses_nothing(keys: [Int], mask: Int) {
 }
 
 spec fn destination(keys: [Int], mask: Int, at: Int) -> Int {
-  if not (0 <= at < 1 << 14 and 0 <= mask < 1 << 14) { return at }
+  if not (0 <= at < max_keys and 0 <= mask < max_keys) { return at }
   if stepped(keys, mask).get(at) == keys.get(at) { at } else { at ^ mask }
 }
 
@@ -70,7 +75,7 @@ spec fn zigzag(a: Int, b: Int, c: Int, d: Int) -> Bool {
 }
 
 spec fn has_zigzag(keys: [Int], size: Int, i: Int, j: Int, k: Int, l: Int) -> Bool {
-  0 <= i < j < k < l < keys.size <= 1 << 14
+  0 <= i < j < k < l < keys.size <= max_keys
     and share_block(i, l, size)
     and zigzag(keys[i], keys[j], keys[k], keys[l])
 }
@@ -89,7 +94,7 @@ proof fn no_zigzag(keys: [Int], size: Int, i: Int, j: Int, k: Int, l: Int) {
 }
 
 pub spec fn is_inverted(keys: [Int], group: Int, size: Int, i: Int, j: Int) -> Bool {
-  0 <= i < j < keys.size <= 1 << 14
+  0 <= i < j < keys.size <= max_keys
     and share_block(i, j, group)
     and not share_block(i, j, size)
     and keys[i] > keys[j]
@@ -150,7 +155,7 @@ proof fn mirrored_four(keys: [Int], half: Int, i: Int, j: Int, k: Int, l: Int) {
 }
 
 proof fn mirroring_reverses(half: Int, i: Int, j: Int) {
-  require is_power(2 * half), 0 <= i < j < 1 << 14, share_block(i, j, half)
+  require is_power(2 * half), 0 <= i < j < max_keys, share_block(i, j, half)
 
   spec mask = 2 * half - 1
 
@@ -219,7 +224,7 @@ pub proof fn halving_splits(keys: [Int], group: Int, size: Int, distance: Int) {
 }
 
 proof fn a_block_moves_as_one(half: Int, first: Int, at: Int, last: Int) {
-  require is_power(2 * half), 0 <= first <= at <= last < 1 << 14, share_block(first, last, half)
+  require is_power(2 * half), 0 <= first <= at <= last < max_keys, share_block(first, last, half)
   claim (at ^ half) == if (first & half) == 0 { at + half } else { at - half } by bits
 }
 
