@@ -230,7 +230,6 @@ simd fn halve_thrice(edit rows: [Row], stride: Size) {
   claim rows == halved_thrice(old rows, stride)
 
   simd512.enable()
-  prove every row in 0..rows.size { 0 <= span_of(row, stride) < rows.size / lanes }
 
   for number in 0..rows.size / lanes {
     spec before = rows

@@ -156,10 +156,6 @@ fn Combiner.pool_repeats(self, edit stretch: [Line]) {
       spec done = first_set_bit(first_repeats) + 1
       first_repeats = clear_first_set_bit(first_repeats)
     }
-
-    prove every at in strip_size * index + done..strip_size * index + strip_size {
-      not is_second(@strips, at)
-    }
   }
 }
 

@@ -122,9 +122,6 @@ pub proof fn scanning_one_more(wave: [Staged], at: Int) {
   require 0 <= at < wave.size
   claim scanned(wave[..at + 1]) == scanned(wave[..at]) + wave[at].baskets
   claim scanned(wave[..at + 1]).is_prefix_of(scanned(wave))
-
-  unfold scanned(wave[..at])
-  unfold scanned(wave[..at + 1])
 }
 
 // Where one stretch's lines and offsets are among its wave's.

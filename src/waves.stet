@@ -56,8 +56,6 @@ pub fn normalize(edit lines: [Line], edit offsets: [Int], max_size: Size) -> Siz
   while next < stretches.size {
     // Each basket is written, staged or untouched, in that order.
     invariant pipeline.is_partway(input, lines, offsets)
-    invariant next <= stretches.size
-      and input.is_cut_into(stretches[next..], pipeline.baskets_read())
     decreases stretches.size - next
 
     // A wave stops short of a huge basket.
@@ -230,11 +228,7 @@ fn Pipeline.collect(edit self, wave: [Stretch], baskets: ProofOnly<List<List<Lin
   @staged.grow_to(wave.size, Staged {})
   @staged.truncate(wave.size)
   for number in 0..wave.size {
-    spec reached = after(wave, number, first)
-
     invariant have_results(@workers, wave, baskets, number, wave.size)
-    invariant first <= reached <= baskets.size
-      and scanned(@staged[..number]) == baskets[first..reached]
 
     if edit @workers[number * passes_per_stretch] is some(worker) {
       swap(edit @staged[number], edit worker.result)

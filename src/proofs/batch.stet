@@ -64,7 +64,6 @@ proof fn exchanging(lines: [Line], start: [Line], at: Int) {
   claim is_on_course(exchanged(lines, exchange), start, at + 1)
 
   prove keys_of(exchanged(lines, exchange)) == network.exchanged(keys_of(lines), exchange)
-  network.running_one(network.for_size[lines.size], at, keys_of(lines))
 }
 
 proof fn arriving(lines: [Line], start: [Line]) {

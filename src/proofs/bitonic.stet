@@ -95,8 +95,6 @@ proof fn stepping_one(rows: [Row], row_mask: Int, lane_mask: Int, row: Int, lane
 
   claim down_columns(after).get(at) == zigzags.stepped(down_columns(rows), mask).get(at)
 
-  zigzags.partner_is_inside(rows.size, row, row_mask)
-  locating(rows, row, lane)
   locating(after, row, lane)
   locating(rows, row ^ row_mask, lane ^ lane_mask)
   comparing_positions(rows.size, row, lane, row_mask, lane_mask)

@@ -105,13 +105,6 @@ proof fn pooling_a_group(
   }
 }
 
-proof fn neighbors_decide_pooling(lines: [Line]) {
-  require every at in 1..lines.size { may_precede(lines[at - 1], lines[at]) }
-  claim model.is_pooled(lines)
-
-  if lines.size > 0 { neighbors_decide_pooling(lines[..lines.size - 1]) }
-}
-
 proof fn matching_lines_have_one_total(lines: [Line], item: Int) {
   require all_match(lines)
   claim model.total(lines, item)
@@ -131,7 +124,6 @@ proof fn pooling_a_basket(after: [Line], before: [Line], strips: [Strip], start:
 
   (now, was) = (after[start..end], before[start..end])
 
-  neighbors_decide_pooling(now)
   prove is_barrier(after, before, start) and is_barrier(after, before, end)
 
   model.closing_gaps_finishes(now, was)

@@ -185,10 +185,4 @@ pub proof fn reading_back(lines: [Line], offsets: [Int], baskets: [List<Line>], 
   } by {
     joined_basket(baskets, at)
   }
-
-  prove every j in 0..offsets.size {
-    every i in 0..j + 1 { offsets[i] <= offsets[j] <= lines.size }
-  } by {
-    joined_part(baskets, i, j)
-  }
 }

@@ -46,7 +46,6 @@ proof fn holding_places(packing: Packing, rows: [Row], size: Int) {
   prove not packing.has_quantity(packing.no_quantity())
     and packing.has_quantity(packing.no_quantity() + 1)
   prove without_gaps(lines[..size]) == lines[..size] and without_gaps(lines[size..]) == []
-  prove lines == lines[..size] + lines[size..]
 }
 
 spec fn are_placeholders(packing: Packing, rows: [Row], size: Int, count: Int) -> Bool {

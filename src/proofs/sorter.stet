@@ -301,6 +301,5 @@ proof fn sorting_parts(after: [Line], before: [Line], starts: [Int], basket: Int
 
     prove now[from..to] == after[run.start..run.start + run.size]
       and was[from..to] == before[run.start..run.start + run.size]
-    unfold is_sorted_form(now[from..to], was[from..to])
   }
 }

@@ -148,10 +148,6 @@ proof fn mirrored_four(keys: [Int], half: Int, i: Int, j: Int, k: Int, l: Int) {
   mirrored_pair(keys, half, i, i, j, l)
   mirrored_pair(keys, half, i, j, k, l)
   mirrored_pair(keys, half, i, k, l, l)
-  stepping(keys, mask, i)
-  stepping(keys, mask, j)
-  stepping(keys, mask, k)
-  stepping(keys, mask, l)
 }
 
 proof fn mirroring_reverses(half: Int, i: Int, j: Int) {
@@ -173,12 +169,9 @@ proof fn mirrored_pair(keys: [Int], half: Int, first: Int, i: Int, j: Int, last:
     and keys[i] <= keys[j]
     and keys[j ^ mask] <= keys[i ^ mask]
 
-  prove is_power(half) by bits
   blocks_have_no_gaps(half, first, i, j, last)
   mirroring_reverses(half, i, j)
   partner_is_inside(keys.size, i, mask)
-  no_inversion(keys, half, 1, i, j)
-  no_inversion(keys, half, 1, j ^ mask, i ^ mask)
 }
 
 proof fn mirrored_order(keys: [Int], half: Int, i: Int, j: Int) {
@@ -242,7 +235,6 @@ proof fn halves_are_bitonic(keys: [Int], half: Int, i: Int, j: Int, k: Int, l: I
   a_block_moves_as_one(half, i, j, l)
   a_block_moves_as_one(half, i, k, l)
   a_block_moves_as_one(half, i, l, l)
-  prove share_block(i + back, l + back + half, 2 * half) by bits
   pairs_are_bitonic(keys, half, i + back, j + back, k + back, l + back)
 }
 

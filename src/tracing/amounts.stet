@@ -196,17 +196,12 @@ inline fn add_up(
       exact[one - start + 1] == sum_at(one, destinations[..at], amounts)
     }
 
-    invariant every sum in exact { at * Int.min_value() <= sum <= at * Int.max_value() }
-
     exact[slot_of(to, start)] += amounts[at]
   }
 
   var leftover = exact[0]
   for at in 0..sums.size {
     invariant leftover == left_over(destinations, amounts, start, start + at, step)
-    invariant (amounts.size + at) * Int.min_value()
-      <= leftover
-      <= (amounts.size + at) * Int.max_value()
     invariant every to in start..start + at {
       fits_a_line(sum_at(to, destinations, amounts), step)
         and sums[to - start] == rounded(sum_at(to, destinations, amounts), step)
