@@ -11,7 +11,7 @@ import ./packing {
   keys_order_and_match_by_product_and_price, padding_is_last, quantity_limit,
   sorted_keys_are_sorted_lines,
 }
-import ./plan { Basket, Plan, lists, max_tall_height, max_rows }
+import ./plan { Basket, Plan, lists, max_rows, max_tall_height }
 import ./proofs/repeats
 import ./proofs/levels
 import ./proofs/order { is_ascending }

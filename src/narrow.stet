@@ -9,7 +9,7 @@ import ./lane_sets { has_lane, lanes_where, members }
 import ./line { Line }
 import ./model { are_bounds, basket_at, joined, new_offset, normal_form, without_gaps }
 import ./packing { Packing, a_line_that_fits_comes_back, a_quantity_comes_off_exactly }
-import ./plan { Basket, Plan, RowNumber, max_tall_height, max_rows }
+import ./plan { Basket, Plan, RowNumber, max_rows, max_tall_height }
 import ./staged { Staged }
 import ./stretch { are_starts, baskets_in, max_lines }
 import ./wide { Wide }
@@ -19,8 +19,8 @@ part proofs/narrow
 // After a stretch that's mostly misfits, this many are sorted as whole lines without trying keys.
 const stretches_to_give_up = 31
 
-// Choosing a packing takes a sample, and no packing may suit every basket. So a worker keeps its
-// packing for the next stretch if at most one basket in this many was a misfit.
+// Choosing a packing takes time, and a few baskets may not fit whichever is chosen. So a worker
+// keeps its packing for the next stretch if at most one basket in this many was a misfit.
 const baskets_per_tolerated_misfit = 128
 
 // Scratch space that's reused from one stretch to the next.

@@ -30,7 +30,7 @@ const group_size = 16  // The lines that are packed at once.
 const lookahead = 96   // How many lines ahead they're fetched into the first-level cache.
 const sign_bit: u32 = 1 << 31
 
-// A price or a quantity needs from 1 to 32 bits, and this many counts can be indexed by that.
+// A sample has a count for each number of bits that a field can need, from none to all of them.
 const widths = half_bits + 1
 
 // What a sampled value counts against a way of dividing the bits. One that doesn't fit sends its
